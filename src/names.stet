@@ -1,0 +1,35 @@
+// Athletes' names as organizers enter them, with the family name in brackets: "Femke [Bol]",
+// "[Su] Bingtian" or "[Marta]".
+import unicode
+
+// The words before the family name, the family name, and the words after it.
+pub data Name { before: Text, family: Text, after: Text }
+
+pub table NameError | message: Str {
+  not_marked        | "needs one pair of brackets around the family name, as in Femke [Bol]"
+  no_family_name    | "has no letter between its brackets"
+  inside_a_word     | "has a bracket in the middle of a word"
+}
+
+// Gives text one encoding for each accented letter, and single spaces between its words.
+pub fn tidy(text: Str) -> Text { unicode.nfc(unicode.words(text).join(" ")) }
+
+pub fn Name.read(marked: Str) -> Name {
+  text = tidy(marked)
+  if text.count("[") != 1 or text.count("]") != 1 { fail NameError.not_marked }
+  (before, some(rest)) = text.cut('[') else fail NameError.not_marked
+  (family, some(after)) = rest.cut(']') else fail NameError.not_marked
+  if not family.chars.any(c => unicode.is_letter(c)) { fail NameError.no_family_name }
+
+  starts_a_word = before.is_empty() or before.ends_with(" ")
+  ends_a_word = after.is_empty() or after.starts_with(" ")
+  if not (starts_a_word and ends_a_word) { fail NameError.inside_a_word }
+
+  Name { before: before.trim(), family: family.trim(), after: after.trim() }
+}
+
+// The whole name, in the athlete's own order.
+pub fn Name.whole(self) -> Text { tidy("{@before} {@family} {@after}") }
+
+// Everything but the family name. It's empty for an athlete who has only one name.
+pub fn Name.given(self) -> Text { tidy("{@before} {@after}") }
