@@ -1,0 +1,32 @@
+test "a row serves both cases of its letter" {
+  var substitutes = Substitutes()
+  substitutes.add("þ", "th")
+  substitutes.add("Ł", "L")
+  expect substitutes.for_letter("þ") == ["th"] and substitutes.for_letter("Þ") == ["Th"]
+  expect substitutes.for_letter("Ł") == ["L"] and substitutes.for_letter("ł") == ["l"]
+  expect substitutes.for_letter("ø") == []
+}
+
+test "a letter's own rows come in order, and replace those of its other case" {
+  var substitutes = Substitutes()
+  substitutes.add("æ", "ae")
+  substitutes.add("Æ", "Ä")
+  substitutes.add("Æ", "AE")
+  expect substitutes.for_letter("Æ") == ["Ä", "AE"]
+}
+
+test "the table may drop punctuation, but never a letter, an accent or a digit" {
+  var substitutes = Substitutes()
+  expect substitutes.add(each("'", "-", " ", "’", "´"), each("", " ")) succeeds
+  expect substitutes.add(
+    each("ø", "ь", "ʻ", "\u{301}", "2"),
+    each("", " ", "\u{200b}"),
+  ) fails SubstituteError.deletes_a_letter
+}
+
+test "a row is for one letter, however it's encoded" {
+  var substitutes = Substitutes()
+  expect substitutes.add(each("", "oe"), "x") fails SubstituteError.not_one_letter
+  substitutes.add("u\u{308}", "ue")
+  expect substitutes.for_letter("\u{fc}") == ["ue"]
+}
