@@ -1,0 +1,105 @@
+// Spells names in the characters that a display has.
+import unicode
+import ./decomposer { Decomposer }
+import ./displays { Display }
+import ./names { Name }
+import ./substitutes { Substitutes, deletes }
+
+// What became of one letter on a display.
+pub type Letter = kept(Text) | replaced(Text) | missing(Text)
+
+// A letter with no approved substitute stays in `name` as it was, and is listed in `missing`.
+pub data Spelling { name: Name, missing: List<Text>, replaced_count: Int }
+
+pub type Speller { substitutes: Substitutes, decomposed: Map<Text, Text> }
+
+// The speller can only spell these names, since it asks Python for all of their letters at once.
+pub fn Speller.new(all_names: [Name], take substitutes: Substitutes) -> Speller {
+  var letters = Set<Text>()
+  for name in all_names {
+    for part in [name.before, name.family, name.after] { letters.extend(letters_of(part)) }
+  }
+
+  asked = letters.keys()
+  var decomposed = Map<Text, Text>()
+  for at, parts in Decomposer.decompose(asked) { decomposed[asked[at]] = parts }
+  Speller { substitutes, decomposed }
+}
+
+// A letter is what a reader takes for one, so it includes its accents.
+fn letters_of(text: Str) -> List<Text> { unicode.graphemes(text).map(letter => copy letter) }
+
+// Only the accents of Latin, Greek and Cyrillic may be left off. Other combining marks, such as the
+// vowels of Thai or the small letters from U+0363 on, are letters in their own right.
+fn is_accent(c: Char) -> Bool { c is '\u{300}'..='\u{344}' | '\u{346}'..='\u{362}' }
+
+fn in_case(text: Str, in_capitals: Bool) -> Text {
+  if in_capitals { unicode.nfc(unicode.upper(text)) } else { text }
+}
+
+// Returns the letter if the display has it, or else the first substitute that the display has.
+fn Speller.look_up(self, letter: Str, in_capitals: Bool, display: Display) -> Text? {
+  own = in_case(letter, in_capitals)
+  if display.shows(own) { return own }
+
+  @substitutes.for_letter(letter)
+    .map(substitute => in_case(substitute, in_capitals))
+    .first_where(substitute => display.shows(substitute))
+}
+
+// Spells what's left of a letter without its accents. That may need the table too: ǿ is ø with an
+// accent.
+fn Speller.decompose(self, letter: Str, in_capitals: Bool, display: Display) -> Text? {
+  parts = @decomposed.get(letter) else panic("the speller was given every name")
+  var text = ""
+  for part in parts.chars {
+    if not is_accent(part) { text.add(try @look_up("{part}", in_capitals, display)) }
+  }
+
+  // The ´ in O´Brien decomposes to a space and an accent, which would lose it.
+  if text.is_blank() { none } else { text }
+}
+
+fn Speller.spell_letter(self, letter: Str, in_capitals: Bool, display: Display) -> Letter {
+  found = @look_up(letter, in_capitals, display) else @decompose(letter, in_capitals, display)
+  text = found else return :missing(letter)
+  if deletes(text, letter) { return :missing(letter) }
+  if text == in_case(letter, in_capitals) { :kept(text) } else { :replaced(text) }
+}
+
+fn Speller.spell_part(self, part: Str, in_capitals: Bool, display: Display) -> List<Letter> {
+  letters_of(part).map(letter => @spell_letter(letter, in_capitals, display))
+}
+
+fn joined(letters: [Letter]) -> Text {
+  var text = ""
+  for letter in letters {
+    match letter {
+      :kept(piece) | :replaced(piece) | :missing(piece) => text.add(piece)
+    }
+  }
+
+  names.tidy(text)
+}
+
+fn Speller.spell(self, name: Name, display: Display) -> Spelling {
+  before = @spell_part(name.before, display.capitals.for_given, display)
+  family = @spell_part(name.family, display.capitals.for_family, display)
+  after = @spell_part(name.after, display.capitals.for_given, display)
+  letters = before + family + after
+
+  Spelling {
+    name: Name { before: joined(before), family: joined(family), after: joined(after) },
+    missing: letters.filter_map(letter => if letter is :missing(text) { text } else { none }),
+    replaced_count: letters.count(letter => letter is :replaced(_)),
+  }
+}
+
+// Of an athlete's spellings, returns the one that the display has to change least, or the earliest
+// of those. So with Müller and then Mueller, a display that has no ü gets Mueller, and not Muller.
+pub fn Speller.spell_best(self, spellings: [Name], display: Display) -> Spelling {
+  spellings
+      .map(name => @spell(name, display))
+      .min_by(spelling => (spelling.missing.size, spelling.replaced_count))
+    else panic("an athlete has a name")
+}

@@ -1,0 +1,89 @@
+import ./displays { Capitals }
+
+const rows: List<(Text, Text)> = [
+  ("ø", "o"),
+  ("þ", "th"),
+  ("’", "'"),
+  ("’", ""),
+  ("-", " "),
+  ("й", "y"),
+  ("и", "i"),
+]
+
+// Spells the best of several spellings, which have a | between them.
+fn spelled(marked: Str, characters: Str = "A-Z -'", capitals: Capitals = :all_names) -> Spelling {
+  var approved = Substitutes()
+  for (letter, substitute) in rows { approved.add(letter, substitute) }
+  spellings = marked.split('|').map(spelling => Name.read(spelling))
+  display = Display {
+    name: "board",
+    width: 9,
+    characters: displays.read_characters(characters),
+    capitals,
+  }
+
+  Speller(spellings, approved).spell_best(spellings, display)
+}
+
+fn whole(marked: Str, characters: Str = "A-Z -'", capitals: Capitals = :all_names) -> Text {
+  spelling = spelled(marked, characters, capitals)
+  expect spelling.missing == []
+  spelling.name.whole()
+}
+
+test "letters that decompose lose their accents, unless the display has them" {
+  expect whole("[Nguyễn] Thị Oanh") == "NGUYEN THI OANH"
+  expect whole("Zoë [Dvořák]", "A-ZËÁ") == "ZOË DVORÁK"
+  expect whole("Ĳsbrand [Weiß]") == "IJSBRAND WEISS"
+  expect whole("İpek [Işık]") == "IPEK ISIK"
+}
+
+test "letters that don't decompose come from the table" {
+  expect whole("Þór [Søren]") == "THOR SOREN"
+  expect whole("Þór [Søren]", "A-Za-z", :as_entered) == "Thor Soren"
+  expect whole("Þór [Søren]", "A-Za-zØ", :family_name) == "Thor SØREN"
+}
+
+test "the table applies to what a letter decomposes to, and comes first if it has the letter" {
+  expect whole("[Hǿg]") == "HOG"
+  expect whole("[Ий]") == "IY"
+}
+
+test "punctuation takes the first substitute that the display has" {
+  expect whole("[O’Brien-Day]") == "O'BRIEN-DAY"
+  expect whole("[O’Brien-Day]", "A-Z ") == "OBRIEN DAY"
+}
+
+test "a letter with no approved substitute is listed, and stays in the name" {
+  expect spelled("Paweł [Đurić]").missing == ["ł", "Đ"]
+  expect spelled("Paweł [Đurić]").name.whole() == "PAWEł ĐURIC"
+  expect spelled("[苏] 炳添").missing == ["苏", "炳", "添"]
+  expect spelled("[Søren]", "A-NP-Z").missing == ["ø"]
+}
+
+test "decomposing never makes a letter vanish" {
+  expect spelled("[O´Brien]").missing == ["´"]
+  expect spelled("[\u{301}Abe]").missing == ["\u{301}"]
+  expect spelled("[Mu\u{364}ller]").missing == ["u\u{364}"]
+  expect spelled("[An\u{200b}n]").missing == ["\u{200b}"]
+  expect spelled("[が]", "か").missing == ["が"]
+  expect spelled("[กิ]", "ก").missing == ["กิ"]
+}
+
+test "every letter below U+2000 is spelled or flagged" {
+  for code in 0x41..0x2000 {
+    c = Char.of(u32(code)) else panic("it's a character")
+    if not unicode.is_letter(c) { continue }
+    spelling = spelled("[{c}]")
+    is_spelled = spelling.name.family.chars.all(shown => shown is 'A'..='Z')
+    expect not spelling.name.family.is_blank()
+    expect spelling.missing == if is_spelled { [] } else { [unicode.nfc("{c}")] }
+  }
+}
+
+test "the spelling that needs the fewest changes is used, or the first of those" {
+  expect whole("[Müller]|[Mueller]") == "MUELLER"
+  expect whole("[Müller]|[Mueller]", "A-ZÜ") == "MÜLLER"
+  expect whole("[Müller-Day]|[Mueller-Day]", "A-Z ") == "MUELLER DAY"
+  expect whole("[Łuk]|[Éléú]") == "ELEU"
+}
