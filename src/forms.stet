@@ -1,0 +1,94 @@
+// The approved ways to write a name on a display, such as "{given:1} {family}".
+import unicode
+import ./names { Name }
+
+pub type Field = name | family | given | first | initials | id
+pub type Length = Int where 1 <= it
+pub type Piece = literal(Text) | field(Field) | cut(Field, Length)
+pub data Form { pieces: List<Piece> }
+
+// A name written in one form. `cuts` counts the fields that had letters cut off, so it's 0 for
+// Martin as MARTIN, and 1 for Martinez as MARTIN.
+pub data Candidate { label: Text, cuts: Int }
+
+pub table FormError | message: Str {
+  unmatched_brace   | "has an unmatched brace"
+  unknown_field     | "has a field that isn't name, family, given, first, initials or id"
+  bad_length        | "needs a length of 1 or more after its colon"
+  no_field          | `has no field, such as {family}`
+}
+
+fn read_field(text: Str) -> Piece {
+  (word, digits) = text.cut(':')
+  field = Field.from_name(word) else fail FormError.unknown_field
+  number = (digits else return :field(field)).parse_digits(10) else fail FormError.bad_length
+  :cut(field, Length.of(number) else fail FormError.bad_length)
+}
+
+pub fn Form.read(template: Str) -> Form {
+  text = names.tidy(template)
+  var pieces = List<Piece>(), rest = text[..]
+  loop {
+    (literal, opened) = rest.cut('{')
+    if literal.has('}') { fail FormError.unmatched_brace }
+    if not literal.is_empty() { pieces.push(:literal(literal)) }
+    (inside, some(after)) = (opened else break).cut('}') else fail FormError.unmatched_brace
+    pieces.push(read_field(inside))
+    rest = after
+  }
+
+  if pieces.all(piece => piece is :literal(_)) { fail FormError.no_field }
+  Form { pieces }
+}
+
+// What the form adds to every name.
+pub fn Form.literal_text(self) -> Text {
+  @pieces.filter_map(piece => if piece is :literal(text) { text } else { none }).join("")
+}
+
+fn is_gap(c: Char) -> Bool { c == ' ' or unicode.is_punctuation_or_symbol(c) }
+
+// Keeps at most `length` characters, and leaves no space or hyphen dangling at the cut.
+fn shortened(text: Str, length: Length) -> Str {
+  start = unicode.first_graphemes(text, length)
+  if start.size == text.size { text } else { unicode.split_suffix_where(start, is_gap).0 }
+}
+
+fn initials(given: Str) -> Text {
+  var letters = ""
+  for word in unicode.split_where(given, c => is_gap(c) and c is not '\'' | '’') {
+    letters.add(unicode.first_graphemes(unicode.trim_where(word, is_gap), 1))
+  }
+
+  letters
+}
+
+fn Field.text(self, name: Name, id: Str) -> Text {
+  match self {
+    :name => name.whole()
+    :family => name.family
+    :given => name.given()
+    :first => name.given().cut(' ').0
+    :initials => initials(name.given())
+    :id => id
+  }
+}
+
+// Returns none if the form needs something that this name lacks, as a given name may be.
+pub fn Form.apply(self, name: Name, id: Str) -> Candidate? {
+  var label = "", cuts = 0
+  for piece in @pieces {
+    match piece {
+      :literal(text) => label.add(text)
+      :field(field) | :cut(field, _) => {
+        full = field.text(name, id)
+        text = if piece is :cut(_, length) { shortened(full, length) } else { full[..] }
+        if text.is_empty() { return none }
+        if field == :initials or text.size < full.size { cuts += 1 }
+        label.add(text)
+      }
+    }
+  }
+
+  Candidate { label: names.tidy(label), cuts }
+}
