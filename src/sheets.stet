@@ -1,0 +1,60 @@
+// Reads the organizers' CSV files, and says where each mistake is.
+import csv
+import ./names
+
+pub data Sheet { file: Text, text: Text }
+pub data Mistake { file: Text, line: Int, message: Text }
+
+// What's wrong with a row. `each_row` adds where the row is.
+pub data BadRow { message: Text }
+
+Mistake is Shown {
+  fn text(self) -> Text { "{@file}, line {@line}: {@message}" }
+}
+
+// Passes on each row that isn't empty. Columns are found by name, and others are ignored.
+pub fn Sheet.each_row<Row: csv.Csv + Owned>(self, handle: fn(Row) fails BadRow) {
+  var line = 1
+  {
+    var reader = csv.named_reader(@text, ',')
+    for column in csv.column_names<Row>() {
+      if not reader.names.has(column) {
+        fail BadRow { message: "there's no column named {column}" }
+      }
+    }
+
+    while reader.next() {
+      line = reader.line
+      if reader.row.all(cell => cell.is_empty()) { continue }
+      for column in csv.column_names<Row>() {
+        cell = reader.get(column) else panic("the header has every column")
+        if cell.chars.any(c => c.is_unsafe_to_print()) {
+          fail BadRow { message: "{column} has a line break or another control character" }
+        }
+      }
+
+      handle(reader.decode<Row>())
+    }
+  } catch e {
+    fail match e {
+      BadRow(row) => Mistake { file: @file, line, message: row.message }
+      csv.ParseError(bad) => Mistake {
+        file: @file,
+        line: bad.line,
+        message: "{bad.kind.message()}",
+      }
+      csv.RecordError(bad) => Mistake { file: @file, line, message: cell_message(bad) }
+    }
+  }
+}
+
+fn cell_message(bad: csv.RecordError) -> Text {
+  hint = if bad.hint.is_empty() { "" } else { " ({bad.hint})" }
+  "{bad.column}: {bad.message}{hint}"
+}
+
+// Returns a cell that names something, such as an athlete or a heat, without stray spaces.
+pub fn identifier(column: Str, cell: Str) -> Text {
+  if cell.is_blank() { fail BadRow { message: "{column} is blank" } }
+  names.tidy(cell)
+}
