@@ -7,7 +7,7 @@ import ./displays { Display }
 import ./forms { Candidate }
 
 // An athlete as one display sees them. `candidates` are in the order of the approved forms.
-pub data Entrant { id: Text, heats: Set<Text>, missing: List<Text>, candidates: List<Candidate> }
+pub data Entrant { heats: Set<Text>, missing: List<Text>, candidates: List<Candidate> }
 
 // `rival` is a position in the list of entrants.
 pub type Problem =

@@ -10,7 +10,6 @@ fn board() -> Display {
 // Each character of `heats` names a heat. A label has a * after it for each of its cuts.
 fn entrant(heats: Str, labels: Str) -> Entrant {
   Entrant {
-    id: "",
     heats: Set.of(heats.char_list().map(heat => "{heat}")),
     missing: [],
     candidates: labels.split('|')

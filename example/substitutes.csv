@@ -1,0 +1,4 @@
+letter,substitute
+ø,o
+þ,th
+’,'

@@ -1,0 +1,71 @@
+// Works out a whole meet's labels, and writes them as CSV.
+import csv
+import ./choosing { Entrant, Outcome, Problem }
+import ./displays { Display }
+import ./meet { Athlete, Layout, Meet }
+import ./spelling { Speller }
+
+// One display's outcomes, in the order of the meet's athletes.
+pub data Column { display: Display, outcomes: List<Outcome> }
+
+fn entrant(athlete: Athlete, layout: Layout, speller: Speller) -> Entrant {
+  spelled = speller.spell_best(athlete.spellings(), layout.display)
+  Entrant {
+    heats: athlete.heats,
+    missing: spelled.missing,
+    candidates: layout.forms.filter_map(form => form.apply(spelled.name, athlete.id)),
+  }
+}
+
+fn label_display(athletes: [Athlete], layout: Layout, speller: Speller) -> Column {
+  entrants = athletes.map(athlete => entrant(athlete, layout, speller))
+  Column { display: layout.display, outcomes: choosing.choose_labels(layout.display, entrants) }
+}
+
+pub fn label_meet(event: Meet, speller: Speller) -> List<Column> {
+  event.layouts.map(layout => label_display(event.athletes, layout, speller))
+}
+
+pub fn count_flagged(columns: [Column]) -> Int {
+  columns.sum(column => column.outcomes.count(outcome => outcome is :flagged(_)))
+}
+
+// The code points identify a character that's invisible, or that looks like another.
+fn describe_letter(letter: Str) -> Text {
+  codes = letter.chars.map(c => "U+{Int(c).hex(4).upper_ascii()}")
+  "{letter} ({codes.join(" ")})"
+}
+
+fn describe(problem: Problem, display: Display, athletes: [Athlete]) -> Text {
+  match problem {
+    :no_substitute(letters) => {
+      described = Set.of(letters).map(letter => describe_letter(letter))
+      "no approved substitute for {described.join(" or ")}"
+    }
+    :nothing_fits => "no approved form fits in {display.width.with_noun("character", "characters")}"
+    :ambiguous(label, rival) => "{label} could also mean {athletes[rival].id} in the same heat"
+  }
+}
+
+// Has a row for each athlete on each display, with either a label or a problem.
+pub fn report(athletes: [Athlete], columns: [Column]) -> Text {
+  var out = csv.Writer.for_programs(',', line_ending: :lf)
+  out.write_row(["display", "athlete", "name", "label", "problem"])
+  for column in columns {
+    for at, athlete in athletes {
+      out.write_cell(column.display.name)
+      out.write_cell(athlete.id)
+      out.write_cell(athlete.name.whole())
+      (label, problem) = match column.outcomes[at] {
+        :labeled(text) => (copy text, "")
+        :flagged(reason) => ("", describe(reason, column.display, athletes))
+      }
+
+      out.write_cell(label)
+      out.write_cell(problem)
+      out.end_row()
+    }
+  }
+
+  out.take_text()
+}
