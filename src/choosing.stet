@@ -7,13 +7,20 @@ import ./displays { Display }
 import ./forms { Candidate }
 
 // An athlete as one display sees them. `candidates` are in the order of the approved forms.
-pub data Entrant { heats: Set<Text>, missing: List<Text>, candidates: List<Candidate> }
+pub data Entrant {
+  heats: Set<Text>,
+  missing: List<Text>,
+  candidates: List<Candidate>,
+  issued: Text? = none,  // the label from an earlier run, or from a person
+}
 
 // `rival` is a position in the list of entrants.
 pub type Problem =
   | no_substitute(letters: List<Text>)
   | nothing_fits
   | ambiguous(label: Text, rival: Size)
+  | issued_misfit(label: Text)
+  | issued_twice(label: Text, rival: Size)
 
 pub type Outcome = labeled(Text) | flagged(Problem)
 
@@ -24,14 +31,21 @@ fn key(label: Str) -> Text { unicode.name_key(label) }
 // so Martin is MARTIN even beside a Martinez.
 data Bid { key: Text, entrant: Size, cuts: Int }
 
+fn candidate_bid(entrant: Size, candidate: Candidate) -> Bid {
+  Bid { key: key(candidate.label), entrant, cuts: candidate.cuts }
+}
+
+// An issued label has a better right than any candidate.
+fn issued_bid(entrant: Size, label: Str) -> Bid { Bid { key: key(label), entrant, cuts: -1 } }
+
 type Bids = Map<Text, List<Bid>>
 
 fn collect_bids(entrants: [Entrant]) -> Bids {
   var bids = List<Bid>()
   for at, entrant in entrants {
-    for candidate in entrant.candidates {
-      bids.push(Bid { key: key(candidate.label), entrant: at, cuts: candidate.cuts })
-    }
+    if entrant.issued is some(label) { bids.push(issued_bid(at, label)) }
+
+    for candidate in entrant.candidates { bids.push(candidate_bid(at, candidate)) }
   }
 
   bids.group_by(bid => bid.key)
@@ -40,10 +54,10 @@ fn collect_bids(entrants: [Entrant]) -> Bids {
 type Among = whole_meet | own_heats
 
 // Finds someone else with at least as good a right to the label.
-fn find_rival(entrants: [Entrant], bids: Bids, at: Size, wanted: Candidate, among: Among) -> Size? {
-  for bid in try bids.get(key(wanted.label)) {
-    if bid.entrant == at or bid.cuts > wanted.cuts { continue }
-    if among == :whole_meet or entrants[at].heats.has_any(entrants[bid.entrant].heats) {
+fn find_rival(entrants: [Entrant], bids: Bids, own: Bid, among: Among) -> Size? {
+  for bid in try bids.get(own.key) {
+    if bid.entrant == own.entrant or bid.cuts > own.cuts { continue }
+    if among == :whole_meet or entrants[own.entrant].heats.has_any(entrants[bid.entrant].heats) {
       return bid.entrant
     }
   }
@@ -51,14 +65,25 @@ fn find_rival(entrants: [Entrant], bids: Bids, at: Size, wanted: Candidate, amon
   none
 }
 
+// An issued label is never replaced. If it can't be used, it's withheld until a person changes it.
+fn keep(display: Display, entrants: [Entrant], bids: Bids, at: Size, label: Str) -> Outcome {
+  if not display.fits(label) { return :flagged(:issued_misfit(label)) }
+  if find_rival(entrants, bids, issued_bid(at, label), :own_heats) is some(rival) {
+    return :flagged(:issued_twice(label, rival))
+  }
+
+  :labeled(label)
+}
+
 fn choose(display: Display, entrants: [Entrant], bids: Bids, at: Size) -> Outcome {
   entrant = entrants[at]
+  if entrant.issued is some(label) { return keep(display, entrants, bids, at, label) }
   if not entrant.missing.is_empty() { return :flagged(:no_substitute(entrant.missing)) }
 
   // A label that's unique in the whole meet will still do in a final that hasn't been drawn yet.
   for candidate in entrant.candidates {
     if display.fits(candidate.label)
-        and find_rival(entrants, bids, at, candidate, :whole_meet) is none {
+        and find_rival(entrants, bids, candidate_bid(at, candidate), :whole_meet) is none {
       return :labeled(candidate.label)
     }
   }
@@ -66,8 +91,8 @@ fn choose(display: Display, entrants: [Entrant], bids: Bids, at: Size) -> Outcom
   var problem = Problem.nothing_fits
   for candidate in entrant.candidates {
     if not display.fits(candidate.label) { continue }
-    rival =
-      find_rival(entrants, bids, at, candidate, :own_heats) else return :labeled(candidate.label)
+    rival = find_rival(entrants, bids, candidate_bid(at, candidate), :own_heats)
+      else return :labeled(candidate.label)
     if problem is :nothing_fits { problem = :ambiguous(candidate.label, rival) }
   }
 

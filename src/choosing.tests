@@ -52,3 +52,98 @@ test "a letter with no substitute is flagged even if a form avoids it, and rival
   expect choose_labels(board(), [pawel, entrant("1", "NOWAK|A NOWAK*")])
     == [:flagged(:no_substitute(["ł"])), :labeled("A NOWAK")]
 }
+
+fn holding(label: Str, heats: Str, labels: Str) -> Entrant {
+  Entrant { ..entrant(heats, labels), issued: label }
+}
+
+test "an issued label stays, and a late entry makes way for it" {
+  expect choose_labels(board(), [entrant("1", "SMITH|A SMITH*"), holding("SMITH", "1", "SMITH")])
+    == [:labeled("A SMITH"), :labeled("SMITH")]
+
+  expect choose_labels(board(), [entrant("1", "MARTIN"), holding("MARTIN", "1", "MARTIN*")])
+    == [:flagged(:ambiguous("MARTIN", 1)), :labeled("MARTIN")]
+}
+
+test "a person's label settles a letter that has no substitute" {
+  pawel = Entrant { ..holding("NOWAK", "1", "NOWAK"), missing: ["ł"] }
+  expect choose_labels(board(), [pawel]) == [:labeled("NOWAK")]
+}
+
+test "an issued label that breaks a rule is withheld, and not replaced" {
+  expect choose_labels(board(), [holding("KIPCHUMBA", "1", "KIP")])
+    == [:flagged(:issued_misfit("KIPCHUMBA"))]
+
+  expect choose_labels(board(), [holding("LI", "13", "W LI*"), holding("Li", "23", "N LI*")])
+    == [:flagged(:issued_twice("LI", 1)), :flagged(:issued_twice("Li", 0))]
+}
+
+// With so few labels and heats, generated entrants often collide.
+table SmallLabel | text: Str {
+  li             | "LI"
+  small_li       | "Li"
+  wu             | "WU"
+  wei_li         | "W LI"
+  too_long       | "KIPCHUMBA"
+  unshown        | "W.LI"
+}
+
+type SmallHeat = first | second | final
+type FewCuts = Int where 0 <= it <= 2
+type FewCandidates = List<(SmallLabel, FewCuts)> where it.size <= 4
+type FewHeats = List<SmallHeat> where it.size <= 2
+type Status = fresh | unspelled | issued(SmallLabel)
+data Sample { heats: FewHeats, candidates: FewCandidates, status: Status }
+type Samples = List<Sample> where it.size <= 6
+
+fn Sample.entrant(self) -> Entrant {
+  Entrant {
+    heats: Set.of(@heats.map(heat => "{heat}")),
+    missing: if @status is :unspelled { ["ł"] } else { [] },
+    candidates: @candidates.map(((label, cuts)) => Candidate { label: label.text, cuts }),
+    issued: if @status is :issued(label) { label.text } else { none },
+  }
+}
+
+// A slow model, written from the README's rules.
+fn model_label(samples: [Sample], at: Int) -> Text? {
+  own = samples[at]
+  others = samples[..at] + samples[at + 1..]
+  rivals = others.filter(other => other.heats.any(heat => own.heats.has(heat)))
+  if own.status is :issued(label) {
+    return if label.fits() and not rivals.any(rival => rival.holds(label)) {
+      label.text
+    } else {
+      none
+    }
+  }
+
+  if own.status is :unspelled { return none }
+  for among in [others, rivals] {
+    for (label, cuts) in own.candidates {
+      is_taken = among.any(other => {
+        other.holds(label)
+          or other.candidates.any(((theirs, n)) => theirs.is_like(label) and n <= cuts)
+      })
+
+      if label.fits() and not is_taken { return label.text }
+    }
+  }
+
+  none
+}
+
+fn SmallLabel.fits(self) -> Bool { self is not :too_long | :unshown }
+
+fn SmallLabel.is_like(self, other: SmallLabel) -> Bool {
+  @text.upper_ascii() == other.text.upper_ascii()
+}
+
+fn Sample.holds(self, label: SmallLabel) -> Bool { @status is :issued(own) and own.is_like(label) }
+
+test "the labels match a slow model" (samples: Samples) {
+  for at, outcome in choose_labels(board(), samples.map(sample => sample.entrant())) {
+    label: Text? = if outcome is :labeled(text) { text } else { none }
+    expect label == model_label(samples, at)
+  }
+}

@@ -9,7 +9,7 @@ pub data Form { pieces: List<Piece> }
 
 // A name written in one form. `cuts` counts the fields that had letters cut off, so it's 0 for
 // Martin as MARTIN, and 1 for Martinez as MARTIN.
-pub data Candidate { label: Text, cuts: Int }
+pub data Candidate { label: Text, cuts: Size }
 
 pub table FormError | message: Str {
   unmatched_brace   | "has an unmatched brace"

@@ -44,6 +44,9 @@ fn describe(problem: Problem, display: Display, athletes: [Athlete]) -> Text {
     }
     :nothing_fits => "no approved form fits in {display.width.with_noun("character", "characters")}"
     :ambiguous(label, rival) => "{label} could also mean {athletes[rival].id} in the same heat"
+    :issued_misfit(label) => "the issued label {label} doesn't fit this display"
+    :issued_twice(label, rival) =>
+      "{label} was also issued to {athletes[rival].id} in the same heat"
   }
 }
 
