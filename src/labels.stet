@@ -2,28 +2,45 @@
 import csv
 import ./choosing { Entrant, Outcome, Problem }
 import ./displays { Display }
+import ./issued { Issued }
 import ./meet { Athlete, Layout, Meet }
 import ./spelling { Speller }
 
 // One display's outcomes, in the order of the meet's athletes.
 pub data Column { display: Display, outcomes: List<Outcome> }
 
-fn entrant(athlete: Athlete, layout: Layout, speller: Speller) -> Entrant {
+fn entrant(athlete: Athlete, layout: Layout, speller: Speller, record: Issued) -> Entrant {
   spelled = speller.spell_best(athlete.spellings(), layout.display)
   Entrant {
     heats: athlete.heats,
     missing: spelled.missing,
     candidates: layout.forms.filter_map(form => form.apply(spelled.name, athlete.id)),
+    issued: record.get((layout.display.name, athlete.id)),
   }
 }
 
-fn label_display(athletes: [Athlete], layout: Layout, speller: Speller) -> Column {
-  entrants = athletes.map(athlete => entrant(athlete, layout, speller))
+fn label_display(athletes: [Athlete], layout: Layout, speller: Speller, record: Issued) -> Column {
+  entrants = athletes.map(athlete => entrant(athlete, layout, speller, record))
   Column { display: layout.display, outcomes: choosing.choose_labels(layout.display, entrants) }
 }
 
-pub fn label_meet(event: Meet, speller: Speller) -> List<Column> {
-  event.layouts.map(layout => label_display(event.athletes, layout, speller))
+pub fn label_meet(event: Meet, speller: Speller, record: Issued) -> List<Column> {
+  event.layouts.map(layout => label_display(event.athletes, layout, speller, record))
+}
+
+// Returns the labels that the record doesn't have yet.
+pub fn new_rows(athletes: [Athlete], columns: [Column], record: Issued) -> List<issued.Row> {
+  var rows = List<issued.Row>()
+  for column in columns {
+    for at, athlete in athletes {
+      if column.outcomes[at] is :labeled(label)
+          and not record.has((column.display.name, athlete.id)) {
+        rows.push(issued.Row { display: column.display.name, athlete: athlete.id, label })
+      }
+    }
+  }
+
+  rows
 }
 
 pub fn count_flagged(columns: [Column]) -> Int {

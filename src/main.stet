@@ -1,10 +1,12 @@
-// scoreboard-names FOLDER
+// scoreboard-names [--dry-run] FOLDER
 //
 // Reads a meet's CSV files from the folder, and prints each athlete's label for each display.
+// New labels are saved in the folder's issued.csv, so that later runs give the same ones.
 import cli
 import io
 import system
-import ./labels
+import ./issued
+import ./labels { Column }
 import ./meet { Meet, Sheets }
 import ./sheets { Mistake, Sheet }
 import ./spelling { Speller }
@@ -12,6 +14,7 @@ import ./spelling { Speller }
 // Shortens athletes' names to fit each display, and keeps everyone in a heat distinguishable.
 data Options {
   folder: cli.File,  // has entries.csv, heats.csv, displays.csv and substitutes.csv
+  dry_run: Bool,     // print the labels, but don't save them in issued.csv
 }
 
 Options is cli.Cli { folder as "FOLDER" }
@@ -35,11 +38,35 @@ fn read_meet(folder: Path) -> Meet {
   })
 }
 
+fn preview_labels(path: Path, event: Meet, speller: Speller) -> List<Column> {
+  text = io.read_text(path) catch io.Error { reason: :missing, .. } { issued.empty }
+  labels.label_meet(event, speller, issued.read(text, event))
+}
+
+// Runs take turns with the record, so two of them can't issue different labels to one athlete.
+fn issue_labels(path: Path, event: Meet, speller: Speller) -> List<Column> {
+  var columns = List<Column>()
+  io.update(path, saved => {
+    text = (saved else issued.empty.bytes).utf8() else fail io.error(path, :not_utf8)
+    record = issued.read(text, event)
+    columns = labels.label_meet(event, speller, record)
+    issued.with_rows(text, labels.new_rows(event.athletes, columns, record)).into_bytes()
+  })
+
+  columns
+}
+
 // Returns how many cases need a human decision.
 fn run(options: Options) -> Int {
   event = read_meet(options.folder.path())
   speller = Speller(event.athletes.flat_map(athlete => athlete.spellings()), event.substitutes)
-  columns = labels.label_meet(event, speller)
+  path: Path = "{options.folder.path()}/{issued.file}"
+  columns = if options.dry_run {
+    preview_labels(path, event, speller)
+  } else {
+    issue_labels(path, event, speller)
+  }
+
   io.write_stdout(labels.report(event.athletes, columns))
   labels.count_flagged(columns)
 }

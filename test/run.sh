@@ -22,3 +22,9 @@ END
 echo 'ł,l' >> meet/substitutes.csv
 "$PROGRAM" meet > out
 grep -qx 'bib,2,Paweł Nowak,NOWAK,' out
+
+# A label that has been issued outlasts a change to the name.
+printf 'athlete,name,preferred\n1,Zoë [Novak],\n2,Paweł [Nowak],\n' > meet/entries.csv
+"$PROGRAM" meet > out
+grep -qx 'bib,1,Zoë Novak,DVORAK,' out
+printf 'display,athlete,label\nbib,1,DVORAK\nbib,2,NOWAK\n' | diff - meet/issued.csv
