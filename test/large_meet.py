@@ -1,0 +1,79 @@
+#!/usr/bin/env python3
+"""Runs $PROGRAM over three days of a meet with 60,000 athletes, and checks the rules on its output.
+
+A third of them share one marathon, and family names repeat heavily. Each day adds entries, and
+heats that are drawn at random.
+"""
+import csv
+import io
+import os
+import random
+import string
+import subprocess
+import time
+
+FAMILIES = ["Kim", "Li", "Smith", "Nguyễn", "Müller", "Sørensen", "Wałęsa", "Martin", "Martinez"]
+SYLLABLES = "an be ço da él fi gu ha jo ka lö mi na o'r pe ra sø ti vu zy".split()
+CAPITALS = string.ascii_uppercase
+DISPLAYS = {
+    "bib": (8, CAPITALS + " ", "all_names", "{family}|{given:1} {family}|{family:8}"),
+    "board": (12, CAPITALS + string.digits + " .", "all_names", "{name}|{initials}. {family}|{family:6} {id}"),
+    "caption": (24, string.ascii_letters + " '.çÇéÉöÖøØ", "family_name", "{name}|{first:1}. {family}"),
+}
+rng = random.Random(1)
+
+
+def word():
+    return "".join(rng.choices(SYLLABLES, k=rng.randint(2, 5))).capitalize()
+
+
+def write(file, header, rows):
+    with open(f"meet/{file}", "w", encoding="utf-8", newline="") as out:
+        csv.writer(out).writerows([header.split(), *rows])
+
+
+def run():
+    start = time.monotonic()
+    ran = subprocess.run([os.environ["PROGRAM"], "meet"], capture_output=True, encoding="utf-8")
+    print(f"{time.monotonic() - start:.1f} s, {ran.stderr.strip()}")
+    assert ran.returncode == 1, ran.stderr
+    return list(csv.DictReader(io.StringIO(ran.stdout)))
+
+
+def check(rows, entries, heats, issued):
+    assert [(row["display"], row["athlete"]) for row in rows] == [(d, e[0]) for d in DISPLAYS for e in entries]
+    labels = {}
+    for row in rows:
+        width, characters, _, _ = DISPLAYS[row["display"]]
+        who, label = (row["display"], row["athlete"]), row["label"]
+        assert bool(label) != bool(row["problem"]), row
+        assert len(label) <= width and set(label) <= set(characters), row
+        assert ("ł" in row["name"]) == ("no approved substitute for ł" in row["problem"]), row
+        if label:
+            labels[who] = label
+            assert issued.setdefault(who, label) == label, row
+        elif who in issued:
+            assert row["problem"].startswith(f"{issued[who]} was also issued"), row
+
+    for display in DISPLAYS:
+        shown = [(heat, labels[display, who].casefold()) for heat, who in heats if (display, who) in labels]
+        assert len(shown) == len(set(shown)), display
+    assert len(labels) > 0.8 * len(rows)
+
+
+os.mkdir("meet")
+write("displays.csv", "display width characters capitals forms", [[name, *rest] for name, rest in DISPLAYS.items()])
+write("substitutes.csv", "letter substitute", [["ø", "o"], ["'", ""]])
+entries, heats, issued = [], [], {}
+for day, size in enumerate([58_000, 59_000, 60_000]):
+    for number in range(len(entries), size):
+        family = rng.choice(FAMILIES) if rng.random() < 0.25 else word()
+        entries.append([str(number), f"{word()} [{family}]", ""])
+        heats.append(["Marathon" if number % 3 == 0 else f"Heat {number // 12}", str(number)])
+    heats += [[f"Final {day}.{at // 8}", entry[0]] for at, entry in enumerate(rng.sample(entries, 8_000))]
+    write("entries.csv", "athlete name preferred", entries)
+    write("heats.csv", "heat athlete", heats)
+    check(run(), entries, heats, issued)
+
+with open("meet/issued.csv", encoding="utf-8", newline="") as record:
+    assert {(row["display"], row["athlete"]): row["label"] for row in csv.DictReader(record)} == issued
