@@ -2,6 +2,8 @@
 //
 // Nobody gets a label that could just as well mean a rival. So if John and Jane Smith share a heat,
 // neither is J SMITH or SMITH, and the order of the entries makes no difference.
+part choosing_rules
+
 import unicode
 import ./displays { Display }
 import ./forms { Candidate }
@@ -24,12 +26,16 @@ pub type Problem =
 
 pub type Outcome = labeled(Text) | flagged(Problem)
 
-// Labels that differ only in their capitals count as the same.
-fn key(label: Str) -> Text { unicode.name_key(label) }
+pub fn Outcome.label(self) -> Text? {
+  if self is :labeled(text) { text } else { none }
+}
+
+// Labels that differ only in their capitals count as the same. They have already been tidied.
+fn key(label: Str) -> List<Char> { label.char_list().map(c => unicode.fold_char(c)) }
 
 // Says that a label could mean an entrant. The bid with the fewest cuts has the best right to it,
 // so Martin is MARTIN even beside a Martinez.
-data Bid { key: Text, entrant: Size, cuts: Int }
+data Bid { key: List<Char>, entrant: Size, cuts: Int }
 
 fn candidate_bid(entrant: Size, candidate: Candidate) -> Bid {
   Bid { key: key(candidate.label), entrant, cuts: candidate.cuts }
@@ -38,14 +44,19 @@ fn candidate_bid(entrant: Size, candidate: Candidate) -> Bid {
 // An issued label has a better right than any candidate.
 fn issued_bid(entrant: Size, label: Str) -> Bid { Bid { key: key(label), entrant, cuts: -1 } }
 
-type Bids = Map<Text, List<Bid>>
+type Bids = Map<List<Char>, List<Bid>>
 
 fn collect_bids(entrants: [Entrant]) -> Bids {
+  claim is_index(result, entrants)
+
   var bids = List<Bid>()
   for at, entrant in entrants {
-    if entrant.issued is some(label) { bids.push(issued_bid(at, label)) }
+    invariant every bid: Bid {
+      bids.has(bid) == (bid.entrant < at and is_made(bid, entrants))
+    }
 
-    for candidate in entrant.candidates { bids.push(candidate_bid(at, candidate)) }
+    if entrant.issued is some(label) { bids.push(issued_bid(at, label)) }
+    bids.append(entrant.candidates.map(candidate => candidate_bid(at, candidate)))
   }
 
   bids.group_by(bid => bid.key)
@@ -55,6 +66,9 @@ type Among = whole_meet | own_heats
 
 // Finds someone else with at least as good a right to the label.
 fn find_rival(entrants: [Entrant], bids: Bids, own: Bid, among: Among) -> Size? {
+  proved require own.entrant < entrants.size and is_index(bids, entrants)
+  claim (result is not none) == is_contested(own, entrants, among)
+
   for bid in try bids.get(own.key) {
     if bid.entrant == own.entrant or bid.cuts > own.cuts { continue }
     if among == :whole_meet or entrants[own.entrant].heats.has_any(entrants[bid.entrant].heats) {
@@ -67,6 +81,11 @@ fn find_rival(entrants: [Entrant], bids: Bids, own: Bid, among: Among) -> Size? 
 
 // An issued label is never replaced. If it can't be used, it's withheld until a person changes it.
 fn keep(display: Display, entrants: [Entrant], bids: Bids, at: Size, label: Str) -> Outcome {
+  proved require at < entrants.size and is_index(bids, entrants)
+  claim if result is :labeled(kept) { kept == label }
+  claim (result is :labeled(_))
+    == is_usable(display, entrants, label, issued_bid(at, label), :own_heats)
+
   if not display.fits(label) { return :flagged(:issued_misfit(label)) }
   if find_rival(entrants, bids, issued_bid(at, label), :own_heats) is some(rival) {
     return :flagged(:issued_twice(label, rival))
@@ -75,34 +94,67 @@ fn keep(display: Display, entrants: [Entrant], bids: Bids, at: Size, label: Str)
   :labeled(label)
 }
 
+fn first_usable(
+  display: Display,
+  entrants: [Entrant],
+  bids: Bids,
+  at: Size,
+  among: Among,
+) -> Candidate? {
+  proved require at < entrants.size and is_index(bids, entrants)
+  claim result == first_choice(display, entrants, at, among)
+
+  entrants[at].candidates.first_where(candidate => {
+    display.fits(candidate.label)
+      and find_rival(entrants, bids, candidate_bid(at, candidate), among) is none
+  })
+}
+
+// Says why an entrant has no usable candidate.
+fn explain(display: Display, entrants: [Entrant], bids: Bids, at: Size) -> Problem {
+  proved require at < entrants.size and is_index(bids, entrants)
+
+  wanted = entrants[at].candidates.first_where(candidate => display.fits(candidate.label))
+    else return :nothing_fits
+  rival = find_rival(entrants, bids, candidate_bid(at, wanted), :own_heats)
+    else panic("a candidate that fits and has no rival is usable")
+  :ambiguous(wanted.label, rival)
+}
+
 fn choose(display: Display, entrants: [Entrant], bids: Bids, at: Size) -> Outcome {
+  proved require at < entrants.size and is_index(bids, entrants)
+  claim result.label() == right_label(display, entrants, at)
+  claim flags_missing_letters(entrants[at], result)
+
   entrant = entrants[at]
   if entrant.issued is some(label) { return keep(display, entrants, bids, at, label) }
   if not entrant.missing.is_empty() { return :flagged(:no_substitute(entrant.missing)) }
 
   // A label that's unique in the whole meet will still do in a final that hasn't been drawn yet.
-  for candidate in entrant.candidates {
-    if display.fits(candidate.label)
-        and find_rival(entrants, bids, candidate_bid(at, candidate), :whole_meet) is none {
-      return :labeled(candidate.label)
-    }
-  }
-
-  var problem = Problem.nothing_fits
-  for candidate in entrant.candidates {
-    if not display.fits(candidate.label) { continue }
-    rival = find_rival(entrants, bids, candidate_bid(at, candidate), :own_heats)
-      else return :labeled(candidate.label)
-    if problem is :nothing_fits { problem = :ambiguous(candidate.label, rival) }
-  }
-
-  :flagged(problem)
+  chosen = first_usable(display, entrants, bids, at, :whole_meet)
+    else first_usable(display, entrants, bids, at, :own_heats)
+  if chosen is some(candidate) { return :labeled(candidate.label) }
+  :flagged(explain(display, entrants, bids, at))
 }
 
 // Returns an outcome for each entrant, in the same order.
 pub fn choose_labels(display: Display, entrants: [Entrant]) -> List<Outcome> {
+  claim result.size == entrants.size
+  claim every at, outcome in result { outcome.label() == right_label(display, entrants, at) }
+  claim every at, outcome in result { flags_missing_letters(entrants[at], outcome) }
+
   bids = collect_bids(entrants)
   var outcomes = List<Outcome>()
-  for at in 0..entrants.size { outcomes.push(choose(display, entrants, bids, at)) }
+  for at in 0..entrants.size {
+    invariant outcomes.size == at
+    invariant every done, outcome in outcomes {
+      outcome.label() == right_label(display, entrants, done)
+    }
+
+    invariant every done, outcome in outcomes { flags_missing_letters(entrants[done], outcome) }
+
+    outcomes.push(choose(display, entrants, bids, at))
+  }
+
   outcomes
 }
