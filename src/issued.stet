@@ -39,6 +39,8 @@ pub fn read(text: Str, event: Meet) -> Issued {
 
 // Adds rows to a record that `read` has accepted, in its own order of columns.
 pub fn with_rows(text: Str, rows: [Row]) -> Text {
+  claim result.starts_with(text)
+
   if rows.is_empty() { return text }
 
   header = csv.named_reader(text, ',').names catch _ { panic("the record has been read") }

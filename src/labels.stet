@@ -1,6 +1,6 @@
 // Works out a whole meet's labels, and writes them as CSV.
 import csv
-import ./choosing { Entrant, Outcome, Problem }
+import ./choosing { Entrant, Outcome, Problem, are_alike, share_a_heat }
 import ./displays { Display }
 import ./issued { Issued }
 import ./meet { Athlete, Layout, Meet }
@@ -9,7 +9,33 @@ import ./spelling { Speller }
 // One display's outcomes, in the order of the meet's athletes.
 pub data Column { display: Display, outcomes: List<Outcome> }
 
+spec fn tells_rivals_apart(column: Column, athletes: [Athlete]) -> Bool {
+  column.outcomes.size == athletes.size and every a in 0..athletes.size, b in 0..athletes.size {
+    if a != b and share_a_heat(athletes[a].heats, athletes[b].heats) {
+      not are_alike(column.outcomes[a].label(), column.outcomes[b].label())
+    }
+  }
+}
+
+spec fn always_fits(column: Column) -> Bool {
+  every outcome in column.outcomes {
+    if outcome is :labeled(label) { column.display.fits(label) }
+  }
+}
+
+spec fn keeps_issued_labels(column: Column, athletes: [Athlete], record: Issued) -> Bool {
+  column.outcomes.size == athletes.size and every at, athlete in athletes {
+    if column.outcomes[at] is :labeled(label)
+        and record.get((column.display.name, athlete.id)) is some(earlier) {
+      label == earlier
+    }
+  }
+}
+
 fn entrant(athlete: Athlete, layout: Layout, speller: Speller, record: Issued) -> Entrant {
+  claim identical(result.heats, athlete.heats)
+  claim result.issued == record.get((layout.display.name, athlete.id))
+
   spelled = speller.spell_best(athlete.spellings(), layout.display)
   Entrant {
     heats: athlete.heats,
@@ -20,16 +46,64 @@ fn entrant(athlete: Athlete, layout: Layout, speller: Speller, record: Issued) -
 }
 
 fn label_display(athletes: [Athlete], layout: Layout, speller: Speller, record: Issued) -> Column {
+  claim identical(result.display, layout.display)
+  claim tells_rivals_apart(result, athletes), always_fits(result)
+  claim keeps_issued_labels(result, athletes, record)
+
+  display = layout.display
   entrants = athletes.map(athlete => entrant(athlete, layout, speller, record))
-  Column { display: layout.display, outcomes: choosing.choose_labels(layout.display, entrants) }
+  outcomes = choosing.choose_labels(display, entrants)
+  prove every a in 0..athletes.size, b in 0..athletes.size {
+    if a != b and share_a_heat(athletes[a].heats, athletes[b].heats) {
+      not are_alike(outcomes[a].label(), outcomes[b].label())
+    }
+  } by {
+    choosing.rivals_differ(display, entrants, a, b)
+  }
+
+  prove every at in 0..athletes.size {
+    if outcomes[at] is :labeled(label) {
+      display.fits(label) and if entrants[at].issued is some(earlier) { label == earlier }
+    }
+  } by {
+    choosing.label_is_approved(display, entrants, at)
+  }
+
+  Column { display, outcomes }
 }
 
 pub fn label_meet(event: Meet, speller: Speller, record: Issued) -> List<Column> {
+  // Every athlete has an outcome on every display.
+  claim result.size == event.layouts.size
+  claim every at, column in result {
+    identical(column.display, event.layouts[at].display)
+      and column.outcomes.size == event.athletes.size
+  }
+
+  // Two athletes who share a heat never get the same label.
+  claim every column in result { tells_rivals_apart(column, event.athletes) }
+
+  // A label always fits.
+  claim every column in result { always_fits(column) }
+
+  // An athlete who has been issued a label never gets another.
+  claim every column in result { keeps_issued_labels(column, event.athletes, record) }
+
   event.layouts.map(layout => label_display(event.athletes, layout, speller, record))
 }
 
 // Returns the labels that the record doesn't have yet.
 pub fn new_rows(athletes: [Athlete], columns: [Column], record: Issued) -> List<issued.Row> {
+  // No label is left out of the record.
+  claim every column in columns {
+    every at, athlete in athletes {
+      if column.outcomes.get(at) is some(:labeled(label))
+          and not record.has((column.display.name, athlete.id)) {
+        result.has(issued.Row { display: column.display.name, athlete: athlete.id, label })
+      }
+    }
+  }
+
   var rows = List<issued.Row>()
   for column in columns {
     for at, athlete in athletes {

@@ -58,6 +58,10 @@ fn issue_labels(path: Path, event: Meet, speller: Speller) -> List<Column> {
 
 // Returns how many cases need a human decision.
 fn run(options: Options) -> Int {
+  // No label is printed until it has been saved, except in a dry run, which saves nothing.
+  claim before io.write_stdout(_) { options.dry_run or io.update returned _ }
+  claim if options.dry_run { io.update never called }
+
   event = read_meet(options.folder.path())
   speller = Speller(event.athletes.flat_map(athlete => athlete.spellings()), event.substitutes)
   path: Path = "{options.folder.path()}/{issued.file}"

@@ -61,6 +61,12 @@ fn Speller.decompose(self, letter: Str, in_capitals: Bool, display: Display) -> 
 }
 
 fn Speller.spell_letter(self, letter: Str, in_capitals: Bool, display: Display) -> Letter {
+  // A letter is flagged as it is, or becomes something that's visible. Only punctuation may not be.
+  claim match result {
+    :missing(flagged) => flagged == letter
+    :kept(text) | :replaced(text) => not text.is_blank() or substitutes.is_punctuation(letter)
+  }
+
   found = @look_up(letter, in_capitals, display) else @decompose(letter, in_capitals, display)
   text = found else return :missing(letter)
   if deletes(text, letter) { return :missing(letter) }
@@ -68,6 +74,8 @@ fn Speller.spell_letter(self, letter: Str, in_capitals: Bool, display: Display) 
 }
 
 fn Speller.spell_part(self, part: Str, in_capitals: Bool, display: Display) -> List<Letter> {
+  claim result.size == letters_of(part).size
+
   letters_of(part).map(letter => @spell_letter(letter, in_capitals, display))
 }
 
