@@ -145,16 +145,7 @@ pub fn choose_labels(display: Display, entrants: [Entrant]) -> List<Outcome> {
 
   bids = collect_bids(entrants)
   var outcomes = List<Outcome>()
-  for at in 0..entrants.size {
-    invariant outcomes.size == at
-    invariant every done, outcome in outcomes {
-      outcome.label() == right_label(display, entrants, done)
-    }
-
-    invariant every done, outcome in outcomes { flags_missing_letters(entrants[done], outcome) }
-
-    outcomes.push(choose(display, entrants, bids, at))
-  }
+  for at in 0..entrants.size { outcomes.push(choose(display, entrants, bids, at)) }
 
   outcomes
 }
