@@ -10,7 +10,7 @@ pub const file = "issued.csv"
 pub const empty = "display,athlete,label\n"
 
 pub data Row { display: Text, athlete: Text, label: Text }
-Row is csv.Csv
+Row is csv.Csv { is_saved = true }
 
 // Labels, by the display's name and the athlete's id.
 pub type Issued = Map<(Text, Text), Text>

@@ -208,3 +208,33 @@ test "two runs at once act as if one ran after the other" with scenarios {
     check_concurrent("meet", second)
   })
 }
+
+test "a label with a comma or a quote reads back from the record" with scenarios {
+  with_example(() => {
+    add_rows("displays.csv", `tv,30,"A-Z,"" ",all_names,"""{family}"", {given}"`)
+    first = run_command("meet")
+    expect first.stdout.contains(`tv,106,John Smith,"""SMITH"", JOHN",`)
+    expect run_command("meet") == first
+  })
+}
+
+type MeetFile = entries | heats | displays | substitutes | issued
+
+test "a damaged file gives an error or a report, and the next run agrees" (
+  file: MeetFile,
+  position: u16,
+  replacement: Char?,
+) with scenarios {
+  with_example(() => {
+    _ = run_command("meet")
+    path = "meet/{file}.csv"
+    var chars = (read_file(path) else panic("the file is there")).char_list()
+    at = Int(position) % chars.size
+    if replacement is some(c) { chars[at] = c } else { chars.truncate(at) }
+    write_file(path, chars.map(c => "{c}").join(""))
+
+    ran = run_command("meet")
+    expect ran.exit_code <= 2 and ran.stdout.is_empty() == (ran.exit_code == 2)
+    expect run_command("meet") == ran
+  })
+}

@@ -87,3 +87,13 @@ test "the spelling that needs the fewest changes is used, or the first of those"
   expect whole("[Müller-Day]|[Mueller-Day]", "A-Z ") == "MUELLER DAY"
   expect whole("[Łuk]|[Éléú]") == "ELEU"
 }
+
+test "any name is spelled in the display's characters, or flagged" (given: Text, family: Text) {
+  name = Name.read("{given} [a{family}]") catch _ { return }
+  spelling = spelled("{name.before} [{name.family}]".replace("|", "/"))
+  is_shown = spelling.name.whole().chars.all(c => c is 'A'..='Z' | ' ' | '-' | '\'')
+  expect is_shown == spelling.missing.is_empty()
+  expect letter_count(spelling.name.whole()) >= letter_count(name.whole())
+}
+
+fn letter_count(text: Str) -> Int { text.char_list().count(c => unicode.is_letter(c)) }
