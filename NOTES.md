@@ -21,3 +21,26 @@
 5. A name is only shortened in ways that the organizers approved, tried in their order.
 6. Nobody is left out: on each display, every athlete has a label or a reason why a person must
    decide.
+
+## Other rules that a user would notice
+
+- Labels that differ only in capitals count as the same. Labels that differ in an accent or in
+  punctuation don't.
+- Heats whose names differ only in capitals or spacing are one heat. So name the event too, as in
+  "100 m heat 1". Athletes' ids and displays' names have to match exactly, apart from spacing.
+- An athlete who's in no heat still gets labels.
+- An athlete with a preferred spelling never falls back to the name as it was entered.
+- A letter with no substitute is flagged even if a form would have cut it off, unless the athlete
+  already has an issued label on that display.
+- Only Latin, Greek and Cyrillic accents are dropped by decomposing. Other marks, such as Thai vowels,
+  need a row in the table.
+- The table may turn punctuation or a space into nothing, but a row that does so to a letter is
+  refused. A letter may have several rows, and the first that the display can show is used.
+- Capitals follow Unicode's default rules, so `ß` becomes `SS`, and a Turkish `i` becomes `I`.
+- A form that needs a given name is skipped for an athlete who has none. A cut leaves no space or
+  hyphen at its end.
+- Width counts Unicode characters, after each letter is composed with its accents where it can be.
+- An issued label stays even if the name is corrected. Delete its line to have it chosen again.
+- A line of issued.csv for an unknown athlete or display stops the run. So take an athlete who
+  withdraws out of the heats, and leave the entry.
+- The output's cells are exact, for the displays' software. They aren't escaped for a spreadsheet.
