@@ -72,12 +72,13 @@ Given what was read from the files, for every meet:
 - An athlete with a label in the record never gets a different one. Every new label is among the rows
   to be added to the record, and adding rows leaves the earlier text as it was.
 - Given the ways that the forms write each name, the label is exactly the one that steps 1 and 3 give,
-  so nobody is flagged who could have had one. Applying the forms is only tested.
+  and is blank only where the steps say so. Applying the forms, and ignoring capitals, are only tested.
 - Each letter is either marked as having no substitute, or becomes something that isn't blank. Only
   punctuation can become a space or nothing. An athlete with no issued label whose spelling lists such
   letters is flagged with them. Putting the letters back together, and listing those, is only tested.
 - Labels are printed only after the record has been saved, except in a dry run, which doesn't save it.
 
 Reading and writing the CSV, which substitute a letter gets, and Python's decompositions are only
-tested. So are crashes while saving, and two runs at once. That Python gives an answer for each letter
-is checked on every run. A test meet of 60,000 athletes and three displays takes about two seconds.
+tested. So is that the next run reads back the labels that were saved, even after a crash or with two
+runs at once. That Python gives an answer for each letter is checked on every run. A test meet of
+60,000 athletes and three displays takes about two seconds.
