@@ -26,8 +26,10 @@
 
 - Labels that differ only in capitals count as the same. Labels that differ in an accent or in
   punctuation don't.
-- Heats whose names differ only in capitals or spacing are one heat. So name the event too, as in
-  "100 m heat 1". Athletes' ids and displays' names have to match exactly, apart from spacing.
+- Heats whose names differ only in capitals, spacing or invisible characters are one heat, even
+  "Heat 1 1" and "Heat 11". So name the event too, as in "100 m heat 1".
+- Athletes' ids and displays' names have to match exactly, apart from spaces at their ends and
+  repeated spaces. One that doesn't match stops the run.
 - An athlete who's in no heat still gets labels.
 - An athlete with a preferred spelling never falls back to the name as it was entered.
 - A letter with no substitute is flagged even if a form would have cut it off, unless the athlete

@@ -159,6 +159,13 @@ test "a final that joins two athletes with one label withholds it from both" wit
   })
 }
 
+test "a slip in a heat's spacing doesn't give two rivals one label" with scenarios {
+  with_example(() => {
+    write_file("meet/heats.csv", "heat,athlete\n100 m heat 1,106\n100m heat 1,107\n")
+    expect run_command("meet").stdout == example_report
+  })
+}
+
 test "a record that was edited in a spreadsheet keeps its layout" with scenarios {
   with_example(() => {
     edited = "\u{feff}athlete,label,by,display\r\n106,JO SMITH,Referee,bib"

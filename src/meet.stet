@@ -56,10 +56,18 @@ fn alternatives(cell: Str) -> List<Str> { cell.split('|').filter(part => not par
 data HeatRow { heat: Text, athlete: Text }
 HeatRow is csv.Csv
 
+fn is_spacing(c: Char) -> Bool { c.is_space() or unicode.is_default_ignorable(c) }
+
+// A slip in a heat's capitals or spacing mustn't split it in two.
+fn heat_key(heat: Str) -> Text {
+  var unspaced = ""
+  for c in heat.char_list().filter(c => not is_spacing(c)) { unspaced.push_char(c) }
+  unicode.nfc(names.caseless(unicode.nfd(unspaced)))
+}
+
 fn add_heats(sheet: Sheet, edit athletes: Map<Text, Athlete>) {
   sheet.each_row<HeatRow>(row => {
-    // A slip in a heat's capitals mustn't split it in two.
-    heat = unicode.name_key(identifier("heat", row.heat))
+    heat = heat_key(identifier("heat", row.heat))
     id = identifier("athlete", row.athlete)
     edit athlete = athletes.get(id) else fail BadRow { message: "athlete {id} isn't entered" }
     athlete.heats.add(heat)

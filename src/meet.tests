@@ -39,6 +39,21 @@ test "a heat is the same heat whatever its capitals and spacing" {
   expect Meet.read(with_row("heats", "Heat 1,1")).athletes[0].heats.size == 2
 }
 
+test "a space may be left out of a heat's name, or be one that can't be seen" {
+  heat = each("100m heat 1", "100 M HEAT1", "100\u{a0}m  heat 1", "100\u{200b}m heat\u{2009}1")
+  expect heat_key(heat) == heat_key("100 m heat 1")
+  expect heat_key(heat) != heat_key(each("100 m heat 2", "100 m heat 1.", "200 m heat 1"))
+}
+
+test "every letter of a heat's name may be in either case" {
+  expect heat_key("Großes Finale") == heat_key("GROSSES FINALE")
+  for code in 0x41..0x2000 {
+    letter = "{Char.of(u32(code)) else panic("it's a character")}"
+    expect heat_key(unicode.upper(letter)) == heat_key(letter)
+    expect heat_key(unicode.lower(letter)) == heat_key(letter)
+  }
+}
+
 test "a spreadsheet's export is read, with its own order of columns and its blank rows" {
   text = "\u{feff}name,team,preferred,athlete\r\nFemke [Bol],\"a\nb\",,1\r\n,,,\r\n"
   plain = with_row("", "")

@@ -14,6 +14,9 @@ pub table NameError | message: Str {
 // Gives text one encoding for each accented letter, and single spaces between its words.
 pub fn tidy(text: Str) -> Text { unicode.nfc(unicode.words(text).join(" ")) }
 
+// Gives the same text whatever the capitals. Folding alone would keep ı apart from its capital, I.
+pub fn caseless(text: Str) -> Text { unicode.fold_full(unicode.upper(text)) }
+
 pub fn Name.read(marked: Str) -> Name {
   text = tidy(marked)
   if text.count("[") != 1 or text.count("]") != 1 { fail NameError.not_marked }
