@@ -22,10 +22,17 @@ pub fn Athlete.spellings(self) -> List<Name> {
 }
 
 pub fn Meet.read(files: Sheets) -> Meet {
-  var athletes = read_entries(files.entries)
-  add_heats(files.heats, edit athletes)
+  // Everyone who was entered is there, in just the heats that heats.csv puts them in.
+  claim if succeeds {
+    read_entries(files.entries) returns entered
+      and read_heats(files.heats, entered) returns rows
+      and result.athletes.size == entered.size
+      and every at, athlete in result.athletes { is_placed(athlete, entered.values()[at], rows) }
+  }
+
+  entered = read_entries(files.entries)
   Meet {
-    athletes: athletes.values(),
+    athletes: with_heats(entered.values(), read_heats(files.heats, entered)),
     layouts: read_layouts(files.displays),
     substitutes: read_substitutes(files.substitutes),
   }
@@ -56,21 +63,50 @@ fn alternatives(cell: Str) -> List<Str> { cell.split('|').filter(part => not par
 data HeatRow { heat: Text, athlete: Text }
 HeatRow is csv.Csv
 
-fn is_spacing(c: Char) -> Bool { c.is_space() or unicode.is_default_ignorable(c) }
+fn read_heats(sheet: Sheet, entered: Map<Text, Athlete>) -> List<HeatRow> {
+  var rows = List<HeatRow>()
+  sheet.each_row<HeatRow>(row => {
+    heat = identifier("heat", row.heat)
+    id = identifier("athlete", row.athlete)
+    if not entered.has(id) { fail BadRow { message: "athlete {id} isn't entered" } }
+    rows.push(HeatRow { heat, athlete: id })
+  })
 
-// A slip in a heat's capitals or spacing mustn't split it in two.
-fn heat_key(heat: Str) -> Text {
-  var unspaced = ""
-  for c in heat.char_list().filter(c => not is_spacing(c)) { unspaced.push_char(c) }
-  unicode.nfc(names.caseless(unicode.nfd(unspaced)))
+  rows
 }
 
-fn add_heats(sheet: Sheet, edit athletes: Map<Text, Athlete>) {
-  sheet.each_row<HeatRow>(row => {
-    heat = heat_key(identifier("heat", row.heat))
-    id = identifier("athlete", row.athlete)
-    edit athlete = athletes.get(id) else fail BadRow { message: "athlete {id} isn't entered" }
-    athlete.heats.add(heat)
+// A slip in a heat's capitals or spacing mustn't split it in two.
+fn heat_key(heat: Str) -> Text { visible_key(heat.char_list().filter(c => not c.is_space())) }
+
+fn visible_key(chars: [Char]) -> Text {
+  var visible = ""
+  for c in chars {
+    if not unicode.is_default_ignorable(c) { visible.push_char(c) }
+  }
+
+  unicode.nfc(names.caseless(unicode.nfd(visible)))
+}
+
+pub proof fn spacing_splits_no_heat(a: Str, b: Str) {
+  require a.char_list().filter(c => not c.is_space()) == b.char_list().filter(c => not c.is_space())
+  claim heat_key(a) == heat_key(b)
+}
+
+spec fn is_placed(athlete: Athlete, entry: Athlete, rows: [HeatRow]) -> Bool {
+  identical(athlete, Athlete { ..entry, heats: athlete.heats }) and every heat: Text {
+    athlete.heats.has(heat)
+      == any row in rows { row.athlete == athlete.id and heat_key(row.heat) == heat }
+  }
+}
+
+fn with_heats(entries: [Athlete], rows: [HeatRow]) -> List<Athlete> {
+  claim result.size == entries.size
+  claim every at, athlete in result { is_placed(athlete, entries[at], rows) }
+
+  by_athlete = rows.group_by(row => copy row.athlete)
+  entries.map(entry => {
+    own = by_athlete.get(entry.id) else []
+    Athlete { ..entry, heats: Set.of(own.map(row => heat_key(row.heat))) }
   })
 }
 

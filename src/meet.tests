@@ -54,6 +54,36 @@ test "every letter of a heat's name may be in either case" {
   }
 }
 
+table HeatName | cell: Str      | heat: Int {
+  plain        | "100 m heat 1" | 1
+  unspaced     | "100m heat 1"  | 1
+  shouted      | " 100 M HEAT1" | 1
+  second       | "100 m heat 2" | 2
+  final        | "Final"        | 3
+  quoted       | `"final "`     | 3
+}
+
+table Runner | cell: Str | at: Int {
+  femke      | "1"       | 0
+  spaced     | " 1 "     | 0
+  gina       | "11"      | 1
+}
+
+test "two athletes share a heat just if two rows of the file say so" (
+  rows: List<(HeatName, Runner)>,
+) {
+  lines = rows.map(((name, runner)) => "{runner.cell},,{name.cell}\n")
+  heats = Sheet { file: "heats", text: "athlete,lane,heat\n" + lines.join("") }
+  athletes = Meet.read(Sheets { ..with_row("entries", "11,Gina [Day],"), heats }).athletes
+
+  heats_of = [0, 1].map(at => {
+    Set.of(rows.filter(row => row.1.at == at).map(row => row.0.heat))
+  })
+
+  expect athletes.map(athlete => athlete.heats.size) == heats_of.map(own => own.size)
+  expect athletes[0].heats.has_any(athletes[1].heats) == heats_of[0].has_any(heats_of[1])
+}
+
 test "a spreadsheet's export is read, with its own order of columns and its blank rows" {
   text = "\u{feff}name,team,preferred,athlete\r\nFemke [Bol],\"a\nb\",,1\r\n,,,\r\n"
   plain = with_row("", "")
