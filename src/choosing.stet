@@ -4,9 +4,9 @@
 // neither is J SMITH or SMITH, and the order of the entries makes no difference.
 part choosing_rules
 
-import unicode
 import ./displays { Display }
 import ./forms { Candidate }
+import ./names { caseless, folded }
 
 // An athlete as one display sees them. `candidates` are in the order of the approved forms.
 pub data Entrant {
@@ -30,21 +30,19 @@ pub fn Outcome.label(self) -> Text? {
   if self is :labeled(text) { text } else { none }
 }
 
-// Labels that differ only in their capitals count as the same. They have already been tidied.
-fn key(label: Str) -> List<Char> { label.char_list().map(c => unicode.fold_char(c)) }
-
 // Says that a label could mean an entrant. The bid with the fewest cuts has the best right to it,
 // so Martin is MARTIN even beside a Martinez.
-data Bid { key: List<Char>, entrant: Size, cuts: Int }
+data Bid { label: Text, entrant: Size, cuts: Int }
 
 fn candidate_bid(entrant: Size, candidate: Candidate) -> Bid {
-  Bid { key: key(candidate.label), entrant, cuts: candidate.cuts }
+  Bid { label: candidate.label, entrant, cuts: candidate.cuts }
 }
 
 // An issued label has a better right than any candidate.
-fn issued_bid(entrant: Size, label: Str) -> Bid { Bid { key: key(label), entrant, cuts: -1 } }
+fn issued_bid(entrant: Size, label: Str) -> Bid { Bid { label, entrant, cuts: -1 } }
 
-type Bids = Map<List<Char>, List<Bid>>
+// Labels that differ only in their capitals are in one group. They have already been tidied.
+type Bids = Map<Text, List<Bid>>
 
 fn collect_bids(entrants: [Entrant]) -> Bids {
   claim is_index(result, entrants)
@@ -59,7 +57,7 @@ fn collect_bids(entrants: [Entrant]) -> Bids {
     bids.append(entrant.candidates.map(candidate => candidate_bid(at, candidate)))
   }
 
-  bids.group_by(bid => bid.key)
+  bids.group_by(bid => caseless(bid.label))
 }
 
 type Among = whole_meet | own_heats
@@ -69,7 +67,7 @@ fn find_rival(entrants: [Entrant], bids: Bids, own: Bid, among: Among) -> Size? 
   proved require own.entrant < entrants.size and is_index(bids, entrants)
   claim (result is not none) == is_contested(own, entrants, among)
 
-  for bid in try bids.get(own.key) {
+  for bid in try bids.get(caseless(own.label)) {
     if bid.entrant == own.entrant or bid.cuts > own.cuts { continue }
     if among == :whole_meet or entrants[own.entrant].heats.has_any(entrants[bid.entrant].heats) {
       return bid.entrant

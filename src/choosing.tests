@@ -28,6 +28,16 @@ test "both rivals move on from a label that could mean either" {
     == [:labeled("A SMITH"), :labeled("J SMITH")]
 }
 
+test "labels that differ only in capitals are the same, even where a capital is two letters" {
+  display = Display { ..board(), characters: displays.read_characters("A-Za-zßıİéÉ") }
+  (one, other) = each(("Weiß", "WEISS"), ("Kır", "KIR"), ("René", "RENÉ"))
+  expect choose_labels(display, [entrant("1", one), entrant("1", other)])
+    == [:flagged(:ambiguous(one, 1)), :flagged(:ambiguous(other, 0))]
+
+  expect choose_labels(display, [entrant("1", "René"), entrant("1", "Rene")])
+    == [:labeled("René"), :labeled("Rene")]
+}
+
 test "rivals whom no form tells apart are both flagged" {
   smith = entrant("12", "J SMITH*|SMITH")
   expect choose_labels(board(), [smith, Entrant { ..smith, heats: Set.of(["2", "3"]) }])

@@ -13,7 +13,7 @@ spec fn is_made(bid: Bid, entrants: [Entrant]) -> Bool {
 }
 
 spec fn is_listed(bid: Bid, bids: Bids) -> Bool {
-  bids.get(bid.key) is some(group) and group.has(bid)
+  any label_key, group in bids { label_key == folded(bid.label) and group.has(bid) }
 }
 
 // The index has every bid that's made, and no other.
@@ -22,7 +22,7 @@ spec fn is_index(bids: Bids, entrants: [Entrant]) -> Bool {
     if is_made(bid, entrants) { is_listed(bid, bids) }
   })
     and every label_key, group in bids {
-      every bid in group { bid.key == label_key and is_made(bid, entrants) }
+      every bid in group { label_key == folded(bid.label) and is_made(bid, entrants) }
     }
 }
 
@@ -30,7 +30,7 @@ spec fn challenges(other: Bid, own: Bid, entrants: [Entrant], among: Among) -> B
   is_made(other, entrants)
     and own.entrant < entrants.size
     and other.entrant != own.entrant
-    and other.key == own.key
+    and folded(other.label) == folded(own.label)
     and other.cuts <= own.cuts
     and (among == :whole_meet
       or share_a_heat(entrants[own.entrant].heats, entrants[other.entrant].heats))
@@ -106,14 +106,14 @@ proof fn label_was_won(display: Display, entrants: [Entrant], at: Size) {
   claim if right_label(display, entrants, at) is some(label) {
     winning_bid(display, entrants, at) is some(bid)
       and bid.entrant == at
-      and bid.key == key(label)
+      and bid.label == label
       and is_made(bid, entrants)
       and not is_contested(bid, entrants, :own_heats)
   }
 }
 
 pub spec fn are_alike(first: Text?, second: Text?) -> Bool {
-  first is some(one) and second is some(other) and key(one) == key(other)
+  first is some(one) and second is some(other) and folded(one) == folded(other)
 }
 
 pub proof fn rivals_differ(display: Display, entrants: [Entrant], a: Size, b: Size) {

@@ -15,7 +15,16 @@ pub table NameError | message: Str {
 pub fn tidy(text: Str) -> Text { unicode.nfc(unicode.words(text).join(" ")) }
 
 // Gives the same text whatever the capitals. Folding alone would keep ı apart from its capital, I.
-pub fn caseless(text: Str) -> Text { unicode.fold_full(unicode.upper(text)) }
+pub fn caseless(text: Str) -> Text {
+  claim result == folded(text)
+
+  unicode.fold_full(text.replace("ı", "i"))
+}
+
+pub spec fn folded(text: Str) -> [u8] {
+  opaque
+  unicode.fold_full_spec(utf8_chars(text.bytes.replace("ı", "i")))
+}
 
 pub fn Name.read(marked: Str) -> Name {
   text = tidy(marked)
