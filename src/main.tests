@@ -86,6 +86,19 @@ test "a mistake in a file stops the command, and says where it is" with scenario
   })
 }
 
+test "a row that would drop a letter from the initials is refused" with scenarios {
+  with_example(() => {
+    add_rows("entries.csv", "109,Łukasz [Nowak],\n")
+    add_rows("displays.csv", `tv,14,A-Z -,all_names,{initials} {family}`)
+    add_rows("substitutes.csv", "ł,-\n")
+    expect run_command("meet") == CommandResult {
+      exit_code: 2,
+      stderr: "scoreboard-names: substitutes.csv, line 5: "
+        + "a letter can't be deleted, so its substitute needs a letter or a digit\n",
+    }
+  })
+}
+
 test "labels are saved once, and a second run changes nothing" with scenarios {
   with_example(() => {
     first = run_command("meet")

@@ -70,6 +70,10 @@ test "decomposing never makes a letter vanish" {
   expect spelled("[กิ]", "ก").missing == ["กิ"]
 }
 
+test "a letter isn't lost by decomposing to a mark" {
+  expect spelled("[Aͺ]", "A \u{345}", :as_entered).missing == ["ͺ"]
+}
+
 test "every letter below U+2000 is spelled or flagged" {
   for code in 0x41..0x2000 {
     c = Char.of(u32(code)) else panic("it's a character")

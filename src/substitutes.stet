@@ -6,6 +6,7 @@ pub type Substitutes { by_letter: Map<Text, List<Text>> = Map() }
 pub table SubstituteError | message: Str {
   not_one_letter          | "the letter column needs exactly one letter"
   deletes_a_letter        | "a letter can't be deleted, so its substitute can't be blank"
+  hides_a_letter          | "a letter can't be deleted, so its substitute needs a letter or a digit"
 }
 
 pub fn Substitutes.new() -> Substitutes { Substitutes {} }
@@ -15,15 +16,34 @@ pub fn is_punctuation(letter: Str) -> Bool {
   letter.char_list().all(c => c == ' ' or unicode.is_punctuation_or_symbol(c))
 }
 
+// Returns true if the text has a letter or a digit that can be seen.
+pub fn is_legible(text: Str) -> Bool {
+  text.char_list().any(c => {
+    (unicode.is_letter(c) or unicode.is_digit(c)) and not unicode.is_default_ignorable(c)
+  })
+}
+
+// Unicode counts these as letters, but Latin text writes them as apostrophes: the Cyrillic soft and
+// hard signs, and those from ʹ to ʿ, which include the Hawaiian ʻokina.
+pub fn is_sign(letter: Str) -> Bool {
+  letter.char_list().all(c => c is 'ь' | 'Ь' | 'ъ' | 'Ъ' | '\u{2b9}'..='\u{2bf}')
+}
+
 // Only punctuation may become a space or nothing, as O'Brien does on a display with no apostrophe.
+// A letter that became punctuation would be lost too, since initials and cuts leave that out.
 pub fn deletes(substitute: Str, letter: Str) -> Bool {
-  substitute.is_blank() and not is_punctuation(letter)
+  (substitute.is_blank() and not is_punctuation(letter))
+    or (is_legible(letter) and not is_sign(letter) and not is_legible(substitute))
 }
 
 // A letter may be added several times, since displays have different characters.
 pub fn Substitutes.add(edit self, letter: Str, substitute: Str) {
   if unicode.grapheme_count(letter) != 1 { fail SubstituteError.not_one_letter }
-  if deletes(substitute, letter) { fail SubstituteError.deletes_a_letter }
+  if deletes(substitute, letter) {
+    if substitute.is_blank() { fail SubstituteError.deletes_a_letter }
+    fail SubstituteError.hides_a_letter
+  }
+
   @by_letter.get_or_insert(unicode.nfc(letter), []).push(unicode.nfc(substitute))
 }
 

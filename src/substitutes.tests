@@ -24,6 +24,20 @@ test "the table may drop punctuation, but never a letter, an accent or a digit" 
   ) fails SubstituteError.deletes_a_letter
 }
 
+test "a letter or a digit can't become just punctuation, an accent or something invisible" {
+  var substitutes = Substitutes()
+  expect substitutes.add(
+    each("ł", "Ł", "é", "苏", "2"),
+    each("-", "'", "?", "- -", "\u{301}", "\u{ad}", "\u{3164}"),
+  ) fails SubstituteError.hides_a_letter
+}
+
+test "an apostrophe may be part of a substitute, or stand for a sign" {
+  var substitutes = Substitutes()
+  expect substitutes.add("ŋ", "n'") succeeds
+  expect substitutes.add(each("ь", "Ъ", "ʻ", "ʼ"), "'") succeeds
+}
+
 test "a row is for one letter, however it's encoded" {
   var substitutes = Substitutes()
   expect substitutes.add(each("", "oe"), "x") fails SubstituteError.not_one_letter
