@@ -24,7 +24,7 @@
 4. A letter with no approved substitute is flagged, and never simply deleted.
 5. A name is only shortened in ways that the organizers approved, tried in their order.
 6. Nobody is left out: on each display, every athlete has a label or a reason why a person must
-   decide.
+   decide, and that reason is true.
 
 ## Other rules that a user would notice
 
@@ -45,6 +45,8 @@
 - Capitals follow Unicode's default rules, so `ß` becomes `SS`, and a Turkish `i` becomes `I`.
 - A form that needs a given name is skipped for an athlete who has none. A cut leaves no space or
   hyphen at its end.
+- The table applies to names, and not to an id or to the space between a family name and the rest.
+  A form that needs such a character is skipped on a display that lacks it.
 - Width counts Unicode characters, after each letter is composed with its accents where it can be.
 - An issued label stays even if the name is corrected. Delete its line to have it chosen again.
 - A line of issued.csv for an unknown athlete or display stops the run. So take an athlete who

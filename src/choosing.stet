@@ -19,7 +19,9 @@ pub data Entrant {
 // `rival` is a position in the list of entrants.
 pub type Problem =
   | no_substitute(letters: List<Text>)
-  | nothing_fits
+  | no_form_applies
+  | too_long
+  | unshown(label: Text, characters: List<Char>)
   | ambiguous(label: Text, rival: Size)
   | issued_misfit(label: Text)
   | issued_twice(label: Text, rival: Size)
@@ -66,6 +68,11 @@ type Among = whole_meet | own_heats
 fn find_rival(entrants: [Entrant], bids: Bids, own: Bid, among: Among) -> Size? {
   proved require own.entrant < entrants.size and is_index(bids, entrants)
   claim (result is not none) == is_contested(own, entrants, among)
+  claim if result is some(rival) {
+    any other: Bid {
+      other.entrant == rival and challenges(other, own, entrants, among)
+    }
+  }
 
   for bid in try bids.get(caseless(own.label)) {
     if bid.entrant == own.entrant or bid.cuts > own.cuts { continue }
@@ -83,6 +90,9 @@ fn keep(display: Display, entrants: [Entrant], bids: Bids, at: Size, label: Str)
   claim if result is :labeled(kept) { kept == label }
   claim (result is :labeled(_))
     == is_usable(display, entrants, label, issued_bid(at, label), :own_heats)
+  claim if result is :flagged(problem) and entrants[at].issued == label {
+    is_true_reason(problem, display, entrants, at)
+  }
 
   if not display.fits(label) { return :flagged(:issued_misfit(label)) }
   if find_rival(entrants, bids, issued_bid(at, label), :own_heats) is some(rival) {
@@ -108,12 +118,22 @@ fn first_usable(
   })
 }
 
+// Says why none of the candidates fits.
+fn explain_misfit(display: Display, candidates: [Candidate]) -> Problem {
+  written = candidates.filter(candidate => not candidate.label.is_blank())
+  if written.is_empty() { return :no_form_applies }
+  short = written.first_where(candidate => candidate.label.char_count() <= display.width)
+    else return :too_long
+  :unshown(short.label, short.label.char_list().filter(c => not display.characters.has(c)))
+}
+
 // Says why an entrant has no usable candidate.
 fn explain(display: Display, entrants: [Entrant], bids: Bids, at: Size) -> Problem {
   proved require at < entrants.size and is_index(bids, entrants)
+  claim is_true_reason(result, display, entrants, at)
 
   wanted = entrants[at].candidates.first_where(candidate => display.fits(candidate.label))
-    else return :nothing_fits
+    else return explain_misfit(display, entrants[at].candidates)
   rival = find_rival(entrants, bids, candidate_bid(at, wanted), :own_heats)
     else panic("a candidate that fits and has no rival is usable")
   :ambiguous(wanted.label, rival)
@@ -123,6 +143,7 @@ fn choose(display: Display, entrants: [Entrant], bids: Bids, at: Size) -> Outcom
   proved require at < entrants.size and is_index(bids, entrants)
   claim result.label() == right_label(display, entrants, at)
   claim flags_missing_letters(entrants[at], result)
+  claim if result is :flagged(problem) { is_true_reason(problem, display, entrants, at) }
 
   entrant = entrants[at]
   if entrant.issued is some(label) { return keep(display, entrants, bids, at, label) }
@@ -140,6 +161,9 @@ pub fn choose_labels(display: Display, entrants: [Entrant]) -> List<Outcome> {
   claim result.size == entrants.size
   claim every at, outcome in result { outcome.label() == right_label(display, entrants, at) }
   claim every at, outcome in result { flags_missing_letters(entrants[at], outcome) }
+  claim every at, outcome in result {
+    if outcome is :flagged(problem) { is_true_reason(problem, display, entrants, at) }
+  }
 
   bids = collect_bids(entrants)
   var outcomes = List<Outcome>()

@@ -20,7 +20,16 @@ fn entrant(heats: Str, labels: Str) -> Entrant {
 test "the first form that fits is used" {
   expect choose_labels(board(), [entrant("1", "FEMKE BOL|F. BOL*|F BOL*|BOL")])
     == [:labeled("F BOL")]
-  expect choose_labels(board(), [entrant("1", "KIPCHUMBA")]) == [:flagged(:nothing_fits)]
+  expect choose_labels(board(), [entrant("1", "KIPCHUMBA")]) == [:flagged(:too_long)]
+}
+
+test "a flag says whether the forms are too long, can't be shown or give nothing" {
+  expect choose_labels(board(), [entrant("1", "KIPCHUMBA 1|J. KIP 1|KIP 2")])
+    == [:flagged(:unshown("J. KIP 1", ['.', '1']))]
+
+  expect choose_labels(board(), [entrant("1", " |KIPCHUMBA")]) == [:flagged(:too_long)]
+  formless = each(entrant("1", " "), Entrant { ..entrant("1", ""), candidates: [] })
+  expect choose_labels(board(), [formless]) == [:flagged(:no_form_applies)]
 }
 
 test "both rivals move on from a label that could mean either" {

@@ -79,6 +79,52 @@ pub spec fn flags_missing_letters(entrant: Entrant, outcome: Outcome) -> Bool {
   }
 }
 
+spec fn are_rivals(entrants: [Entrant], a: Size, b: Size) -> Bool {
+  a < entrants.size
+    and b < entrants.size
+    and a != b
+    and share_a_heat(entrants[a].heats, entrants[b].heats)
+}
+
+// The label was issued to the entrant, or one of their forms gives it with no more cuts.
+spec fn could_mean(wanted: Candidate, entrant: Entrant) -> Bool {
+  are_alike(entrant.issued, wanted.label) or any theirs in entrant.candidates {
+    are_alike(theirs.label, wanted.label) and theirs.cuts <= wanted.cuts
+  }
+}
+
+// What the report says of each problem is so.
+pub spec fn is_true_reason(
+  problem: Problem,
+  display: Display,
+  entrants: [Entrant],
+  at: Size,
+) -> Bool {
+  opaque
+  own = entrants.get(at) else return false
+  match problem {
+    :no_substitute(letters) => letters == own.missing and not letters.is_empty()
+    :no_form_applies => every candidate in own.candidates { candidate.label.is_blank() }
+    :too_long => (any candidate in own.candidates { not candidate.label.is_blank() })
+      and every candidate in own.candidates {
+        candidate.label.is_blank() or candidate.label.char_count() > display.width
+      }
+    :unshown(label, characters) => (any candidate in own.candidates { candidate.label == label })
+      and label.char_count() <= display.width
+      and not characters.is_empty()
+      and characters == label.char_list().filter(c => not display.characters.has(c))
+    :ambiguous(label, rival) => are_rivals(entrants, at, rival)
+      and display.fits(label)
+      and any wanted in own.candidates {
+        wanted.label == label and could_mean(wanted, entrants[rival])
+      }
+    :issued_misfit(label) => own.issued == label and not display.fits(label)
+    :issued_twice(label, rival) => own.issued == label
+      and are_rivals(entrants, at, rival)
+      and are_alike(entrants[rival].issued, label)
+  }
+}
+
 // The bid by which an entrant gets their label.
 spec fn winning_bid(display: Display, entrants: [Entrant], at: Size) -> Bid? {
   opaque

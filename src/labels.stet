@@ -127,13 +127,17 @@ fn describe_letter(letter: Str) -> Text {
   "{letter} ({codes.join(" ")})"
 }
 
+fn describe_letters(letters: [Text]) -> Text {
+  Set.of(letters).map(letter => describe_letter(letter)).join(" or ")
+}
+
 fn describe(problem: Problem, display: Display, athletes: [Athlete]) -> Text {
   match problem {
-    :no_substitute(letters) => {
-      described = Set.of(letters).map(letter => describe_letter(letter))
-      "no approved substitute for {described.join(" or ")}"
-    }
-    :nothing_fits => "no approved form fits in {display.width.with_noun("character", "characters")}"
+    :no_substitute(letters) => "no approved substitute for {describe_letters(letters)}"
+    :no_form_applies => "every approved form has a field that would be blank"
+    :too_long => "no approved form fits in {display.width.with_noun("character", "characters")}"
+    :unshown(label, characters) =>
+      "{label} can't be shown: this display has no {describe_letters(characters.map(c => "{c}"))}"
     :ambiguous(label, rival) => "{label} could also mean {athletes[rival].id} in the same heat"
     :issued_misfit(label) => "the issued label {label} doesn't fit this display"
     :issued_twice(label, rival) =>

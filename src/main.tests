@@ -71,6 +71,17 @@ test "a name that no form can shorten enough is flagged" with scenarios {
   })
 }
 
+test "a flag doesn't blame the width for a missing character or given name" with scenarios {
+  with_example(() => {
+    add_rows("entries.csv", "1,[Smith],\n")
+    add_rows("displays.csv", "lane,14,A-Z ,all_names,\{family} \{id}\n")
+    add_rows("displays.csv", "tv,14,A-Z ,all_names,\{given} \{family}\n")
+    report = run_command("meet").stdout
+    expect report.contains("lane,1,Smith,,SMITH 1 can't be shown: this display has no 1 (U+0031)\n")
+    expect report.contains("tv,1,Smith,,every approved form has a field that would be blank\n")
+  })
+}
+
 test "a mistake in a file stops the command, and says where it is" with scenarios {
   with_example(() => {
     add_rows("heats.csv", "Final,999\n")
