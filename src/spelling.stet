@@ -1,9 +1,11 @@
 // Spells names in the characters that a display has.
+part spelling_rules
+
 import unicode
 import ./decomposer { Decomposer }
 import ./displays { Display }
 import ./names { Name }
-import ./substitutes { Substitutes, deletes }
+import ./substitutes { Substitutes, deletes, is_legible, is_punctuation, is_sign }
 
 // What became of one letter on a display.
 pub type Letter = kept(Text) | replaced(Text) | missing(Text)
@@ -27,7 +29,20 @@ pub fn Speller.new(all_names: [Name], take substitutes: Substitutes) -> Speller 
 }
 
 // A letter is what a reader takes for one, so it includes its accents.
-fn letters_of(text: Str) -> List<Text> { unicode.graphemes(text).map(letter => copy letter) }
+fn letters_of(text: Str) -> List<Text> {
+  claim result.flat_map(letter => letter.bytes) == text
+
+  var letters = List<Text>(), rest = text
+  while not rest.is_empty() {
+    invariant letters.flat_map(letter => letter.bytes) + rest == text
+
+    letter = unicode.first_graphemes(rest, 1)
+    letters.push(letter)
+    rest = rest[letter.size..]
+  }
+
+  letters
+}
 
 // Only the accents of Latin, Greek and Cyrillic may be left off. Other combining marks, such as the
 // vowels of Thai or the small letters from U+0363 on, are letters in their own right.
@@ -39,6 +54,15 @@ fn in_case(text: Str, in_capitals: Bool) -> Text {
 
 // Returns the letter if the display has it, or else the first substitute that the display has.
 fn Speller.look_up(self, letter: Str, in_capitals: Bool, display: Display) -> Text? {
+  claim if display.shows(in_case(letter, in_capitals)) { result == in_case(letter, in_capitals) }
+  claim if result is some(text) {
+    display.shows(text) and @approves(text, letter, in_capitals)
+  } else {
+    every text: Text {
+      if @approves(text, letter, in_capitals) { not display.shows(text) }
+    }
+  }
+
   own = in_case(letter, in_capitals)
   if display.shows(own) { return own }
 
@@ -47,50 +71,61 @@ fn Speller.look_up(self, letter: Str, in_capitals: Bool, display: Display) -> Te
     .first_where(substitute => display.shows(substitute))
 }
 
+fn Speller.look_up_part(self, part: Char, in_capitals: Bool, display: Display) -> Text? {
+  @look_up("{part}", in_capitals, display)
+}
+
 // Spells what's left of a letter without its accents. That may need the table too: ǿ is ø with an
 // accent.
 fn Speller.decompose(self, letter: Str, in_capitals: Bool, display: Display) -> Text? {
+  // Nothing but accents is left out.
+  claim if result is some(text) {
+    @decomposed.get(letter) is some(parts)
+      and @spells_parts(text, parts.char_list(), in_capitals, display)
+  }
+
   parts = @decomposed.get(letter) else panic("the speller was given every name")
   var text = ""
-  for part in parts.chars {
-    if not is_accent(part) { text.add(try @look_up("{part}", in_capitals, display)) }
+  chars = parts.char_list()
+  for at, part in chars {
+    invariant @spells_parts(text, chars[..at], in_capitals, display)
+
+    if not is_accent(part) { text.add(try @look_up_part(part, in_capitals, display)) }
   }
 
   // The ´ in O´Brien decomposes to a space and an accent, which would lose it.
   if text.is_blank() { none } else { text }
 }
 
-fn Speller.spell_letter(self, letter: Str, in_capitals: Bool, display: Display) -> Letter {
-  // A letter is flagged as it is, or becomes something that's visible. Only punctuation may not be.
-  claim match result {
-    :missing(flagged) => flagged == letter
-    :kept(text) | :replaced(text) => not text.is_blank() or substitutes.is_punctuation(letter)
-  }
+fn Speller.stand_in(self, letter: Str, in_capitals: Bool, display: Display) -> Text? {
+  @look_up(letter, in_capitals, display) else @decompose(letter, in_capitals, display)
+}
 
-  found = @look_up(letter, in_capitals, display) else @decompose(letter, in_capitals, display)
-  text = found else return :missing(letter)
+fn Speller.spell_letter(self, letter: Str, in_capitals: Bool, display: Display) -> Letter {
+  claim @spells_letter(result, letter, in_capitals, display)
+
+  text = @stand_in(letter, in_capitals, display) else return :missing(letter)
   if deletes(text, letter) { return :missing(letter) }
   if text == in_case(letter, in_capitals) { :kept(text) } else { :replaced(text) }
 }
 
 fn Speller.spell_part(self, part: Str, in_capitals: Bool, display: Display) -> List<Letter> {
-  claim result.size == letters_of(part).size
+  claim @spells_part(result, part, in_capitals, display)
 
   letters_of(part).map(letter => @spell_letter(letter, in_capitals, display))
 }
 
-fn joined(letters: [Letter]) -> Text {
-  var text = ""
-  for letter in letters {
-    match letter {
-      :kept(piece) | :replaced(piece) | :missing(piece) => text.add(piece)
-    }
+fn Letter.text(self) -> Str {
+  match self {
+    :kept(text) | :replaced(text) | :missing(text) => text
   }
-
-  names.tidy(text)
 }
 
+fn joined(letters: [Letter]) -> Text { names.tidy(letters.map(letter => letter.text()).join("")) }
+
 fn Speller.spell(self, name: Name, display: Display) -> Spelling {
+  claim @spells(result, name, display)
+
   before = @spell_part(name.before, display.capitals.for_given, display)
   family = @spell_part(name.family, display.capitals.for_family, display)
   after = @spell_part(name.after, display.capitals.for_given, display)
@@ -106,6 +141,8 @@ fn Speller.spell(self, name: Name, display: Display) -> Spelling {
 // Of an athlete's spellings, returns the one that the display has to change least, or the earliest
 // of those. So with Müller and then Mueller, a display that has no ü gets Mueller, and not Muller.
 pub fn Speller.spell_best(self, spellings: [Name], display: Display) -> Spelling {
+  claim @is_best_spelling(result, spellings, display)
+
   spellings
       .map(name => @spell(name, display))
       .min_by(spelling => (spelling.missing.size, spelling.replaced_count))

@@ -1,0 +1,106 @@
+// Says how a name's letters get from the entry to its spelling, with none lost on the way.
+part of spelling
+
+// The text is the letter itself, or is in the table for it.
+spec fn Speller.approves(self, text: Str, letter: Str, in_capitals: Bool) -> Bool {
+  text == in_case(letter, in_capitals) or any substitute in @substitutes.for_letter(letter) {
+    text == in_case(substitute, in_capitals)
+  }
+}
+
+// The text has what each part of a decomposed letter becomes, in order, apart from the accents.
+spec fn Speller.spells_parts(
+  self,
+  text: [u8],
+  parts: [Char],
+  in_capitals: Bool,
+  display: Display,
+) -> Bool {
+  last = parts.last() else return text.is_empty()
+  earlier = parts[..parts.size - 1]
+  if is_accent(last) { return @spells_parts(text, earlier, in_capitals, display) }
+  @look_up_part(last, in_capitals, display) is some(piece)
+    and text.ends_with(piece)
+    and @spells_parts(text[..text.size - piece.size], earlier, in_capitals, display)
+}
+
+// Only punctuation may become blank, and a letter or a digit stays a letter or a digit.
+spec fn survives(letter: Str, text: Str) -> Bool {
+  (is_punctuation(letter) or not text.is_blank())
+    and if is_legible(letter) and not is_sign(letter) { is_legible(text) }
+}
+
+// A letter becomes its stand-in, if it has one that it survives in. Otherwise it's missing.
+spec fn Speller.spells_letter(
+  self,
+  spelled: Letter,
+  letter: Str,
+  in_capitals: Bool,
+  display: Display,
+) -> Bool {
+  opaque
+  if @stand_in(letter, in_capitals, display) is some(text) and survives(letter, text) {
+    spelled is :kept(written) | :replaced(written)
+      and written == text
+      and (spelled is :kept(_)) == (text == in_case(letter, in_capitals))
+  } else {
+    spelled is :missing(flagged) and flagged == letter
+  }
+}
+
+spec fn Speller.spells_part(
+  self,
+  spelled: [Letter],
+  part: Str,
+  in_capitals: Bool,
+  display: Display,
+) -> Bool {
+  opaque
+  spelled.size == letters_of(part).size and every at, letter in letters_of(part) {
+    @spells_letter(spelled[at], letter, in_capitals, display)
+  }
+}
+
+// The spelling has what became of each of the name's letters, in order, and lists the missing ones.
+pub spec fn Speller.spells(self, spelled: Spelling, name: Name, display: Display) -> Bool {
+  opaque
+  any before: List<Letter>, family: List<Letter>, after: List<Letter> {
+    @spells_part(before, name.before, display.capitals.for_given, display)
+      and @spells_part(family, name.family, display.capitals.for_family, display)
+      and @spells_part(after, name.after, display.capitals.for_given, display)
+      and spelled.name.before == joined(before)
+      and spelled.name.family == joined(family)
+      and spelled.name.after == joined(after)
+      and spelled.replaced_count
+        == (before + family + after).count(letter => letter is :replaced(_))
+      and spelled.missing
+        == (before + family + after).filter_map(letter => if letter is :missing(text) {
+          text
+        } else {
+          none
+        })
+  }
+}
+
+spec fn is_better(one: Spelling, other: Spelling) -> Bool {
+  one.missing.size < other.missing.size
+    or (one.missing.size == other.missing.size and one.replaced_count < other.replaced_count)
+}
+
+// It spells one of the names. Each earlier one would be worse, and no later one would be better.
+pub spec fn Speller.is_best_spelling(
+  self,
+  best: Spelling,
+  spellings: [Name],
+  display: Display,
+) -> Bool {
+  opaque
+  any chosen in 0..spellings.size {
+    @spells(best, spellings[chosen], display) and every at, name in spellings {
+      any other: Spelling {
+        @spells(other, name, display)
+          and if at < chosen { is_better(best, other) } else { not is_better(other, best) }
+      }
+    }
+  }
+}
