@@ -50,6 +50,8 @@ fn is_gap(c: Char) -> Bool { c == ' ' or unicode.is_punctuation_or_symbol(c) }
 
 // Keeps at most `length` characters, and leaves no space or hyphen dangling at the cut.
 fn shortened(text: Str, length: Length) -> Str {
+  claim text.starts_with(result)
+
   start = unicode.first_graphemes(text, length)
   if start.size == text.size { text } else { unicode.split_suffix_where(start, is_gap).0 }
 }
@@ -74,17 +76,53 @@ fn Field.text(self, name: Name, id: Str) -> Text {
   }
 }
 
+// A piece writes its own text, a whole field or, if it's a cut, the start of one.
+spec fn Piece.writes(self, text: Str, name: Name, id: Str) -> Bool {
+  opaque
+  match self {
+    :literal(own) => text == own
+    :field(field) => text == field.text(name, id)
+    :cut(field, length) =>
+      field.text(name, id).starts_with(text) and text == shortened(field.text(name, id), length)
+  }
+}
+
+spec fn writes_pieces(label: [u8], pieces: [Piece], name: Name, id: Str) -> Bool {
+  last = pieces.last() else return label.is_empty()
+  any text: Text {
+    last.writes(text, name, id)
+      and label.ends_with(text)
+      and writes_pieces(label[..label.size - text.size], pieces[..pieces.size - 1], name, id)
+  }
+}
+
 // Returns none if the form needs something that this name lacks, as a given name may be.
 pub fn Form.apply(self, name: Name, id: Str) -> Candidate? {
+  claim (result is none)
+    == any piece in @pieces { piece is not :literal(_) and piece.writes("", name, id) }
+
+  // The label has each piece in order, and nothing else.
+  claim if result is some(candidate) {
+    any label: Text {
+      writes_pieces(label, @pieces, name, id) and candidate.label == names.tidy(label)
+    }
+  }
+
   var label = "", cuts = 0
-  for piece in @pieces {
+  for at, piece in @pieces {
+    invariant writes_pieces(label, @pieces[..at], name, id)
+
     match piece {
-      :literal(text) => label.add(text)
+      :literal(text) => {
+        prove piece.writes(text, name, id)
+        label.add(text)
+      }
       :field(field) | :cut(field, _) => {
         full = field.text(name, id)
         text = if piece is :cut(_, length) { shortened(full, length) } else { full[..] }
         if text.is_empty() { return none }
         if field == :initials or text.size < full.size { cuts += 1 }
+        prove piece.writes(text, name, id)
         label.add(text)
       }
     }

@@ -20,6 +20,33 @@ test "a cut counts characters, and leaves nothing dangling" {
   expect written(`{family:9}`, "[Silva Jr.]") == "Silva Jr."
 }
 
+table Glyph  | text: Str  | is_letter: Bool | splits_words: Bool {
+  plain      | "A"        | true            | false
+  stroked    | "ł"        | true            | false
+  accented   | "q\u{301}" | true            | false
+  han        | "苏"       | true            | false
+  space      | " "        | false           | true
+  hyphen     | "-"        | false           | true
+  period     | "."        | false           | true
+  apostrophe | "’"        | false           | false
+}
+
+fn text_of(glyphs: [Glyph]) -> Text { glyphs.map(glyph => glyph.text).join("") }
+
+test "initials have the first letter of every word" (glyphs: List<Glyph>) {
+  words = glyphs.split_where(glyph => glyph.splits_words)
+  expect initials(text_of(glyphs))
+    == text_of(words.filter_map(word => word.first_where(glyph => glyph.is_letter)))
+}
+
+type ShortLength = Int where 1 <= it <= 8
+
+test "a cut keeps every letter that there's room for" (glyphs: List<Glyph>, length: ShortLength) {
+  var kept = copy glyphs.first_items(length)
+  while glyphs.size > length and kept.last() is some(last) and not last.is_letter { _ = kept.pop() }
+  expect shortened(text_of(glyphs), length) == text_of(kept)
+}
+
 test "a form that needs a given name is skipped for an athlete who has none" {
   expect written(each(`{given} {family}`, `{first:1}. {family}`, `{initials}`), "[Marta]")
     == "(skipped)"

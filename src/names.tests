@@ -15,6 +15,23 @@ test "spacing and the encoding of accents make no difference" {
   expect Name.read(" Zoe\u{308}\u{a0} [ van  Dijk ] ") == Name.read("Zo\u{eb} [van Dijk]")
 }
 
+// What's left of a text without its spaces, in an order that doesn't depend on its encoding.
+fn ink(text: Str) -> List<Char> {
+  unicode.nfd(text).char_list().filter(c => not c.is_space()).sorted()
+}
+
+test "tidying loses nothing but spaces, and once is enough" (text: Text) {
+  expect ink(tidy(text)) == ink(text)
+  expect tidy(tidy(text)) == tidy(text)
+}
+
+test "reading a name loses nothing but its brackets" (before: Text, family: Text, after: Text) {
+  name = Name.read("{before} [a{family}] {after}") catch _ { return }
+  expect ink(name.family) == ink("a{family}")
+  expect ink(name.given()) == ink(before + after)
+  expect ink(name.whole()) == ink("{before}a{family}{after}")
+}
+
 test "a name that isn't clearly marked is refused" {
   expect Name.read(
     each("", "Femke Bol", "[Femke] [Bol]", "Femke [Bol", "Femke ]Bol[")
