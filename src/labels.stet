@@ -1,40 +1,23 @@
 // Works out a whole meet's labels, and writes them as CSV.
+part labels_rules
+
 import csv
 import ./choosing { Entrant, Outcome, Problem, are_alike, share_a_heat }
 import ./displays { Display }
 import ./issued { Issued }
 import ./meet { Athlete, Layout, Meet }
-import ./spelling { Speller }
+import ./spelling { Speller, Spelling }
 
 // One display's outcomes, in the order of the meet's athletes.
 pub data Column { display: Display, outcomes: List<Outcome> }
 
-spec fn tells_rivals_apart(column: Column, athletes: [Athlete]) -> Bool {
-  column.outcomes.size == athletes.size and every a in 0..athletes.size, b in 0..athletes.size {
-    if a != b and share_a_heat(athletes[a].heats, athletes[b].heats) {
-      not are_alike(column.outcomes[a].label(), column.outcomes[b].label())
-    }
-  }
-}
-
-spec fn always_fits(column: Column) -> Bool {
-  every outcome in column.outcomes {
-    if outcome is :labeled(label) { column.display.fits(label) }
-  }
-}
-
-spec fn keeps_issued_labels(column: Column, athletes: [Athlete], record: Issued) -> Bool {
-  column.outcomes.size == athletes.size and every at, athlete in athletes {
-    if column.outcomes[at] is :labeled(label)
-        and record.get((column.display.name, athlete.id)) is some(earlier) {
-      label == earlier
-    }
-  }
-}
-
 fn entrant(athlete: Athlete, layout: Layout, speller: Speller, record: Issued) -> Entrant {
   claim identical(result.heats, athlete.heats)
   claim result.issued == record.get((layout.display.name, athlete.id))
+  claim stands_for(result, athlete, layout, speller, record)
+  claim every candidate in result.candidates {
+    if result.missing.is_empty() { is_own_name(candidate.label, athlete, layout, speller) }
+  }
 
   spelled = speller.spell_best(athlete.spellings(), layout.display)
   Entrant {
@@ -49,6 +32,8 @@ fn label_display(athletes: [Athlete], layout: Layout, speller: Speller, record: 
   claim identical(result.display, layout.display)
   claim tells_rivals_apart(result, athletes), always_fits(result)
   claim keeps_issued_labels(result, athletes, record)
+  claim follows_the_steps(result, athletes, layout, speller, record)
+  claim invents_no_label(result, athletes, layout, speller, record)
 
   display = layout.display
   entrants = athletes.map(athlete => entrant(athlete, layout, speller, record))
@@ -63,7 +48,12 @@ fn label_display(athletes: [Athlete], layout: Layout, speller: Speller, record: 
 
   prove every at in 0..athletes.size {
     if outcomes[at] is :labeled(label) {
-      display.fits(label) and if entrants[at].issued is some(earlier) { label == earlier }
+      display.fits(label)
+        and if entrants[at].issued is some(earlier) {
+          label == earlier
+        } else {
+          is_own_name(label, athletes[at], layout, speller)
+        }
     }
   } by {
     choosing.label_is_approved(display, entrants, at)
@@ -88,6 +78,16 @@ pub fn label_meet(event: Meet, speller: Speller, record: Issued) -> List<Column>
 
   // An athlete who has been issued a label never gets another.
   claim every column in result { keeps_issued_labels(column, event.athletes, record) }
+
+  // A new label is an approved form of the athlete's own name, and no letter of that was deleted.
+  claim every at, column in result {
+    invents_no_label(column, event.athletes, event.layouts[at], speller, record)
+  }
+
+  // The forms are tried in order, and nobody is flagged without need, or for a false reason.
+  claim every at, column in result {
+    follows_the_steps(column, event.athletes, event.layouts[at], speller, record)
+  }
 
   event.layouts.map(layout => label_display(event.athletes, layout, speller, record))
 }

@@ -1,0 +1,91 @@
+// The terms that the claims about a whole meet use.
+part of labels
+
+spec fn tells_rivals_apart(column: Column, athletes: [Athlete]) -> Bool {
+  column.outcomes.size == athletes.size and every a in 0..athletes.size, b in 0..athletes.size {
+    if a != b and share_a_heat(athletes[a].heats, athletes[b].heats) {
+      not are_alike(column.outcomes[a].label(), column.outcomes[b].label())
+    }
+  }
+}
+
+spec fn always_fits(column: Column) -> Bool {
+  every outcome in column.outcomes {
+    if outcome is :labeled(label) { column.display.fits(label) }
+  }
+}
+
+spec fn keeps_issued_labels(column: Column, athletes: [Athlete], record: Issued) -> Bool {
+  column.outcomes.size == athletes.size and every at, athlete in athletes {
+    if column.outcomes[at] is :labeled(label)
+        and record.get((column.display.name, athlete.id)) is some(earlier) {
+      label == earlier
+    }
+  }
+}
+
+// The entrant has the athlete's heats and issued label, the letters that their best spelling lacks,
+// and what the display's forms make of that spelling, in the forms' order.
+spec fn stands_for(
+  entrant: Entrant,
+  athlete: Athlete,
+  layout: Layout,
+  speller: Speller,
+  record: Issued,
+) -> Bool {
+  opaque
+  identical(entrant.heats, athlete.heats)
+    and entrant.issued == record.get((layout.display.name, athlete.id))
+    and any spelled: Spelling {
+      speller.is_best_spelling(spelled, athlete.spellings(), layout.display)
+        and entrant.missing == spelled.missing
+        and entrant.candidates
+          == layout.forms.filter_map(form => form.apply(spelled.name, athlete.id))
+    }
+}
+
+// Each athlete has exactly the label that the README's steps give, or else a reason that's true.
+spec fn follows_the_steps(
+  column: Column,
+  athletes: [Athlete],
+  layout: Layout,
+  speller: Speller,
+  record: Issued,
+) -> Bool {
+  opaque
+  column.outcomes.size == athletes.size and any entrants: List<Entrant> {
+    entrants.size == athletes.size and every at, outcome in column.outcomes {
+      stands_for(entrants[at], athletes[at], layout, speller, record)
+        and outcome.label() == choosing.right_label(layout.display, entrants, at)
+        and choosing.flags_missing_letters(entrants[at], outcome)
+        and if outcome is :flagged(problem) {
+          choosing.is_true_reason(problem, layout.display, entrants, at)
+        }
+    }
+  }
+}
+
+// The label is an approved form of one of the athlete's own spellings, with no letter missing.
+spec fn is_own_name(label: Str, athlete: Athlete, layout: Layout, speller: Speller) -> Bool {
+  opaque
+  any spelled: Spelling {
+    spelled.missing.is_empty()
+      and (any name in athlete.spellings() { speller.spells(spelled, name, layout.display) })
+      and any form in layout.forms { form.apply(spelled.name, athlete.id)?.label == label }
+  }
+}
+
+spec fn invents_no_label(
+  column: Column,
+  athletes: [Athlete],
+  layout: Layout,
+  speller: Speller,
+  record: Issued,
+) -> Bool {
+  column.outcomes.size == athletes.size and every at, athlete in athletes {
+    if column.outcomes[at] is :labeled(label)
+        and not record.has((layout.display.name, athlete.id)) {
+      is_own_name(label, athlete, layout, speller)
+    }
+  }
+}
