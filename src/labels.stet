@@ -2,6 +2,7 @@
 part labels_rules
 
 import csv
+import system
 import ./choosing { Entrant, Outcome, Problem, are_alike, share_a_heat }
 import ./displays { Display }
 import ./issued { Issued }
@@ -118,6 +119,10 @@ pub fn new_rows(athletes: [Athlete], columns: [Column], record: Issued) -> List<
 }
 
 pub fn count_flagged(columns: [Column]) -> Int {
+  claim (result == 0) == every column in columns {
+    every outcome in column.outcomes { outcome is :labeled(_) }
+  }
+
   columns.sum(column => column.outcomes.count(outcome => outcome is :flagged(_)))
 }
 
@@ -132,6 +137,8 @@ fn describe_letters(letters: [Text]) -> Text {
 }
 
 fn describe(problem: Problem, display: Display, athletes: [Athlete]) -> Text {
+  claim not result.is_empty()
+
   match problem {
     :no_substitute(letters) => "no approved substitute for {describe_letters(letters)}"
     :no_form_applies => "every approved form has a field that would be blank"
@@ -145,25 +152,50 @@ fn describe(problem: Problem, display: Display, athletes: [Athlete]) -> Text {
   }
 }
 
+const header: List<Text> = ["display", "athlete", "name", "label", "problem"]
+
+fn report_row(column: Column, athletes: [Athlete], at: Size) -> List<Text> {
+  claim is_row_for(result.map(cell => cell.bytes), column, athletes, at)
+
+  (label, problem) = match column.outcomes[at] {
+    :labeled(text) => (copy text, "")
+    :flagged(reason) => ("", describe(reason, column.display, athletes))
+  }
+
+  [column.display.name, athletes[at].id, athletes[at].name.whole(), label, problem]
+}
+
 // Has a row for each athlete on each display, with either a label or a problem.
 pub fn report(athletes: [Athlete], columns: [Column]) -> Text {
-  var out = csv.Writer.for_programs(',', line_ending: :lf)
-  out.write_row(["display", "athlete", "name", "label", "problem"])
-  for column in columns {
-    for at, athlete in athletes {
-      out.write_cell(column.display.name)
-      out.write_cell(athlete.id)
-      out.write_cell(athlete.name.whole())
-      (label, problem) = match column.outcomes[at] {
-        :labeled(text) => (copy text, "")
-        :flagged(reason) => ("", describe(reason, column.display, athletes))
-      }
+  claim reports(result, athletes, columns)
 
-      out.write_cell(label)
-      out.write_cell(problem)
-      out.end_row()
+  var out = csv.Writer.for_programs(',', line_ending: :lf)
+  spec blank = out
+  spec var table: List<List<Text>> = [header]
+  out.write_row(header)
+  proof csv.written_table_grows(out.pending_text(), "", table, 0, blank)
+  for position, column in columns {
+    invariant table.size == 1 + position * athletes.size
+    invariant has_written(out, table) and starts_report(table, athletes, columns)
+
+    for at in 0..athletes.size {
+      invariant table.size == 1 + position * athletes.size + at
+      invariant has_written(out, table) and starts_report(table, athletes, columns)
+
+      row = report_row(column, athletes, at)
+      spec earlier = out
+      out.write_row(row)
+      spec table = table + [row]
+      proof csv.written_table_grows(
+        out.pending_text(),
+        earlier.pending_text(),
+        table,
+        table.size - 1,
+        earlier,
+      )
     }
   }
 
+  proof csv.written_table_reads_back(out.pending_text(), table, ',', false)
   out.take_text()
 }

@@ -89,3 +89,52 @@ spec fn invents_no_label(
     }
   }
 }
+
+// The row names the display and the athlete, and has their label or else their problem.
+spec fn is_row_for(cells: [List<u8>], column: Column, athletes: [Athlete], at: Int) -> Bool {
+  opaque
+  [display, id, name, label, problem] = cells else return false
+  athlete = athletes.get(at) else return false
+  outcome = column.outcomes.get(at) else return false
+  display == column.display.name
+    and id == athlete.id
+    and name == athlete.name.whole()
+    and match outcome {
+      :labeled(text) => label == text and problem.is_empty()
+      :flagged(reason) => label.is_empty()
+        and not problem.is_empty()
+        and problem == describe(reason, column.display, athletes)
+    }
+}
+
+// Read as CSV, the text is the header, and then each display's row for each athlete.
+pub spec fn reports(text: [u8], athletes: [Athlete], columns: [Column]) -> Bool {
+  opaque
+  rows = csv.table_of(text, ',')
+  csv.is_table(text, ',', system.no_limit)
+    and rows.size == 1 + columns.size * athletes.size
+    and rows[0] == header.map(cell => cell.bytes)
+    and every position, column in columns {
+      every at in 0..athletes.size {
+        is_row_for(rows[1 + position * athletes.size + at], column, athletes, at)
+      }
+    }
+}
+
+spec fn has_written(out: csv.Writer, table: [List<Text>]) -> Bool {
+  not out.escapes_formulas()
+    and out.separator_byte() == ','
+    and csv.is_written_table(out.pending_text(), table, ',', false)
+}
+
+spec fn starts_report(table: [List<Text>], athletes: [Athlete], columns: [Column]) -> Bool {
+  table.first() == header
+    and (every row in table { row.size == 5 })
+    and every position, column in columns {
+      every at in 0..athletes.size {
+        if table.get(1 + position * athletes.size + at) is some(row) {
+          is_row_for(row.map(cell => cell.bytes), column, athletes, at)
+        }
+      }
+    }
+}
