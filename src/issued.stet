@@ -1,6 +1,7 @@
 // The record of every label that has been issued. The command only adds lines to it. People add
 // their decisions to it too.
 import csv
+import system
 import ./meet { Meet }
 import ./sheets { BadRow, Sheet, identifier }
 
@@ -37,22 +38,83 @@ pub fn read(text: Str, event: Meet) -> Issued {
   labels
 }
 
+// A column that people have added is left blank.
+fn Row.cell(self, column: Str) -> Text {
+  match column {
+    "display" => @display
+    "athlete" => @athlete
+    "label" => @label
+    else => ""
+  }
+}
+
+fn columns_of(text: Str) -> List<Text> {
+  claim result.has("display") and result.has("athlete") and result.has("label")
+
+  header = csv.named_reader(text, ',').names catch _ { panic("the record has been read") }
+  if not (header.has("display") and header.has("athlete") and header.has("label")) {
+    panic("the record has every column")
+  }
+
+  header
+}
+
+// Read as CSV, the lines are the rows, with each cell in its own column.
+spec fn are_lines_for(lines: [u8], rows: [Row], header: [Text]) -> Bool {
+  opaque
+  table = csv.table_of(lines, ',')
+  csv.is_table(lines, ',', system.no_limit) and table.size == rows.size and every at, row in rows {
+    table[at].size == header.size
+      and every position, column in header { table[at][position] == row.cell(column) }
+  }
+}
+
+fn lines_for(rows: [Row], header: [Text], ending: csv.LineEnding) -> Text {
+  proved require not header.is_empty()
+  claim are_lines_for(result, rows, header)
+
+  var out = csv.Writer.for_programs(',', ending)
+  spec var table: List<List<Text>> = []
+  for at, row in rows {
+    invariant not out.escapes_formulas() and out.separator_byte() == ','
+    invariant csv.is_written_table(out.pending_text(), table, ',', false)
+    invariant table.size == at
+      and every done, cells in table { cells == header.map(column => rows[done].cell(column)) }
+
+    cells = header.map(column => row.cell(column))
+    spec earlier = out
+    out.write_row(cells)
+    spec table = table + [cells]
+    proof csv.written_table_grows(out.pending_text(), earlier.pending_text(), table, at, earlier)
+  }
+
+  proof csv.written_table_reads_back(out.pending_text(), table, ',', false)
+  out.take_text()
+}
+
+// The record is the earlier text as it was, and then the rows, which start on a line of their own.
+pub spec fn adds_rows(record: [u8], text: Str, rows: [Row]) -> Bool {
+  opaque
+  if rows.is_empty() { return record == text }
+  any lines: Text {
+    are_lines_for(lines, rows, columns_of(text))
+      and if text.ends_with("\n") {
+        record == text.bytes + lines
+      } else {
+        record == text.bytes + "\n" + lines or record == text.bytes + "\r\n" + lines
+      }
+  }
+}
+
 // Adds rows to a record that `read` has accepted, in its own order of columns.
 pub fn with_rows(text: Str, rows: [Row]) -> Text {
   claim result.starts_with(text)
+  claim adds_rows(result, text, rows)
 
   if rows.is_empty() { return text }
 
-  header = csv.named_reader(text, ',').names catch _ { panic("the record has been read") }
   ending: csv.LineEnding = if text.contains("\r\n") { :crlf } else { :lf }
-  var out = csv.Writer.for_programs(',', ending)
-  out.use_header(header)
-  for row in rows {
-    out.write_record(row) catch _ { panic("the record has every column") }
-  }
-
-  var record = copy text
-  if not text.ends_with("\n") { record.add(ending.text()) }
-  record.add(out.take_text())
-  record
+  gap: Text = if text.ends_with("\n") { "" } else { ending.text() }
+  lines = lines_for(rows, columns_of(text), ending)
+  text + gap + lines
 }

@@ -105,9 +105,17 @@ pub fn new_rows(athletes: [Athlete], columns: [Column], record: Issued) -> List<
     }
   }
 
+  // Nothing else is added, and nothing is added twice.
+  claim result == unsaved_rows(athletes, columns, record)
+
   var rows = List<issued.Row>()
-  for column in columns {
+  for position, column in columns {
+    invariant rows == unsaved_rows(athletes, columns[..position], record)
+
+    spec earlier = rows
     for at, athlete in athletes {
+      invariant rows == earlier + unsaved_in(column, athletes[..at], record)
+
       if column.outcomes[at] is :labeled(label)
           and not record.has((column.display.name, athlete.id)) {
         rows.push(issued.Row { display: column.display.name, athlete: athlete.id, label })

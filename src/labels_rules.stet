@@ -90,6 +90,22 @@ spec fn invents_no_label(
   }
 }
 
+spec fn unsaved_in(column: Column, athletes: [Athlete], record: Issued) -> [issued.Row] {
+  last = athletes.last() else return []
+  earlier = unsaved_in(column, athletes[..athletes.size - 1], record)
+  if column.outcomes.get(athletes.size - 1) is some(:labeled(label))
+      and not record.has((column.display.name, last.id)) {
+    earlier + [issued.Row { display: column.display.name, athlete: last.id, label }]
+  } else {
+    earlier
+  }
+}
+
+// A row for each label that was given and isn't in the record yet.
+pub spec fn unsaved_rows(athletes: [Athlete], columns: [Column], record: Issued) -> [issued.Row] {
+  columns.flat_map(column => unsaved_in(column, athletes, record))
+}
+
 // The row names the display and the athlete, and has their label or else their problem.
 spec fn is_row_for(cells: [List<u8>], column: Column, athletes: [Athlete], at: Int) -> Bool {
   opaque
