@@ -127,9 +127,7 @@ pub fn new_rows(athletes: [Athlete], columns: [Column], record: Issued) -> List<
 }
 
 pub fn count_flagged(columns: [Column]) -> Int {
-  claim (result == 0) == every column in columns {
-    every outcome in column.outcomes { outcome is :labeled(_) }
-  }
+  claim (result == 0) == are_all_labeled(columns)
 
   columns.sum(column => column.outcomes.count(outcome => outcome is :flagged(_)))
 }

@@ -90,6 +90,12 @@ spec fn invents_no_label(
   }
 }
 
+pub spec fn are_all_labeled(columns: [Column]) -> Bool {
+  every column in columns {
+    every outcome in column.outcomes { outcome is :labeled(_) }
+  }
+}
+
 spec fn unsaved_in(column: Column, athletes: [Athlete], record: Issued) -> [issued.Row] {
   last = athletes.last() else return []
   earlier = unsaved_in(column, athletes[..athletes.size - 1], record)

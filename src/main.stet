@@ -25,6 +25,10 @@ table Exit        | code: u8 {
   failed          | 2
 }
 
+// The claims on `run` cover all that's printed or saved.
+claim never uses files except [files.read, run]
+claim never uses Stdout except [run, cli.read, cli.report]
+
 fn read_sheet(folder: Path, file: Str) -> Sheet {
   Sheet { file, text: io.read_text("{folder}/{file}") }
 }
@@ -45,8 +49,22 @@ fn preview_labels(path: Path, event: Meet, speller: Speller) -> List<Column> {
 
 // Runs take turns with the record, so two of them can't issue different labels to one athlete.
 fn issue_labels(path: Path, event: Meet, speller: Speller) -> List<Column> {
+  claim never uses files except [io.update]
+  claim io.update.calls.size <= 1
+
   var columns = List<Column>()
   io.update(path, saved => {
+    // The labels obey the record that's being replaced, and its replacement adds just the new ones.
+    claim if succeeds {
+      last issued.read(text, _) returned record
+        and text == (saved else issued.empty.bytes)
+        and last labels.label_meet(_, _, obeyed) returned given
+        and identical(obeyed, record)
+        and last labels.new_rows returned rows
+        and rows == labels.unsaved_rows(event.athletes, given, record)
+        and issued.adds_rows(result, text, rows)
+    }
+
     text = (saved else issued.empty.bytes).utf8() else fail io.error(path, :not_utf8)
     record = issued.read(text, event)
     columns = labels.label_meet(event, speller, record)
@@ -61,6 +79,32 @@ fn run(options: Options) -> Int {
   // No label is printed until it has been saved, except in a dry run, which saves nothing.
   claim before io.write_stdout(_) { options.dry_run or io.update returned _ }
   claim if options.dry_run { io.update never called }
+  claim never uses files except [files.read, issue_labels]
+  claim never uses Stdout except [io.write_stdout]
+
+  // What's printed is the report of the latest labels, and none are worked out after the save.
+  claim before io.write_stdout(printed) {
+    last labels.label_meet(labeled, _, _) returned given
+      and labels.reports(printed, labeled.athletes, given)
+  }
+
+  claim before labels.label_meet(_, _, _) { not io.update returned _ }
+
+  // The report is always printed, and the count is 0 just if nobody is flagged.
+  claim if succeeds {
+    io.write_stdout.calls.size == 1
+      and last labels.label_meet returned given
+      and (result == 0) == labels.are_all_labeled(given)
+  }
+
+  // The labels are for the meet that was read, and use its table.
+  claim before labels.label_meet(labeled, used, _) {
+    last Meet.read returned read
+      and identical(labeled, read)
+      and last Speller.new(_, table) returned made
+      and identical(used, made)
+      and identical(table, read.substitutes)
+  }
 
   event = read_meet(options.folder.path())
   speller = Speller(event.athletes.flat_map(athlete => athlete.spellings()), event.substitutes)

@@ -220,6 +220,17 @@ test "a damaged record is refused, and left alone" with scenarios {
   })
 }
 
+test "a record that isn't UTF-8 is refused, and left alone" with scenarios {
+  command = each("meet", "--dry-run meet")
+  with_example(() => {
+    record = concat(["display,athlete,label\nbib,103,M", [0xdc], "LLER\n"])
+    write_file("meet/issued.csv", record)
+    ran = run_command(command)
+    expect ran.exit_code == 2 and ran.stdout == "" and ran.stderr.contains("meet/issued.csv")
+    expect scenarios.read_file_bytes("meet/issued.csv") == record
+  })
+}
+
 // Leaves the example with nothing to flag, and most of its labels still to issue.
 fn decide_cases() {
   write_file("meet/issued.csv", "display,athlete,label\nbib,105,N\nbib,106,JO S\nbib,107,JA S\n")
