@@ -1,4 +1,5 @@
 // These tests run the real main, and the real Python, on a simulated machine.
+import csv
 import server/scenarios {
   CommandResult, check_all_or_nothing, check_concurrent, read_file, run_command, write_file,
 }
@@ -278,5 +279,97 @@ test "a damaged file gives an error or a report, and the next run agrees" (
     ran = run_command("meet")
     expect ran.exit_code <= 2 and ran.stdout.is_empty() == (ran.exit_code == 2)
     expect run_command("meet") == ran
+  })
+}
+
+// A slow model of a whole event on one display, written from the README. Each person's labels are
+// worked out by hand, in the order of the forms, with a * for each cut.
+const model_display = `bib,8,A-Z -,all_names,{family}|{initials} {family}|{family:6}`
+
+table Person | entry: Str                    | labels: Str {
+  john       | "John [Smith],"               | "SMITH|J SMITH*|SMITH"
+  jane       | "Jane [Smith],"               | "SMITH|J SMITH*|SMITH"
+  thor       | "Þór [Smíth],"                | "SMITH|T SMITH*|SMITH"
+  martin     | "[Martin],"                   | "MARTIN|MARTIN"
+  martinez   | "Al [Martinez-Day],"          | "MARTINEZ-DAY|A MARTINEZ-DAY*|MARTIN*"
+  su         | "[苏] 炳添,[Smith] Bing-Tian" | "SMITH|BT SMITH*|SMITH"
+  lukasz     | "Łukasz [Martin],"            | "MARTIN|Ł MARTIN*|MARTIN"
+}
+
+table HeatCell | text: Str      | heat: Int {
+  spaced       | "100 m heat 1" | 1
+  unspaced     | "100M Heat1"   | 1
+  second       | "100 m heat 2" | 2
+}
+
+type Step = enter(Person) | draw(Person, HeatCell) | run | dry_run
+type Steps = List<Step> where it.size <= 12
+data Model { heats: Map<Person, Set<Int>> = Map(), record: Map<Person, Text> = Map() }
+
+fn Person.options(self) -> List<(Text, Int)> {
+  @labels.split('|').map(label => (copy label.trim_chars("*"), label.count("*")))
+}
+
+fn Model.label(self, own: Person) -> Text? {
+  others = @heats.keys().filter(other => other != own)
+  rivals = others.filter(other => @heats[other].has_any(@heats[own]))
+  if @record.get(own) is some(label) {
+    return if rivals.any(rival => @record.get(rival) == label) { none } else { label }
+  }
+
+  if own == :lukasz { return none }
+  for among in [others, rivals] {
+    for (label, cuts) in own.options() {
+      is_taken = among.any(other => {
+        @record.get(other) == label
+          or other.options().any(((theirs, n)) => theirs == label and n <= cuts)
+      })
+
+      if label.size <= 8 and not is_taken { return label }
+    }
+  }
+
+  none
+}
+
+fn Model.enter(edit self, person: Person) {
+  if @heats.has(person) { return }
+  @heats[person] = Set()
+  add_rows("entries.csv", "{person},{person.entry}\n")
+}
+
+fn Model.check_run(edit self, is_dry: Bool) {
+  expected = @heats.keys().map(person => (person, @label(person)))
+  ran = run_command(if is_dry { "--dry-run meet" } else { "meet" })
+  expect ran.exit_code == if expected.all(((_, label)) => label is not none) { 0 } else { 1 }
+  expect csv.rows(ran.stdout, ',')[1..].map(row => "{row[0]},{row[1]},{row[3]},{row[4].is_empty()}")
+    == expected.map(((person, label)) => "bib,{person},{label else ""},{label is not none}")
+
+  for (person, label) in expected {
+    if not is_dry and label is some(given) { @record[person] = given }
+  }
+
+  expect (read_file("meet/issued.csv") else issued.empty)
+    == "display,athlete,label\n" + @record.map((person, label) => "bib,{person},{label}\n").join("")
+}
+
+test "run after run, the report and the record match a slow model" (steps: Steps) with scenarios {
+  with_example(() => {
+    write_file("meet/entries.csv", "athlete,name,preferred\n")
+    write_file("meet/heats.csv", "heat,athlete\n")
+    write_file("meet/displays.csv", "display,width,characters,capitals,forms\n{model_display}")
+    var model = Model {}
+    for step in steps + [:run, :run] {
+      match step {
+        :enter(person) => model.enter(person)
+        :draw(person, cell) => {
+          model.enter(person)
+          model.heats[person].add(cell.heat)
+          add_rows("heats.csv", "{cell.text},{person}\n")
+        }
+        :run => model.check_run(is_dry: false)
+        :dry_run => model.check_run(is_dry: true)
+      }
+    }
   })
 }

@@ -2,12 +2,14 @@
 """Runs $PROGRAM over three days of a meet with 60,000 athletes, and checks the rules on its output.
 
 A third of them share one marathon, and family names repeat heavily. Each day adds entries, and
-heats that are drawn at random.
+heats that are drawn at random. Heats' names are typed with slips in their capitals and spacing.
 """
+import collections
 import csv
 import io
 import os
 import random
+import re
 import string
 import subprocess
 import time
@@ -32,6 +34,10 @@ def write(file, header, rows):
         csv.writer(out).writerows([header.split(), *rows])
 
 
+def mistyped(heat):
+    return rng.choice([heat, heat.upper(), heat.replace(" ", ""), heat.replace(" ", "\u00a0 ")])
+
+
 def run():
     start = time.monotonic()
     ran = subprocess.run([os.environ["PROGRAM"], "meet"], capture_output=True, encoding="utf-8")
@@ -42,13 +48,18 @@ def run():
 
 def check(rows, entries, heats, issued):
     assert [(row["display"], row["athlete"]) for row in rows] == [(d, e[0]) for d in DISPLAYS for e in entries]
-    labels = {}
+    labels, heats_of = {}, collections.defaultdict(set)
+    for heat, athlete in heats:
+        heats_of[athlete].add(heat)
+
     for row in rows:
         width, characters, _, _ = DISPLAYS[row["display"]]
         who, label = (row["display"], row["athlete"]), row["label"]
         assert bool(label) != bool(row["problem"]), row
         assert len(label) <= width and set(label) <= set(characters), row
         assert ("ł" in row["name"]) == ("no approved substitute for ł" in row["problem"]), row
+        if rival := re.search(r"(\d+) in the same heat$", row["problem"]):
+            assert rival[1] != row["athlete"] and heats_of[rival[1]] & heats_of[row["athlete"]], row
         if label:
             labels[who] = label
             assert issued.setdefault(who, label) == label, row
@@ -72,7 +83,7 @@ for day, size in enumerate([58_000, 59_000, 60_000]):
         heats.append(["Marathon" if number % 3 == 0 else f"Heat {number // 12}", str(number)])
     heats += [[f"Final {day}.{at // 8}", entry[0]] for at, entry in enumerate(rng.sample(entries, 8_000))]
     write("entries.csv", "athlete name preferred", entries)
-    write("heats.csv", "heat athlete", heats)
+    write("heats.csv", "heat athlete", [[mistyped(heat), who] for heat, who in heats])
     check(run(), entries, heats, issued)
 
 with open("meet/issued.csv", encoding="utf-8", newline="") as record:
