@@ -168,6 +168,7 @@ pub proof fn rivals_differ(display: Display, entrants: [Entrant], a: Size, b: Si
     not are_alike(right_label(display, entrants, a), right_label(display, entrants, b))
   }
 
+  // Each of their labels was won by a bid that no rival contests.
   label_was_won(display, entrants, a)
   label_was_won(display, entrants, b)
 

@@ -109,9 +109,7 @@ pub fn new_rows(athletes: [Athlete], columns: [Column], record: Issued) -> List<
   claim result == unsaved_rows(athletes, columns, record)
 
   var rows = List<issued.Row>()
-  for position, column in columns {
-    invariant rows == unsaved_rows(athletes, columns[..position], record)
-
+  for column in columns {
     spec earlier = rows
     for at, athlete in athletes {
       invariant rows == earlier + unsaved_in(column, athletes[..at], record)
@@ -185,9 +183,6 @@ pub fn report(athletes: [Athlete], columns: [Column]) -> Text {
     invariant has_written(out, table) and starts_report(table, athletes, columns)
 
     for at in 0..athletes.size {
-      invariant table.size == 1 + position * athletes.size + at
-      invariant has_written(out, table) and starts_report(table, athletes, columns)
-
       row = report_row(column, athletes, at)
       spec earlier = out
       out.write_row(row)

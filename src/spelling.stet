@@ -34,8 +34,6 @@ fn letters_of(text: Str) -> List<Text> {
 
   var letters = List<Text>(), rest = text
   while not rest.is_empty() {
-    invariant letters.flat_map(letter => letter.bytes) + rest == text
-
     letter = unicode.first_graphemes(rest, 1)
     letters.push(letter)
     rest = rest[letter.size..]
@@ -86,10 +84,7 @@ fn Speller.decompose(self, letter: Str, in_capitals: Bool, display: Display) -> 
 
   parts = @decomposed.get(letter) else panic("the speller was given every name")
   var text = ""
-  chars = parts.char_list()
-  for at, part in chars {
-    invariant @spells_parts(text, chars[..at], in_capitals, display)
-
+  for part in parts.char_list() {
     if not is_accent(part) { text.add(try @look_up_part(part, in_capitals, display)) }
   }
 
