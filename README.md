@@ -38,7 +38,7 @@ Each file is CSV in UTF-8, with a header row. Other columns are ignored. See [ex
 | entries.csv | athlete, name, preferred | `athlete` is an id, such as a bib number. Brackets mark the family name: `Femke [Bol]`, `[Su] Bingtian`. `preferred` is blank, or has spellings to use instead, marked the same way, with `\|` between them. |
 | heats.csv | heat, athlete | A row for each athlete in each heat. |
 | displays.csv | display, width, characters, capitals, forms | `characters` is a list such as `A-Z0-9 .-'`, in which a space counts. `capitals` is `all_names`, `family_name` or `as_entered`. `forms` has the approved forms in order, with `\|` between them. |
-| substitutes.csv | letter, substitute | Such as `ø,o`. A row serves both cases of its letter. |
+| substitutes.csv | letter, substitute | Such as `ø,o`. A row serves both cases of its letter. A letter can't become nothing, or just punctuation. |
 | issued.csv | display, athlete, label | Written by the command, and by you. |
 
 A form is text with fields, such as `{given:1}. {family}`. The fields are `{name}` (all of it, in the
@@ -65,20 +65,25 @@ that two athletes in a heat both hold, is left blank and flagged until you chang
 
 ## What's proved
 
-Given what was read from the files, for every meet:
+The proofs start from the rows that were read from the files, and from Python's decompositions. They
+hold for every meet.
 
-- Two athletes who share a heat never get the same label, even if a person wrote the labels.
-- Every label fits: it isn't blank or too long, and the display has all of its characters.
-- An athlete with a label in the record never gets a different one. Every new label is among the rows
-  to be added to the record, and adding rows leaves the earlier text as it was.
-- Given the ways that the forms write each name, the label is exactly the one that steps 1 and 3 give,
-  and is blank only where the steps say so. Applying the forms, and ignoring capitals, are only tested.
-- Each letter is either marked as having no substitute, or becomes something that isn't blank. Only
-  punctuation can become a space or nothing. An athlete with no issued label whose spelling lists such
-  letters is flagged with them. Putting the letters back together, and listing those, is only tested.
-- Labels are printed only after the record has been saved, except in a dry run, which doesn't save it.
+| Proved | Only tested |
+|-|-|
+| Each athlete is in just the heats that the rows of heats.csv list. Spaces in a heat's name make no difference. | That its capitals and invisible characters make none, and that different names stay apart. |
+| Two athletes who share a heat never get the same label, whatever its capitals, and even if a person wrote it. | |
+| Every label fits: it isn't blank or too long, and the display has all of its characters. | |
+| An athlete with a label in the record never gets a different one. | That the next run reads back what was saved, even after a crash or with two runs at once. |
+| Every label that the command chooses is one of the display's forms, applied to one of the athlete's spellings. That spelling has each letter of the name in order, as itself, a row of the table or its decomposition. Only punctuation can become blank, and a letter or a digit stays a letter or a digit, apart from the signs in NOTES.md. If no spelling can be written so, an athlete with no issued label is flagged with the missing letters. | Which characters count as letters, accents and punctuation, capitalizing them, and which of a letter's rows is used. |
+| A form writes each of its pieces in order, and is skipped just if a field would be empty. | What each field holds, such as that initials and cuts keep the letters that they should. Counting cuts, and that tidying spaces and accents loses no letter. |
+| The spelling and the label are exactly those that steps 1 to 3 give, with the forms in their order. So nobody is flagged who could have had a label by those steps. | Taking the preferred spellings in place of the name. |
+| The reason for a flag is true: which letters are missing, that the forms are too long or give nothing, which characters the display lacks, or which heat-mate the label could mean or was issued to. | Putting the reason into words, including the heat-mate's id. |
+| What's printed is CSV with one row for each athlete on each display, which has their label or else a reason. | The exit code. |
+| A run saves the earlier record as it was, and then a line for each new label that it prints, and no other. It prints only after saving. A dry run saves nothing. | That the file is the folder's issued.csv, and that a dry run obeys it. |
 
-Reading and writing the CSV, which substitute a letter gets, and Python's decompositions are only
-tested. So is that the next run reads back the labels that were saved, even after a crash or with two
-runs at once. That Python gives an answer for each letter is checked on every run. A test meet of
-60,000 athletes and three displays takes about two seconds.
+Reading the files is only tested. That includes names, forms and lists of characters, and refusing an
+id or a display that's listed twice. So are Python's decompositions. That Python gives an answer for
+each letter, and that the record has its three columns, are checked on every run.
+
+The tests also compare several days of runs with a slow model. A test meet of 60,000 athletes and
+three displays takes about two seconds.
