@@ -69,10 +69,6 @@ fn Speller.look_up(self, letter: Str, in_capitals: Bool, display: Display) -> Te
     .first_where(substitute => display.shows(substitute))
 }
 
-fn Speller.look_up_part(self, part: Char, in_capitals: Bool, display: Display) -> Text? {
-  @look_up("{part}", in_capitals, display)
-}
-
 // Spells what's left of a letter without its accents. That may need the table too: ǿ is ø with an
 // accent.
 fn Speller.decompose(self, letter: Str, in_capitals: Bool, display: Display) -> Text? {
@@ -82,24 +78,27 @@ fn Speller.decompose(self, letter: Str, in_capitals: Bool, display: Display) -> 
       and @spells_parts(text, parts.char_list(), in_capitals, display)
   }
 
+  // It gives up only if a part can't be shown, or if nothing would be left.
+  claim if result is none {
+    @decomposed.get(letter) is some(parts)
+      and @cannot_spell(parts.char_list(), in_capitals, display)
+  }
+
   parts = @decomposed.get(letter) else panic("the speller was given every name")
   var text = ""
   for part in parts.char_list() {
-    if not is_accent(part) { text.add(try @look_up_part(part, in_capitals, display)) }
+    if not is_accent(part) { text.add(try @look_up("{part}", in_capitals, display)) }
   }
 
   // The ´ in O´Brien decomposes to a space and an accent, which would lose it.
   if text.is_blank() { none } else { text }
 }
 
-fn Speller.stand_in(self, letter: Str, in_capitals: Bool, display: Display) -> Text? {
-  @look_up(letter, in_capitals, display) else @decompose(letter, in_capitals, display)
-}
-
 fn Speller.spell_letter(self, letter: Str, in_capitals: Bool, display: Display) -> Letter {
   claim @spells_letter(result, letter, in_capitals, display)
 
-  text = @stand_in(letter, in_capitals, display) else return :missing(letter)
+  found = @look_up(letter, in_capitals, display) else @decompose(letter, in_capitals, display)
+  text = found else return :missing(letter)
   if deletes(text, letter) { return :missing(letter) }
   if text == in_case(letter, in_capitals) { :kept(text) } else { :replaced(text) }
 }
@@ -110,13 +109,20 @@ fn Speller.spell_part(self, part: Str, in_capitals: Bool, display: Display) -> L
   letters_of(part).map(letter => @spell_letter(letter, in_capitals, display))
 }
 
-fn Letter.text(self) -> Str {
-  match self {
-    :kept(text) | :replaced(text) | :missing(text) => text
+fn joined(letters: [Letter]) -> Text {
+  claim any text: Text {
+    text == letters.flat_map(letter => letter.written()) and result == names.tidy(text)
   }
-}
 
-fn joined(letters: [Letter]) -> Text { names.tidy(letters.map(letter => letter.text()).join("")) }
+  var text = ""
+  for letter in letters {
+    match letter {
+      :kept(piece) | :replaced(piece) | :missing(piece) => text.add(piece)
+    }
+  }
+
+  names.tidy(text)
+}
 
 fn Speller.spell(self, name: Name, display: Display) -> Spelling {
   claim @spells(result, name, display)

@@ -1,6 +1,12 @@
 // Says how a name's letters get from the entry to its spelling, with none lost on the way.
 part of spelling
 
+spec fn Letter.written(self) -> [u8] {
+  match self {
+    :kept(text) | :replaced(text) | :missing(text) => text.bytes
+  }
+}
+
 // The text is the letter itself, or is in the table for it.
 spec fn Speller.approves(self, text: Str, letter: Str, in_capitals: Bool) -> Bool {
   text == in_case(letter, in_capitals) or any substitute in @substitutes.for_letter(letter) {
@@ -19,9 +25,18 @@ spec fn Speller.spells_parts(
   last = parts.last() else return text.is_empty()
   earlier = parts[..parts.size - 1]
   if is_accent(last) { return @spells_parts(text, earlier, in_capitals, display) }
-  @look_up_part(last, in_capitals, display) is some(piece)
+  @look_up("{last}", in_capitals, display) is some(piece)
     and text.ends_with(piece)
     and @spells_parts(text[..text.size - piece.size], earlier, in_capitals, display)
+}
+
+spec fn Speller.cannot_spell(self, parts: [Char], in_capitals: Bool, display: Display) -> Bool {
+  (any part in parts {
+    not is_accent(part) and @look_up("{part}", in_capitals, display) is none
+  })
+    or any text: Text {
+      text.is_blank() and @spells_parts(text, parts, in_capitals, display)
+    }
 }
 
 // Only punctuation may become blank, and a letter or a digit stays a letter or a digit.
@@ -30,7 +45,8 @@ spec fn survives(letter: Str, text: Str) -> Bool {
     and if is_legible(letter) and not is_sign(letter) { is_legible(text) }
 }
 
-// A letter becomes its stand-in, if it has one that it survives in. Otherwise it's missing.
+// A letter is looked up, or else decomposed. It's missing unless that gives text that it survives
+// in.
 spec fn Speller.spells_letter(
   self,
   spelled: Letter,
@@ -39,7 +55,8 @@ spec fn Speller.spells_letter(
   display: Display,
 ) -> Bool {
   opaque
-  if @stand_in(letter, in_capitals, display) is some(text) and survives(letter, text) {
+  found = @look_up(letter, in_capitals, display) else @decompose(letter, in_capitals, display)
+  if found is some(text) and survives(letter, text) {
     spelled is :kept(written) | :replaced(written)
       and written == text
       and (spelled is :kept(_)) == (text == in_case(letter, in_capitals))
