@@ -191,6 +191,30 @@ test "a slip in a heat's spacing doesn't give two rivals one label" with scenari
   })
 }
 
+// Runs a meet in which everyone is in one heat, and returns each one's label or else their problem.
+fn shown(entered: [Str], display: Str, rows: Str = "") -> List<Text> {
+  write_file("meet/entries.csv", "athlete,name,preferred\n")
+  write_file("meet/heats.csv", "heat,athlete\n")
+  for at, name in entered {
+    add_rows("entries.csv", "{at + 1},{name},\n")
+    add_rows("heats.csv", "Final,{at + 1}\n")
+  }
+
+  write_file("meet/displays.csv", "display,width,characters,capitals,forms\ntv,30,{display}")
+  write_file("meet/substitutes.csv", "letter,substitute\n{rows}")
+  ran = run_command("--dry-run meet")
+  if ran.exit_code == 2 { return [ran.stderr] }
+  csv.rows(ran.stdout, ',')[1..].map(row => "{row[3]}{row[4]}")
+}
+
+test "rivals aren't told apart by an invisible character or a Greek capital" with scenarios {
+  (one, other) = each(("Smith", "Smi\u{ad}th"), ("Παΐσιος", "ΠΑΪ\u{301}ΣΙΟΣ"))
+  with_example(() => {
+    expect shown(["[{one}]", "[{other}]"], "A-Za-zΆ-ώ\u{ad}\u{301},as_entered,\{family}")
+      == ["{one} could also mean 2 in the same heat", "{other} could also mean 1 in the same heat"]
+  })
+}
+
 test "a record that was edited in a spreadsheet keeps its layout" with scenarios {
   with_example(() => {
     edited = "\u{feff}athlete,label,by,display\r\n106,JO SMITH,Referee,bib"
