@@ -1,3 +1,5 @@
+import unicode
+
 fn board() -> Display {
   Display {
     name: "board",
@@ -45,6 +47,40 @@ test "labels that differ only in capitals are the same, even where a capital is 
 
   expect choose_labels(display, [entrant("1", "René"), entrant("1", "Rene")])
     == [:labeled("René"), :labeled("Rene")]
+}
+
+// Returns true if two rivals who want these labels both get them, on a display that can show them.
+fn are_told_apart(one: Str, other: Str) -> Bool {
+  labels = [names.tidy(one), names.tidy(other)]
+  display = Display { ..board(), characters: Set.of(labels.join("").char_list()) }
+  entrants = labels.map(label => entrant("1", label))
+  choose_labels(display, entrants).all(outcome => outcome is :labeled(_))
+}
+
+fn every_character() -> List<Char> {
+  var all = List<Char>()
+  for code in 0..=0x10ffff {
+    if Char.of(u32(code)) is some(c) { all.push(c) }
+  }
+
+  all
+}
+
+test "no letter's capital tells rivals apart, with or without an accent" {
+  accent = each("", "\u{301}", "\u{307}", "\u{323}")
+  for c in every_character().filter(c => unicode.is_lower(c) or unicode.is_upper(c)) {
+    label = unicode.nfc("{c}{accent}")
+    expect not are_told_apart(label, unicode.upper(label))
+    expect not are_told_apart(label, unicode.lower(label))
+  }
+}
+
+test "no invisible character tells rivals apart, wherever it is" {
+  (start, end) = each(("", "A É"), ("A", "É"), ("A ", " É"), ("A E", "\u{301}"), ("A É ", ""))
+  expect are_told_apart(start + end, "{start}B{end}")
+  for c in every_character().filter(c => unicode.is_default_ignorable(c)) {
+    expect not are_told_apart(start + end, "{start}{c}{end}")
+  }
 }
 
 test "rivals whom no form tells apart are both flagged" {
