@@ -28,8 +28,9 @@
 
 ## Other rules that a user would notice
 
-- Labels that would be the same in capitals count as the same, as `Weiß` and `Weiss` do. Labels that
-  differ in an accent or in punctuation don't.
+- Labels that would be the same in capitals count as the same, as `Weiß` and `Weiss` do, and so do
+  labels that differ only in invisible characters. Labels that differ in an accent or in punctuation
+  don't.
 - Heats whose names differ only in capitals, spacing or invisible characters are one heat, even
   "Heat 1 1" and "Heat 11". So name the event too, as in "100 m heat 1".
 - Athletes' ids and displays' names have to match exactly, apart from spaces at their ends and

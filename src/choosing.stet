@@ -43,7 +43,7 @@ fn candidate_bid(entrant: Size, candidate: Candidate) -> Bid {
 // An issued label has a better right than any candidate.
 fn issued_bid(entrant: Size, label: Str) -> Bid { Bid { label, entrant, cuts: -1 } }
 
-// Labels that differ only in their capitals are in one group. They have already been tidied.
+// Labels that differ only in their capitals or invisible characters are in one group.
 type Bids = Map<Text, List<Bid>>
 
 fn collect_bids(entrants: [Entrant]) -> Bids {

@@ -1,6 +1,5 @@
 // A meet, as the organizers' files describe it.
 import csv
-import unicode
 import ./displays { Capitals, Display, Width }
 import ./forms { Form }
 import ./names { Name }
@@ -76,16 +75,9 @@ fn read_heats(sheet: Sheet, entered: Map<Text, Athlete>) -> List<HeatRow> {
 }
 
 // A slip in a heat's capitals or spacing mustn't split it in two.
-fn heat_key(heat: Str) -> Text { visible_key(heat.char_list().filter(c => not c.is_space())) }
+fn heat_key(heat: Str) -> Text { caseless_key(heat.char_list().filter(c => not c.is_space())) }
 
-fn visible_key(chars: [Char]) -> Text {
-  var visible = ""
-  for c in chars {
-    if not unicode.is_default_ignorable(c) { visible.push_char(c) }
-  }
-
-  unicode.nfc(names.caseless(unicode.nfd(visible)))
-}
+fn caseless_key(chars: [Char]) -> Text { names.caseless(chars.map(c => "{c}").join("")) }
 
 pub proof fn spacing_splits_no_heat(a: Str, b: Str) {
   require a.char_list().filter(c => not c.is_space()) == b.char_list().filter(c => not c.is_space())

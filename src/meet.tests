@@ -1,3 +1,4 @@
+import unicode
 import ./sheets { Mistake }
 
 // Makes a small meet's files, with a row added to one of them. It's on line 3.

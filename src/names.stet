@@ -14,16 +14,27 @@ pub table NameError | message: Str {
 // Gives text one encoding for each accented letter, and single spaces between its words.
 pub fn tidy(text: Str) -> Text { unicode.nfc(unicode.words(text).join(" ")) }
 
-// Gives the same text whatever the capitals. Folding alone would keep ı apart from its capital, I.
+// The characters that can be seen, in capitals, and with each accent apart from its letter. Folding
+// alone would keep ı apart from I, and ΐ from its capital.
+fn visible_capitals(text: Str) -> Text {
+  var visible = ""
+  for c in text.chars {
+    if not unicode.is_default_ignorable(c) { visible.push_char(c) }
+  }
+
+  unicode.nfd(unicode.upper(tidy(visible)))
+}
+
+// Gives the same key whatever the capitals and invisible characters.
 pub fn caseless(text: Str) -> Text {
   claim result == folded(text)
 
-  unicode.fold_full(text.replace("ı", "i"))
+  unicode.fold_full(visible_capitals(text))
 }
 
 pub spec fn folded(text: Str) -> [u8] {
   opaque
-  unicode.fold_full_spec(utf8_chars(text.bytes.replace("ı", "i")))
+  unicode.fold_full_spec(utf8_chars(visible_capitals(text)))
 }
 
 pub fn Name.read(marked: Str) -> Name {
