@@ -215,6 +215,17 @@ test "rivals aren't told apart by an invisible character or a Greek capital" wit
   })
 }
 
+test "a row can't turn a vowel into a hyphen" with scenarios {
+  (name, rows) = each(("[Вълчев]", "ъ,-\nв,v\nл,l\nч,ch\nе,e\n"), ("[राम]", "ा,-\nर,r\nम,m\n"))
+
+  with_example(() => {
+    expect shown([name], `A-Z-,all_names,{family}`, rows) == [
+      "scoreboard-names: substitutes.csv, line 2: "
+        + "a letter can't be deleted, so its substitute needs a letter or a digit\n",
+    ]
+  })
+}
+
 test "a record that was edited in a spreadsheet keeps its layout" with scenarios {
   with_example(() => {
     edited = "\u{feff}athlete,label,by,display\r\n106,JO SMITH,Referee,bib"
