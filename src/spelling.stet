@@ -5,7 +5,7 @@ import unicode
 import ./decomposer { Decomposer }
 import ./displays { Display }
 import ./names { Name }
-import ./substitutes { Substitutes, deletes, is_legible, is_punctuation, is_sign }
+import ./substitutes { Substitutes, deletes, is_accent, survives }
 
 // What became of one letter on a display.
 pub type Letter = kept(Text) | replaced(Text) | missing(Text)
@@ -41,10 +41,6 @@ fn letters_of(text: Str) -> List<Text> {
 
   letters
 }
-
-// Only the accents of Latin, Greek and Cyrillic may be left off. Other combining marks, such as the
-// vowels of Thai or the small letters from U+0363 on, are letters in their own right.
-fn is_accent(c: Char) -> Bool { c is '\u{300}'..='\u{344}' | '\u{346}'..='\u{362}' }
 
 fn in_case(text: Str, in_capitals: Bool) -> Text {
   if in_capitals { unicode.nfc(unicode.upper(text)) } else { text }

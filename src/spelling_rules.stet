@@ -39,12 +39,6 @@ spec fn Speller.cannot_spell(self, parts: [Char], in_capitals: Bool, display: Di
     }
 }
 
-// Only punctuation may become blank, and a letter or a digit stays a letter or a digit.
-spec fn survives(letter: Str, text: Str) -> Bool {
-  (is_punctuation(letter) or not text.is_blank())
-    and if is_legible(letter) and not is_sign(letter) { is_legible(text) }
-}
-
 // A letter is looked up, or else decomposed. It's missing unless that gives text that it survives
 // in.
 spec fn Speller.spells_letter(

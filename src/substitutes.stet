@@ -11,22 +11,50 @@ pub table SubstituteError | message: Str {
 
 pub fn Substitutes.new() -> Substitutes { Substitutes {} }
 
+// Only the accents of Latin, Greek and Cyrillic may be left off. Other combining marks, such as the
+// vowels of Thai or the small letters from U+0363 on, are letters in their own right.
+pub fn is_accent(c: Char) -> Bool { c is '\u{300}'..='\u{344}' | '\u{346}'..='\u{362}' }
+
 // Returns true for a space, a hyphen, an apostrophe and the like.
 pub fn is_punctuation(letter: Str) -> Bool {
   letter.char_list().all(c => c == ' ' or unicode.is_punctuation_or_symbol(c))
 }
 
 // Returns true if the text has a letter or a digit that can be seen.
-pub fn is_legible(text: Str) -> Bool {
+fn is_legible(text: Str) -> Bool {
   text.char_list().any(c => {
     (unicode.is_letter(c) or unicode.is_digit(c)) and not unicode.is_default_ignorable(c)
   })
 }
 
+// Also counts what stands for a letter or a digit: a mark that isn't an accent, a numeral such as
+// Ⅲ, or a symbol such as ⓐ.
+fn has_letter(text: Str) -> Bool {
+  unicode.nfkd(text).char_list().any(c => {
+    unicode.category(c).label[0] is 'L' | 'M' | 'N'
+      and not is_accent(c)
+      and not unicode.is_default_ignorable(c)
+  })
+}
+
+// Returns true for the ways in which people type an apostrophe, or a double one.
+fn is_apostrophe(text: Str) -> Bool {
+  text.char_list().all(c => c is '\'' | '‘' | '’' | '`' | '´' | '′' | '"' | '”' | '\u{2033}')
+}
+
 // Unicode counts these as letters, but Latin text writes them as apostrophes: the Cyrillic soft and
 // hard signs, and those from ʹ to ʿ, which include the Hawaiian ʻokina.
-pub fn is_sign(letter: Str) -> Bool {
+fn is_sign(letter: Str) -> Bool {
   letter.char_list().all(c => c is 'ь' | 'Ь' | 'ъ' | 'Ъ' | '\u{2b9}'..='\u{2bf}')
+}
+
+// Only punctuation may become blank, and a letter or a digit stays a letter or a digit. A sign may
+// become an apostrophe instead.
+pub spec fn survives(letter: Str, text: Str) -> Bool {
+  (is_punctuation(letter) or not text.is_blank())
+    and (is_sign(letter) and is_apostrophe(text)
+      or ((if is_legible(letter) { is_legible(text) })
+        and if has_letter(letter) { has_letter(text) }))
 }
 
 // Only punctuation may become a space or nothing, as O'Brien does on a display with no apostrophe.
@@ -38,6 +66,9 @@ pub fn deletes(substitute: Str, letter: Str) -> Bool {
 
 // A letter may be added several times, since displays have different characters.
 pub fn Substitutes.add(edit self, letter: Str, substitute: Str) {
+  // This covers a row for a part of a letter too, such as a vowel that's written as a mark.
+  claim succeeds == (unicode.grapheme_count(letter) == 1 and survives(letter, substitute))
+
   if unicode.grapheme_count(letter) != 1 { fail SubstituteError.not_one_letter }
   if deletes(substitute, letter) {
     if substitute.is_blank() { fail SubstituteError.deletes_a_letter }

@@ -32,6 +32,22 @@ test "a letter or a digit can't become just punctuation, an accent or something 
   ) fails SubstituteError.hides_a_letter
 }
 
+test "no letter, vowel mark or numeral of any script can become a hyphen" {
+  var substitutes = Substitutes()
+  for code in 0..0x20000 {
+    c = Char.of(u32(code)) else continue
+    is_letter = unicode.category(c) is :spacing_mark | :letter_number
+      or (unicode.category(c) is :nonspacing_mark and code > 0x362)
+      or unicode.nfkd("{c}").chars.any(part => unicode.is_letter(part) or unicode.is_digit(part))
+
+    if is_letter and not unicode.is_default_ignorable(c) {
+      expect substitutes.add("{c}", "-") fails SubstituteError.hides_a_letter
+      expect substitutes.add("{c}", "") fails SubstituteError.deletes_a_letter
+      expect substitutes.add("{c}", "x") succeeds
+    }
+  }
+}
+
 test "an apostrophe may be part of a substitute, or stand for a sign" {
   var substitutes = Substitutes()
   expect substitutes.add("ŋ", "n'") succeeds
