@@ -12,8 +12,9 @@
   spec has the table only for those that don't. Such a row is obeyed, since someone approved it.
 - **Is a letter deleted if the table turns it into punctuation,** as `ł,-` does? Yes, since initials
   and cuts leave punctuation out. So a row is refused unless it gives a letter or a digit for a letter
-  or a digit. The exceptions are `ь`, `ъ` and the signs from `ʹ` to `ʿ`, such as the ʻokina, which are
-  usually written as apostrophes. With the row `ʻ,'`, the initial of `ʻAna` is `A`.
+  or a digit. That includes vowels that are written as marks, and the likes of `Ⅲ` and `ⓐ`. But `ь`,
+  `ъ` and the signs from `ʹ` to `ʿ`, such as the ʻokina, may become a single or double apostrophe, as
+  they're usually written. With the row `ʻ,'`, the initial of `ʻAna` is `A`.
 
 ## Rules that must always hold
 

@@ -18,6 +18,7 @@ pub fn is_accent(c: Char) -> Bool { c is '\u{300}'..='\u{344}' | '\u{346}'..='\u
 // Returns true for a space, a hyphen, an apostrophe and the like.
 pub fn is_punctuation(letter: Str) -> Bool {
   letter.char_list().all(c => c == ' ' or unicode.is_punctuation_or_symbol(c))
+    and not has_letter(letter)
 }
 
 // Returns true if the text has a letter or a digit that can be seen.
@@ -60,8 +61,12 @@ pub spec fn survives(letter: Str, text: Str) -> Bool {
 // Only punctuation may become a space or nothing, as O'Brien does on a display with no apostrophe.
 // A letter that became punctuation would be lost too, since initials and cuts leave that out.
 pub fn deletes(substitute: Str, letter: Str) -> Bool {
-  (substitute.is_blank() and not is_punctuation(letter))
-    or (is_legible(letter) and not is_sign(letter) and not is_legible(substitute))
+  claim result != survives(letter, substitute)
+
+  if substitute.is_blank() and not is_punctuation(letter) { return true }
+  if is_sign(letter) and is_apostrophe(substitute) { return false }
+  (is_legible(letter) and not is_legible(substitute))
+    or (has_letter(letter) and not has_letter(substitute))
 }
 
 // A letter may be added several times, since displays have different characters.

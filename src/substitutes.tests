@@ -52,6 +52,7 @@ test "an apostrophe may be part of a substitute, or stand for a sign" {
   var substitutes = Substitutes()
   expect substitutes.add("ŋ", "n'") succeeds
   expect substitutes.add(each("ь", "Ъ", "ʻ", "ʼ"), "'") succeeds
+  expect substitutes.add("ъ", each("’", "''", "\"")) succeeds
 }
 
 test "a row is for one letter, however it's encoded" {
