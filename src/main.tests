@@ -226,6 +226,14 @@ test "a row can't turn a vowel into a hyphen" with scenarios {
   })
 }
 
+test "a name that's entered in capitals gets its substitutes in capitals" with scenarios {
+  characters = each("A-Z", "A-Za-z")
+  with_example(() => {
+    expect shown(["[MÜLLER]", "[SÆTHER]"], "{characters},as_entered,\{family}", "ü,ue\næ,ae\n")
+      == ["MUELLER", "SAETHER"]
+  })
+}
+
 test "a record that was edited in a spreadsheet keeps its layout" with scenarios {
   with_example(() => {
     edited = "\u{feff}athlete,label,by,display\r\n106,JO SMITH,Referee,bib"
