@@ -2,6 +2,8 @@ import ./displays { Capitals }
 
 const rows: List<(Text, Text)> = [
   ("ø", "o"),
+  ("æ", "ae"),
+  ("Ж", "Zh"),
   ("þ", "th"),
   ("’", "'"),
   ("’", ""),
@@ -42,6 +44,35 @@ test "letters that don't decompose come from the table" {
   expect whole("Þór [Søren]") == "THOR SOREN"
   expect whole("Þór [Søren]", "A-Za-z", :as_entered) == "Thor Soren"
   expect whole("Þór [Søren]", "A-Za-zØ", :family_name) == "Thor SØREN"
+}
+
+table Sample | entered: Str | spelled: Str {
+  plain      | "b"          | "b"
+  accented   | "é"          | "e"
+  small_row  | "þ"          | "th"
+  large_row  | "ж"          | "zh"
+  both       | "ǣ"          | "ae"
+}
+
+type Case = small | title | capitals
+
+fn Case.apply(self, word: Str) -> Text {
+  first = unicode.first_graphemes(word, 1)
+  match self {
+    :small => word
+    :title => unicode.upper(first) + word[first.size..]
+    :capitals => unicode.upper(word)
+  }
+}
+
+type Word = List<Sample> where 2 <= it.size <= 4
+type Words = List<(Word, Case)> where 1 <= it.size <= 3
+
+test "each word keeps its capitals as they were entered" (words: Words) {
+  entered = words.map(((word, case)) => case.apply(word.map(letter => letter.entered).join("")))
+  expected = words.map(((word, case)) => case.apply(word.map(letter => letter.spelled).join("")))
+  expect whole("{entered.join(" ")} [{entered.join("-")}]", "A-Za-z -", :as_entered)
+    == "{expected.join(" ")} {expected.join("-")}"
 }
 
 test "the table applies to what a letter decomposes to, and comes first if it has the letter" {
