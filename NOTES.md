@@ -45,6 +45,8 @@
 - The table may turn punctuation or a space into nothing, but a row that does so to a letter is
   refused. A letter may have several rows, and the first that the display can show is used.
 - Capitals follow Unicode's default rules, so `ß` becomes `SS`, and a Turkish `i` becomes `I`.
+- A capital's substitute is all in capitals unless a small letter comes next, so `Þór` is `Thor` and
+  `ÞÓR` is `THOR`.
 - A form that needs a given name is skipped for an athlete who has none. A cut leaves no space or
   hyphen at its end.
 - The table applies to names, and not to an id or to the space between a family name and the rest.

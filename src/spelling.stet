@@ -46,6 +46,14 @@ fn in_case(text: Str, in_capitals: Bool) -> Text {
   if in_capitals { unicode.nfc(unicode.upper(text)) } else { text }
 }
 
+// A capital's substitute is all in capitals, unless a small letter comes next. So Þór is Thor, and
+// ÞÓR is THOR.
+fn is_full_capital(letters: [Text], at: Size) -> Bool {
+  letters.get(at) is some(letter)
+    and letter.char_list().any(c => unicode.is_upper(c))
+    and not (letters.get(at + 1) is some(next) and next.char_list().any(c => unicode.is_lower(c)))
+}
+
 // Returns the letter if the display has it, or else the first substitute that the display has.
 fn Speller.look_up(self, letter: Str, in_capitals: Bool, display: Display) -> Text? {
   claim if display.shows(in_case(letter, in_capitals)) { result == in_case(letter, in_capitals) }
@@ -102,7 +110,13 @@ fn Speller.spell_letter(self, letter: Str, in_capitals: Bool, display: Display) 
 fn Speller.spell_part(self, part: Str, in_capitals: Bool, display: Display) -> List<Letter> {
   claim @spells_part(result, part, in_capitals, display)
 
-  letters_of(part).map(letter => @spell_letter(letter, in_capitals, display))
+  letters = letters_of(part)
+  var spelled = List<Letter>()
+  for at, letter in letters {
+    spelled.push(@spell_letter(letter, in_capitals or is_full_capital(letters, at), display))
+  }
+
+  spelled
 }
 
 fn joined(letters: [Letter]) -> Text {

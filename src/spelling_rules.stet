@@ -68,7 +68,12 @@ spec fn Speller.spells_part(
 ) -> Bool {
   opaque
   spelled.size == letters_of(part).size and every at, letter in letters_of(part) {
-    @spells_letter(spelled[at], letter, in_capitals, display)
+    @spells_letter(
+      spelled[at],
+      letter,
+      in_capitals or is_full_capital(letters_of(part), at),
+      display,
+    )
   }
 }
 
