@@ -234,6 +234,12 @@ test "a name that's entered in capitals gets its substitutes in capitals" with s
   })
 }
 
+test "a table that's written in capitals serves ß too" with scenarios {
+  with_example(() => {
+    expect shown(["[Weiß]"], `A-Za-z,as_entered,{family}`, "ẞ,SS\n") == ["Weiss"]
+  })
+}
+
 test "a record that was edited in a spreadsheet keeps its layout" with scenarios {
   with_example(() => {
     edited = "\u{feff}athlete,label,by,display\r\n106,JO SMITH,Referee,bib"
