@@ -7,6 +7,21 @@ test "a row serves both cases of its letter" {
   expect substitutes.for_letter("ø") == []
 }
 
+test "a row serves both cases of every letter that has them" {
+  for code in 0..0x20000 {
+    c = Char.of(u32(code)) else continue
+    letter = unicode.nfc("{c}")
+    small = unicode.nfc(unicode.lower(letter))
+    capital = unicode.nfc(unicode.upper(letter))
+    for (listed, wanted) in [(letter, small), (small, letter), (capital, letter)] {
+      if listed == wanted or unicode.grapheme_count(listed) != 1 { continue }
+      var substitutes = Substitutes()
+      substitutes.add(listed, "1")
+      expect substitutes.for_letter(wanted) == ["1"]
+    }
+  }
+}
+
 test "a letter's own rows come in order, and replace those of its other case" {
   var substitutes = Substitutes()
   substitutes.add("æ", "ae")
