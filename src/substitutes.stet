@@ -1,7 +1,10 @@
 // The organizers' table of what may stand for a letter that a display doesn't have.
 import unicode
 
-pub type Substitutes { by_letter: Map<Text, List<Text>> = Map() }
+pub type Substitutes {
+  by_letter: Map<Text, List<Text>> = Map(),
+  by_small_letter: Map<Text, List<Text>> = Map(),  // finds ẞ for ß, whose usual capital is SS
+}
 
 pub table SubstituteError | message: Str {
   not_one_letter          | "the letter column needs exactly one letter"
@@ -81,19 +84,21 @@ pub fn Substitutes.add(edit self, letter: Str, substitute: Str) {
   }
 
   @by_letter.get_or_insert(unicode.nfc(letter), []).push(unicode.nfc(substitute))
+  @by_small_letter.get_or_insert(in_small(letter), []).push(unicode.nfc(substitute))
 }
 
 // Returns a letter's substitutes, in the table's order. If it has none of its own, those of its
 // other case are used, so that a row from þ to th also takes Þ to Th.
 pub fn Substitutes.for_letter(self, letter: Str) -> List<Text> {
   if @by_letter.get(letter) is some(own) { return own }
-  if @by_letter.get(unicode.lower(letter)) is some(small) { return small.map(capitalized) }
-  if @by_letter.get(unicode.upper(letter)) is some(capital) {
-    return capital.map(substitute => unicode.lower(substitute))
-  }
-
-  []
+  if @by_letter.get(in_small(letter)) is some(small) { return small.map(capitalized) }
+  capital = @by_letter.get(unicode.nfc(unicode.upper(letter)))
+    else @by_small_letter.get(letter)
+    else return []
+  capital.map(substitute => in_small(substitute))
 }
+
+fn in_small(text: Str) -> Text { unicode.nfc(unicode.lower(text)) }
 
 fn capitalized(text: Text) -> Text {
   first = unicode.first_graphemes(text, 1)
