@@ -240,6 +240,16 @@ test "a table that's written in capitals serves ß too" with scenarios {
   })
 }
 
+test "a row for a hyphen or an apostrophe doesn't split or join given names" with scenarios {
+  with_example(() => {
+    entered = ["Jean-Pierre [Roy]"[..], "Sha'Carri [Day]"]
+    expect shown(entered, `A-Z ,all_names,{first} {family}`, "-, \n', \n")
+      == ["JEAN PIERRE ROY", "SHA CARRI DAY"]
+
+    expect shown(entered, `A-Z ,all_names,{initials} {family}`, "-,\n', \n") == ["JP ROY", "S DAY"]
+  })
+}
+
 test "a record that was edited in a spreadsheet keeps its layout" with scenarios {
   with_example(() => {
     edited = "\u{feff}athlete,label,by,display\r\n106,JO SMITH,Referee,bib"
