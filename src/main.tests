@@ -250,6 +250,56 @@ test "a row for a hyphen or an apostrophe doesn't split or join given names" wit
   })
 }
 
+// A given name is drawn as syllables, each with what joins it to the one before.
+table Syllable | entered: Str | spelled: Str {
+  plain        | "Jo"         | "JO"
+  accented     | "Él"         | "EL"
+  substituted  | "Þa"         | "THA"
+  with_a_gap   | "ŋa"         | "N.GA"
+  circled      | "ⓚa"         | "KA"
+}
+
+table Joint  | text: Str | starts_a_word: Bool {
+  space      | " "       | true
+  hyphen     | "-"       | true
+  apostrophe | "'"       | false
+  okina      | "‘"       | false
+  middle_dot | "·"       | false
+}
+
+table Written | text: Str {
+  nothing     | ""
+  period      | "."
+  space       | " "
+}
+
+type Syllables = List<(Joint, Syllable)> where it.size <= 4
+
+test "the first name and the initials are those that were entered, whatever the table says" (
+  start: Syllable,
+  rest: Syllables,
+  written: [Written; 5],
+  has_spaces: Bool,
+) with scenarios {
+  gaps = written.map(gap => if has_spaces { copy gap.text } else { gap.text.replace(" ", "_") })
+  var entered = copy start.entered, first = copy start.spelled, initials = copy start.spelled[..1]
+  for at, (joint, syllable) in rest {
+    entered.add(joint.text + syllable.entered)
+    if rest[..at + 1].all(part => part.0 != :space) {
+      first.add(gaps[Int(joint)] + syllable.spelled)
+    }
+
+    if joint.starts_a_word { initials.add(syllable.spelled[..1]) }
+  }
+
+  rows = "þ,th\nŋ,n.g\n" + Joint.all.map(joint => "{joint.text},{gaps[Int(joint)]}\n").join("")
+  characters = if has_spaces { "A-Z./ " } else { "A-Z./_" }
+  with_example(() => {
+    expect shown(["{entered} [Roy]"], "{characters},all_names,\{first}/\{initials}", rows)
+      == ["{first}/{initials}"]
+  })
+}
+
 test "a record that was edited in a spreadsheet keeps its layout" with scenarios {
   with_example(() => {
     edited = "\u{feff}athlete,label,by,display\r\n106,JO SMITH,Referee,bib"
