@@ -2,10 +2,11 @@
 part spelling_rules
 
 import unicode
+import ./characters { is_accent, letters_of }
 import ./decomposer { Decomposer }
 import ./displays { Display }
 import ./names { Name }
-import ./substitutes { Substitutes, deletes, is_accent, survives }
+import ./substitutes { Substitutes, deletes, survives }
 
 // What became of one letter on a display.
 pub type Letter = kept(Text) | replaced(Text) | missing(Text)
@@ -26,20 +27,6 @@ pub fn Speller.new(all_names: [Name], take substitutes: Substitutes) -> Speller 
   var decomposed = Map<Text, Text>()
   for at, parts in Decomposer.decompose(asked) { decomposed[asked[at]] = parts }
   Speller { substitutes, decomposed }
-}
-
-// A letter is what a reader takes for one, so it includes its accents.
-fn letters_of(text: Str) -> List<Text> {
-  claim result.flat_map(letter => letter.bytes) == text
-
-  var letters = List<Text>(), rest = text
-  while not rest.is_empty() {
-    letter = unicode.first_graphemes(rest, 1)
-    letters.push(letter)
-    rest = rest[letter.size..]
-  }
-
-  letters
 }
 
 fn in_case(text: Str, in_capitals: Bool) -> Text {

@@ -1,5 +1,6 @@
 // The organizers' table of what may stand for a letter that a display doesn't have.
 import unicode
+import ./characters { has_letter, is_apostrophe, is_legible, is_punctuation, is_sign }
 
 pub type Substitutes {
   by_letter: Map<Text, List<Text>> = Map(),
@@ -13,44 +14,6 @@ pub table SubstituteError | message: Str {
 }
 
 pub fn Substitutes.new() -> Substitutes { Substitutes {} }
-
-// Only the accents of Latin, Greek and Cyrillic may be left off. Other combining marks, such as the
-// vowels of Thai or the small letters from U+0363 on, are letters in their own right.
-pub fn is_accent(c: Char) -> Bool { c is '\u{300}'..='\u{344}' | '\u{346}'..='\u{362}' }
-
-// Returns true for a space, a hyphen, an apostrophe and the like.
-pub fn is_punctuation(letter: Str) -> Bool {
-  letter.char_list().all(c => c == ' ' or unicode.is_punctuation_or_symbol(c))
-    and not has_letter(letter)
-}
-
-// Returns true if the text has a letter or a digit that can be seen.
-fn is_legible(text: Str) -> Bool {
-  text.char_list().any(c => {
-    (unicode.is_letter(c) or unicode.is_digit(c)) and not unicode.is_default_ignorable(c)
-  })
-}
-
-// Also counts what stands for a letter or a digit: a mark that isn't an accent, a numeral such as
-// Ⅲ, or a symbol such as ⓐ.
-fn has_letter(text: Str) -> Bool {
-  unicode.nfkd(text).char_list().any(c => {
-    unicode.category(c).label[0] is 'L' | 'M' | 'N'
-      and not is_accent(c)
-      and not unicode.is_default_ignorable(c)
-  })
-}
-
-// Returns true for the ways in which people type an apostrophe, or a double one.
-fn is_apostrophe(text: Str) -> Bool {
-  text.char_list().all(c => c is '\'' | '‘' | '’' | '`' | '´' | '′' | '"' | '”' | '\u{2033}')
-}
-
-// Unicode counts these as letters, but Latin text writes them as apostrophes: the Cyrillic soft and
-// hard signs, and those from ʹ to ʿ, which include the Hawaiian ʻokina.
-fn is_sign(letter: Str) -> Bool {
-  letter.char_list().all(c => c is 'ь' | 'Ь' | 'ъ' | 'Ъ' | '\u{2b9}'..='\u{2bf}')
-}
 
 // Only punctuation may become blank, and a letter or a digit stays a letter or a digit. A sign may
 // become an apostrophe instead.

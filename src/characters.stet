@@ -1,0 +1,54 @@
+// Tells letters, accents and punctuation apart.
+import unicode
+
+// A letter is what a reader takes for one, so it includes its accents.
+pub fn letters_of(text: Str) -> List<Text> {
+  claim result.flat_map(letter => letter.bytes) == text
+
+  var letters = List<Text>(), rest = text
+  while not rest.is_empty() {
+    letter = unicode.first_graphemes(rest, 1)
+    letters.push(letter)
+    rest = rest[letter.size..]
+  }
+
+  letters
+}
+
+// Only the accents of Latin, Greek and Cyrillic may be left off. Other combining marks, such as the
+// vowels of Thai or the small letters from U+0363 on, are letters in their own right.
+pub fn is_accent(c: Char) -> Bool { c is '\u{300}'..='\u{344}' | '\u{346}'..='\u{362}' }
+
+// Returns true for a space, a hyphen, an apostrophe and the like.
+pub fn is_punctuation(letter: Str) -> Bool {
+  letter.char_list().all(c => c == ' ' or unicode.is_punctuation_or_symbol(c))
+    and not has_letter(letter)
+}
+
+// Returns true if the text has a letter or a digit that can be seen.
+pub fn is_legible(text: Str) -> Bool {
+  text.char_list().any(c => {
+    (unicode.is_letter(c) or unicode.is_digit(c)) and not unicode.is_default_ignorable(c)
+  })
+}
+
+// Also counts what stands for a letter or a digit: a mark that isn't an accent, a numeral such as
+// Ⅲ, or a symbol such as ⓐ.
+pub fn has_letter(text: Str) -> Bool {
+  unicode.nfkd(text).char_list().any(c => {
+    unicode.category(c).label[0] is 'L' | 'M' | 'N'
+      and not is_accent(c)
+      and not unicode.is_default_ignorable(c)
+  })
+}
+
+// Returns true for the ways in which people type an apostrophe, or a double one.
+pub fn is_apostrophe(text: Str) -> Bool {
+  text.char_list().all(c => c is '\'' | '‘' | '’' | '`' | '´' | '′' | '"' | '”' | '\u{2033}')
+}
+
+// Unicode counts these as letters, but Latin text writes them as apostrophes: the Cyrillic soft and
+// hard signs, and those from ʹ to ʿ, which include the Hawaiian ʻokina.
+pub fn is_sign(letter: Str) -> Bool {
+  letter.char_list().all(c => c is 'ь' | 'Ь' | 'ъ' | 'Ъ' | '\u{2b9}'..='\u{2bf}')
+}
