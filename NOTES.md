@@ -47,6 +47,9 @@
 - Capitals follow Unicode's default rules, so `ß` becomes `SS`, and a Turkish `i` becomes `I`.
 - A capital's substitute is all in capitals unless a small letter comes next, so `Þór` is `Thor` and
   `ÞÓR` is `THOR`.
+- Given names are told apart as they were entered, whatever the table does to their spaces and
+  punctuation. The first ends at a space. Other punctuation starts a new initial too, unless it's an
+  apostrophe or `·`. An initial is one letter, so that of `Thor` for `Þór` is `T`.
 - A form that needs a given name is skipped for an athlete who has none. A cut leaves no space or
   hyphen at its end.
 - The table applies to names, and not to an id or to the space between a family name and the rest.

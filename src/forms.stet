@@ -1,11 +1,14 @@
 // The approved ways to write a name on a display, such as "{given:1} {family}".
 import unicode
-import ./names { Name }
+import ./names
 
 pub type Field = name | family | given | first | initials | id
 pub type Length = Int where 1 <= it
 pub type Piece = literal(Text) | field(Field) | cut(Field, Length)
 pub data Form { pieces: List<Piece> }
+
+// What the fields hold for one name, in a display's characters.
+pub data Fields { whole: Text, family: Text, given: Text, first: Text, initials: Text }
 
 // A name written in one form. `cuts` counts the fields that had letters cut off, so it's 0 for
 // Martin as MARTIN, and 1 for Martinez as MARTIN.
@@ -56,28 +59,19 @@ fn shortened(text: Str, length: Length) -> Str {
   if start.size == text.size { text } else { unicode.split_suffix_where(start, is_gap).0 }
 }
 
-fn initials(given: Str) -> Text {
-  var letters = ""
-  for word in unicode.split_where(given, c => is_gap(c) and c is not '\'' | '’') {
-    letters.add(unicode.first_graphemes(unicode.trim_where(word, is_gap), 1))
-  }
-
-  letters
-}
-
-fn Field.text(self, name: Name, id: Str) -> Text {
+fn Field.text(self, name: Fields, id: Str) -> Text {
   match self {
-    :name => name.whole()
+    :name => name.whole
     :family => name.family
-    :given => name.given()
-    :first => name.given().cut(' ').0
-    :initials => initials(name.given())
+    :given => name.given
+    :first => name.first
+    :initials => name.initials
     :id => id
   }
 }
 
 // A piece writes its own text, a whole field or, if it's a cut, the start of one.
-spec fn Piece.writes(self, text: Str, name: Name, id: Str) -> Bool {
+spec fn Piece.writes(self, text: Str, name: Fields, id: Str) -> Bool {
   opaque
   match self {
     :literal(own) => text == own
@@ -87,7 +81,7 @@ spec fn Piece.writes(self, text: Str, name: Name, id: Str) -> Bool {
   }
 }
 
-spec fn writes_pieces(label: [u8], pieces: [Piece], name: Name, id: Str) -> Bool {
+spec fn writes_pieces(label: [u8], pieces: [Piece], name: Fields, id: Str) -> Bool {
   last = pieces.last() else return label.is_empty()
   any text: Text {
     last.writes(text, name, id)
@@ -97,7 +91,7 @@ spec fn writes_pieces(label: [u8], pieces: [Piece], name: Name, id: Str) -> Bool
 }
 
 // Returns none if the form needs something that this name lacks, as a given name may be.
-pub fn Form.apply(self, name: Name, id: Str) -> Candidate? {
+pub fn Form.apply(self, name: Fields, id: Str) -> Candidate? {
   claim (result is none)
     == any piece in @pieces { piece is not :literal(_) and piece.writes("", name, id) }
 

@@ -1,5 +1,19 @@
+import ./displays { Display }
+import ./names { Name }
+import ./spelling { Speller }
+import ./substitutes { Substitutes }
+
+// The name's fields on a display that has all of its characters.
+fn fields(marked: Str) -> Fields {
+  name = Name.read(marked)
+  characters = Set.of(marked.char_list())
+  display = Display { name: "tv", width: 30, characters, capitals: :as_entered }
+  speller = Speller([name], Substitutes())
+  speller.fields(speller.spell_best([name], display), display)
+}
+
 fn written(template: Str, marked: Str) -> Text {
-  Form.read(template).apply(Name.read(marked), "417")?.label else "(skipped)"
+  Form.read(template).apply(fields(marked), "417")?.label else "(skipped)"
 }
 
 test written {
@@ -35,7 +49,7 @@ fn text_of(glyphs: [Glyph]) -> Text { glyphs.map(glyph => glyph.text).join("") }
 
 test "initials have the first letter of every word" (glyphs: List<Glyph>) {
   words = glyphs.split_where(glyph => glyph.splits_words)
-  expect initials(text_of(glyphs))
+  expect fields("{text_of(glyphs)} [Day]").initials
     == text_of(words.filter_map(word => word.first_where(glyph => glyph.is_letter)))
 }
 
@@ -56,8 +70,8 @@ test "a form that needs a given name is skipped for an athlete who has none" {
 
 test "only a field that lost letters counts as cut" {
   form = Form.read(`{initials} {family:6}`)
-  expect form.apply(Name.read("Ana [Martin]"), "1") == Candidate { label: "A Martin", cuts: 1 }
-  expect form.apply(Name.read("Al [Martinez]"), "2") == Candidate { label: "A Martin", cuts: 2 }
+  expect form.apply(fields("Ana [Martin]"), "1") == Candidate { label: "A Martin", cuts: 1 }
+  expect form.apply(fields("Al [Martinez]"), "2") == Candidate { label: "A Martin", cuts: 2 }
 }
 
 test "a mistake in a form is refused" {

@@ -21,10 +21,11 @@ fn entrant(athlete: Athlete, layout: Layout, speller: Speller, record: Issued) -
   }
 
   spelled = speller.spell_best(athlete.spellings(), layout.display)
+  fields = speller.fields(spelled, layout.display)
   Entrant {
     heats: athlete.heats,
     missing: spelled.missing,
-    candidates: layout.forms.filter_map(form => form.apply(spelled.name, athlete.id)),
+    candidates: layout.forms.filter_map(form => form.apply(fields, athlete.id)),
     issued: record.get((layout.display.name, athlete.id)),
   }
 }

@@ -39,8 +39,9 @@ spec fn stands_for(
     and any spelled: Spelling {
       speller.is_best_spelling(spelled, athlete.spellings(), layout.display)
         and entrant.missing == spelled.missing
-        and entrant.candidates
-          == layout.forms.filter_map(form => form.apply(spelled.name, athlete.id))
+        and entrant.candidates == layout.forms.filter_map(
+          form => form.apply(speller.fields(spelled, layout.display), athlete.id)
+        )
     }
 }
 
@@ -71,7 +72,9 @@ spec fn is_own_name(label: Str, athlete: Athlete, layout: Layout, speller: Spell
   any spelled: Spelling {
     spelled.missing.is_empty()
       and (any name in athlete.spellings() { speller.spells(spelled, name, layout.display) })
-      and any form in layout.forms { form.apply(spelled.name, athlete.id)?.label == label }
+      and any form in layout.forms {
+        form.apply(speller.fields(spelled, layout.display), athlete.id)?.label == label
+      }
   }
 }
 

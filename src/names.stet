@@ -1,6 +1,7 @@
 // Athletes' names as organizers enter them, with the family name in brackets: "Femke [Bol]",
 // "[Su] Bingtian" or "[Marta]".
 import unicode
+import ./characters { is_apostrophe, is_punctuation, letters_of }
 
 // The words before the family name, the family name, and the words after it.
 pub data Name { before: Text, family: Text, after: Text }
@@ -56,3 +57,17 @@ pub fn Name.whole(self) -> Text { tidy("{@before} {@family} {@after}") }
 
 // Everything but the family name. It's empty for an athlete who has only one name.
 pub fn Name.given(self) -> Text { tidy("{@before} {@after}") }
+
+fn Name.split_given(self, is_break: fn(Text) -> Bool) -> List<Text> {
+  [@before, @after]
+    .flat_map(part => letters_of(part).split_where(is_break).map(word => word.join("")))
+    .filter(word => not word.is_empty())
+}
+
+// Shelly-Ann Jo has two given names.
+pub fn Name.given_names(self) -> List<Text> { @split_given(letter => letter == " ") }
+
+// The words that have an initial each. Shelly-Ann is two, but Sha'Carri and Gal·la are one.
+pub fn Name.given_words(self) -> List<Text> {
+  @split_given(letter => is_punctuation(letter) and not is_apostrophe(letter) and letter != "·")
+}

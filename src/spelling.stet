@@ -2,9 +2,10 @@
 part spelling_rules
 
 import unicode
-import ./characters { is_accent, letters_of }
+import ./characters { is_accent, is_punctuation, letters_of }
 import ./decomposer { Decomposer }
 import ./displays { Display }
+import ./forms { Fields }
 import ./names { Name }
 import ./substitutes { Substitutes, deletes, survives }
 
@@ -12,7 +13,7 @@ import ./substitutes { Substitutes, deletes, survives }
 pub type Letter = kept(Text) | replaced(Text) | missing(Text)
 
 // A letter with no approved substitute stays in `name` as it was, and is listed in `missing`.
-pub data Spelling { name: Name, missing: List<Text>, replaced_count: Int }
+pub data Spelling { entered: Name, name: Name, missing: List<Text>, replaced_count: Int }
 
 pub type Speller { substitutes: Substitutes, decomposed: Map<Text, Text> }
 
@@ -130,6 +131,7 @@ fn Speller.spell(self, name: Name, display: Display) -> Spelling {
   letters = before + family + after
 
   Spelling {
+    entered: name,
     name: Name { before: joined(before), family: joined(family), after: joined(after) },
     missing: letters.filter_map(letter => if letter is :missing(text) { text } else { none }),
     replaced_count: letters.count(letter => letter is :replaced(_)),
@@ -145,4 +147,26 @@ pub fn Speller.spell_best(self, spellings: [Name], display: Display) -> Spelling
       .map(name => @spell(name, display))
       .min_by(spelling => (spelling.missing.size, spelling.replaced_count))
     else panic("an athlete has a name")
+}
+
+fn Speller.spell_given(self, words: [Text], display: Display) -> List<Text> {
+  words.map(word => joined(@spell_part(word, display.capitals.for_given, display)))
+}
+
+// Given names are split before they're spelled, since the table may add or remove a space or a
+// hyphen. So Jean-Pierre's first name may be JEAN PIERRE, but not JEAN.
+pub fn Speller.fields(self, spelled: Spelling, display: Display) -> Fields {
+  given_names = @spell_given(spelled.entered.given_names(), display)
+  words = @spell_given(spelled.entered.given_words(), display)
+  Fields {
+    whole: spelled.name.whole(),
+    family: spelled.name.family,
+    given: spelled.name.given(),
+    first: given_names.first_where(name => not name.is_empty()) else "",
+    initials: words.map(word => initial(word)).join(""),
+  }
+}
+
+fn initial(word: Str) -> Text {
+  letters_of(word).first_where(letter => not is_punctuation(letter)) else ""
 }

@@ -84,6 +84,7 @@ pub spec fn Speller.spells(self, spelled: Spelling, name: Name, display: Display
     @spells_part(before, name.before, display.capitals.for_given, display)
       and @spells_part(family, name.family, display.capitals.for_family, display)
       and @spells_part(after, name.after, display.capitals.for_given, display)
+      and spelled.entered == name
       and spelled.name.before == joined(before)
       and spelled.name.family == joined(family)
       and spelled.name.after == joined(after)
