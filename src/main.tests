@@ -300,6 +300,12 @@ test "the first name and the initials are those that were entered, whatever the 
   })
 }
 
+test "the row for a space applies beside the family name too" with scenarios {
+  with_example(() => {
+    expect shown(["Ana Maria [Silva]"], `A-Z.,all_names,{name}`, " ,.\n") == ["ANA.MARIA.SILVA"]
+  })
+}
+
 test "a record that was edited in a spreadsheet keeps its layout" with scenarios {
   with_example(() => {
     edited = "\u{feff}athlete,label,by,display\r\n106,JO SMITH,Referee,bib"
