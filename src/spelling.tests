@@ -131,4 +131,43 @@ test "any name is spelled in the display's characters, or flagged" (given: Text,
   expect letter_count(spelling.name.whole()) >= letter_count(name.whole())
 }
 
+fn fields(name: Name, characters: Str, space: Str) -> Fields {
+  var approved = Substitutes()
+  for (letter, substitute) in rows { approved.add(letter, substitute) }
+  approved.add(" ", space)
+  display = Display {
+    name: "board",
+    width: 9,
+    characters: displays.read_characters(characters),
+    capitals: :all_names,
+  }
+
+  speller = Speller([name], approved)
+  speller.fields(speller.spell_best([name], display), display)
+}
+
+type FewWords = List<Word> where it.size <= 2
+
+test "a name is spelled the same wherever its brackets are" (parts: [FewWords; 3]) {
+  characters = each("A-Z.", "A-Z ")
+  space = each("", ".")
+  [before, family, after] = parts.map(words => {
+    words.map(word => word.map(letter => letter.entered).join("")).join(" ")
+  }) else panic("there are three parts")
+
+  marked = fields(Name.read("{before} [{family} Roy] {after}"), characters, space)
+  expect marked.whole
+    == fields(Name.read("[{before} {family} Roy {after}]"), characters, space).family
+  if not marked.given.is_empty() {
+    expect marked.given == fields(Name.read("[{before} {after}]"), characters, space).family
+  }
+}
+
+test "any text can be split into a first name and initials" (before: Text, after: Text) {
+  name = Name.read("A{before} [Roy] {after}") catch _ { return }
+  written = fields(name, "A-Z -'", "")
+  expect written.whole.starts_with(written.first) and not written.first.is_empty()
+  expect not written.initials.is_empty()
+}
+
 fn letter_count(text: Str) -> Int { text.char_list().count(c => unicode.is_letter(c)) }
