@@ -52,8 +52,8 @@
   apostrophe or `·`. An initial is one letter, so that of `Thor` for `Þór` is `T`.
 - A form that needs a given name is skipped for an athlete who has none. A cut leaves no space or
   hyphen at its end.
-- The table applies to names, and not to an id or to the space between a family name and the rest.
-  A form that needs such a character is skipped on a display that lacks it.
+- The table applies to names, and not to an id. A form is skipped on a display that lacks one of the
+  id's characters, or that has no way to write the space between a family name and the rest.
 - Width counts Unicode characters, after each letter is composed with its accents where it can be.
 - An issued label stays even if the name is corrected. Delete its line to have it chosen again.
 - A line of issued.csv for an unknown athlete or display stops the run. So take an athlete who

@@ -53,10 +53,14 @@ pub fn Name.read(marked: Str) -> Name {
 }
 
 // The whole name, in the athlete's own order.
-pub fn Name.whole(self) -> Text { tidy("{@before} {@family} {@after}") }
+pub fn Name.whole(self, space: Str = " ") -> Text { spaced([@before, @family, @after], space) }
 
 // Everything but the family name. It's empty for an athlete who has only one name.
-pub fn Name.given(self) -> Text { tidy("{@before} {@after}") }
+pub fn Name.given(self, space: Str = " ") -> Text { spaced([@before, @after], space) }
+
+fn spaced(parts: [Text], space: Str) -> Text {
+  tidy(parts.filter(part => not part.is_empty()).join(space))
+}
 
 fn Name.split_given(self, is_break: fn(Text) -> Bool) -> List<Text> {
   [@before, @after]

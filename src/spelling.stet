@@ -158,10 +158,13 @@ fn Speller.spell_given(self, words: [Text], display: Display) -> List<Text> {
 pub fn Speller.fields(self, spelled: Spelling, display: Display) -> Fields {
   given_names = @spell_given(spelled.entered.given_names(), display)
   words = @spell_given(spelled.entered.given_words(), display)
+
+  // If no space can be shown, that only rules out the forms that need one.
+  space = @look_up(" ", display.capitals.for_given, display) else " "
   Fields {
-    whole: spelled.name.whole(),
+    whole: spelled.name.whole(space),
     family: spelled.name.family,
-    given: spelled.name.given(),
+    given: spelled.name.given(space),
     first: given_names.first_where(name => not name.is_empty()) else "",
     initials: words.map(word => initial(word)).join(""),
   }
