@@ -19,6 +19,13 @@ pub type Speller { substitutes: Substitutes, decomposed: Map<Text, Text> }
 
 // The speller can only spell these names, since it asks Python for all of their letters at once.
 pub fn Speller.new(all_names: [Name], take substitutes: Substitutes) -> Speller {
+  // It uses the table that it's given, and has Python's own answer for each letter.
+  claim identical(result.substitutes, old substitutes)
+  claim last Decomposer.decompose(sent) returned answers
+    and every letter, parts in result.decomposed {
+      any at in 0..sent.size { sent[at] == letter and answers.get(at) == parts }
+    }
+
   var letters = Set<Text>()
   for name in all_names {
     for part in [name.before, name.family, name.after] { letters.extend(letters_of(part)) }
