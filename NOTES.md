@@ -6,6 +6,22 @@
   label?** They can't both keep it and be told apart. Both labels are withheld and flagged, and
   neither is changed until a person does so. To make that rare, a label that nobody else at the meet
   could have is chosen ahead of an earlier shortening that's only unique within the athlete's heats.
+- **Should athletes who share no heat yet be given the same label?** They are, with no warning, if
+  each form could mean both. So before heats are drawn, John and Jane Smith are both `SMITH`. A late
+  Jane is `SMITH` too, although John holds that and nobody holds `J SMITH`. The alternative is to flag
+  every label that's shared at the meet, which needs many more decisions but never withholds one later.
+- **When are two heats' names the same?** When they differ only in capitals, spacing or invisible
+  characters. That joins "10 000 m" and "10000 m", but also "Heat 1 1" and "Heat 11", whose athletes
+  may then be flagged as rivals. "Men's 100 m" and "Men’s 100 m" are two heats, so their athletes may
+  share a label. The alternative is a list of heats, against which any other name is refused.
+- **Do letters that only look alike tell labels apart?** Yes, on a display that has both, such as the
+  Latin `KOT` and the Cyrillic `КОТ`, or `O'DAY` and `O’DAY`. The alternative needs a table of the
+  characters that each display draws alike.
+- **Does a mark that can't be composed with its letter take up width?** Yes. But a cut counts it with
+  its letter, so `{family:8}` of a Thai or Yoruba name may not fit in 8, and the athlete is flagged.
+  The alternative is to count width as a cut does, if the displays really draw such marks in place.
+- **Should a second preferred spelling be tried if the first gives no label?** It isn't. Just one
+  spelling is used on each display, and the athlete is flagged.
 - **Does a case that needs a human decision get a label meanwhile?** No. Its label is blank, because
   a stand-in would have to change later, and might be printed first.
 - **May the table give a substitute for a letter that does decompose,** such as `ü` to `ue`? The
@@ -32,26 +48,28 @@
 - Labels that would be the same in capitals count as the same, as `Weiß` and `Weiss` do, and so do
   labels that differ only in invisible characters. Labels that differ in an accent or in punctuation
   don't.
-- Heats whose names differ only in capitals, spacing or invisible characters are one heat, even
-  "Heat 1 1" and "Heat 11". So name the event too, as in "100 m heat 1".
+- Heats with the same name are one heat, so name the event too, as in "100 m heat 1".
 - Athletes' ids and displays' names have to match exactly, apart from spaces at their ends and
   repeated spaces. One that doesn't match stops the run.
 - An athlete who's in no heat still gets labels.
 - An athlete with a preferred spelling never falls back to the name as it was entered.
 - A letter with no substitute is flagged even if a form would have cut it off, unless the athlete
-  already has an issued label on that display.
+  already has an issued label on that display. Until it has one, rivals are compared with the letter
+  as it is, so Lena Nowak may be `L NOWAK` beside Łukasz Nowak.
 - Only Latin, Greek and Cyrillic accents are dropped by decomposing. Other marks, such as Thai vowels,
   need a row in the table.
 - The table may turn punctuation or a space into nothing, but a row that does so to a letter is
-  refused. A letter may have several rows, and the first that the display can show is used.
-- Capitals follow Unicode's default rules, so `ß` becomes `SS`, and a Turkish `i` becomes `I`.
+  refused. A letter may have several rows, and the first that the display can show is used. If it has
+  rows of its own, those of its other case aren't tried.
+- Capitals follow Unicode's default rules, so `ß` becomes `SS`, and a Turkish `i` becomes `I`. If the
+  display has those capitals, a row for the letter isn't used.
 - A capital's substitute is all in capitals unless a small letter comes next, so `Þór` is `Thor` and
   `ÞÓR` is `THOR`.
 - Given names are told apart as they were entered, whatever the table does to their spaces and
   punctuation. The first ends at a space. Other punctuation starts a new initial too, unless it's an
   apostrophe or `·`. An initial is one letter, so that of `Thor` for `Þór` is `T`.
 - A form that needs a given name is skipped for an athlete who has none. A cut leaves no space or
-  hyphen at its end.
+  other punctuation at its end, so `{given:1}` is skipped for `'Ana`, where `{initials}` gives `A`.
 - The table applies to names, and not to an id. A form is skipped on a display that lacks one of the
   id's characters, or that has no way to write the space between a family name and the rest.
 - Width counts Unicode characters, after each letter is composed with its accents where it can be.

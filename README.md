@@ -27,7 +27,7 @@ runs give the same ones. So use dry runs until the displays and the table are ri
 again whenever entries or heats are added.
 
 It exits with 0 if everyone has every label, 1 if some cases need a decision, and 2 if a file has a
-mistake or can't be read or written.
+mistake or can't be read or written. If Python fails partway, it exits with 101 and saves nothing.
 
 ## The folder
 
@@ -43,7 +43,8 @@ Each file is CSV in UTF-8, with a header row. Other columns are ignored. See [ex
 
 A form is text with fields, such as `{given:1}. {family}`. The fields are `{name}` (all of it, in the
 athlete's own order), `{family}`, `{given}`, `{first}` (the first given name), `{initials}` (of the
-given names) and `{id}`. A number after a colon keeps at most that many characters.
+given names) and `{id}`. A number after a colon keeps at most that many characters, each with its
+accents or other marks.
 
 ## How a label is chosen
 
@@ -74,8 +75,8 @@ hold for every meet.
 | Two athletes who share a heat never get the same label, even if a person wrote it. Labels are compared by Unicode's case folding. | That this overlooks every difference in capitals and invisible characters. |
 | Every label fits: it isn't blank or too long, and the display has all of its characters. | |
 | An athlete with a label in the record never gets a different one. | That the next run reads back what was saved, even after a crash or with two runs at once. |
-| Every label that the command chooses is one of the display's forms, applied to one of the athlete's spellings. That spelling has each letter of the name in order, as itself, a row of the table or its decomposition. Only punctuation can become blank, and a letter or a digit stays a letter or a digit, except that the signs in NOTES.md may become apostrophes. A row of the table is accepted just if it keeps that rule, and is for one letter. If no spelling can be written so, an athlete with no issued label is flagged with the missing letters. | Which characters count as letters, accents and punctuation, capitalizing them, and which of a letter's rows is used. |
-| A form writes each of its pieces in order, and is skipped just if a field would be empty. | What each field holds, such as that initials and cuts keep the letters that they should. Counting cuts, and that tidying spaces and accents loses no letter. |
+| Every label that the command chooses is one of the display's forms, applied to one of the athlete's spellings. That spelling has each letter of the name in order, as itself, a row of the table or its decomposition. Only punctuation can become blank, and a letter or a digit stays a letter or a digit, except that the signs in NOTES.md may become apostrophes. A row of the table is accepted just if it keeps that rule, and is for one letter. If no spelling can be written so, an athlete with no issued label is flagged with the missing letters. | Which characters count as letters, accents and punctuation, capitalizing them, finding a letter's rows in either case, and which of them is used. |
+| A form writes each of its pieces in order, and is skipped just if a field would be empty. | What each field holds, such as where given names are split, the spaces between a name's parts, and that initials and cuts keep the letters that they should. Counting cuts, and that tidying spaces and accents loses no letter. |
 | The spelling and the label are exactly those that steps 1 to 3 give, with the forms in their order. So nobody is flagged who could have had a label by those steps. | Taking the preferred spellings in place of the name. |
 | The reason for a flag is true: which letters are missing, that the forms are too long or give nothing, which characters the display lacks, or which heat-mate the label could mean or was issued to. | Putting the reason into words, including the heat-mate's id. |
 | What's printed is CSV with one row for each athlete on each display, which has their label or else a reason. | The exit code. |
@@ -86,4 +87,4 @@ id or a display that's listed twice. So are Python's decompositions. That Python
 each letter, and that the record has its three columns, are checked on every run.
 
 The tests also compare several days of runs with a slow model. A test meet of 60,000 athletes and
-three displays takes about two seconds.
+three displays takes about three seconds.
