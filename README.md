@@ -72,7 +72,7 @@ hold for every meet.
 | Proved | Only tested |
 |-|-|
 | Each athlete is in just the heats that the rows of heats.csv list. Spaces in a heat's name make no difference. | That its capitals and invisible characters make none, and that different names stay apart. |
-| Two athletes who share a heat never get the same label, even if a person wrote it. Labels are compared by Unicode's case folding. | That this overlooks every difference in capitals and invisible characters. |
+| Two athletes who share a heat never get the same label, even if a person wrote it. Labels are compared in capitals, by Unicode's rules. | That this overlooks every difference in capitals, and that it leaves out just the invisible characters. |
 | Every label fits: it isn't blank or too long, and the display has all of its characters. | |
 | An athlete with a label in the record never gets a different one. | That the next run reads back what was saved, even after a crash or with two runs at once. |
 | Every label that the command chooses is one of the display's forms, applied to one of the athlete's spellings. That spelling has each letter of the name in order, as itself, a row of the table or its decomposition. Only punctuation can become blank, and a letter or a digit stays a letter or a digit, except that the signs in NOTES.md may become apostrophes. A row of the table is accepted just if it keeps that rule, and is for one letter. If no spelling can be written so, an athlete with no issued label is flagged with the missing letters. | Which characters count as letters, accents and punctuation, capitalizing them, finding a letter's rows in either case, and which of them is used. |

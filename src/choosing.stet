@@ -59,7 +59,17 @@ fn collect_bids(entrants: [Entrant]) -> Bids {
     bids.append(entrant.candidates.map(candidate => candidate_bid(at, candidate)))
   }
 
-  bids.group_by(bid => caseless(bid.label))
+  var index = Bids()
+  for done, bid in bids {
+    invariant every earlier in bids[..done] { is_listed(earlier, index) }
+    invariant every label_key, group in index {
+      every member in group { label_key == folded(member.label) and bids.has(member) }
+    }
+
+    index.get_or_insert(caseless(bid.label), []).push(bid)
+  }
+
+  index
 }
 
 type Among = whole_meet | own_heats

@@ -1,6 +1,7 @@
 // Athletes' names as organizers enter them, with the family name in brackets: "Femke [Bol]",
 // "[Su] Bingtian" or "[Marta]".
 import unicode
+import unicode/forms as standard
 import ./characters { is_apostrophe, is_punctuation, letters_of }
 
 // The words before the family name, the family name, and the words after it.
@@ -15,27 +16,31 @@ pub table NameError | message: Str {
 // Gives text one encoding for each accented letter, and single spaces between its words.
 pub fn tidy(text: Str) -> Text { unicode.nfc(unicode.words(text).join(" ")) }
 
-// The characters that can be seen, in capitals, and with each accent apart from its letter. Folding
-// alone would keep ı apart from I, and ΐ from its capital.
-fn visible_capitals(text: Str) -> Text {
-  var visible = ""
+fn visible(text: Str) -> Text {
+  var seen = ""
   for c in text.chars {
-    if not unicode.is_default_ignorable(c) { visible.push_char(c) }
+    if not unicode.is_default_ignorable(c) { seen.push_char(c) }
   }
 
-  unicode.nfd(unicode.upper(tidy(visible)))
+  tidy(seen)
 }
 
-// Gives the same key whatever the capitals and invisible characters.
+// Gives the same key whatever the capitals and invisible characters. Folding alone would keep ı
+// apart from its capital, I, and ΐ from its own.
 pub fn caseless(text: Str) -> Text {
   claim result == folded(text)
 
-  unicode.fold_full(visible_capitals(text))
+  seen = visible(text)
+  capitals = unicode.upper(seen)
+  proof standard.mapping_matches_utf8(:upper, seen)
+  proof standard.form_matches_spec(:nfd, capitals)
+  unicode.fold_full(unicode.nfd(capitals))
 }
 
 pub spec fn folded(text: Str) -> [u8] {
   opaque
-  unicode.fold_full_spec(utf8_chars(visible_capitals(text)))
+  capitals = standard.apply_mapping(:upper, utf8_chars(visible(text)))
+  unicode.fold_full_spec(standard.normalize_spec(:nfd, capitals))
 }
 
 pub fn Name.read(marked: Str) -> Name {
