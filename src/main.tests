@@ -191,17 +191,111 @@ test "a slip in a heat's spacing doesn't give two rivals one label" with scenari
   })
 }
 
+// Replaces the example with a meet that has one display, no substitutes and no heats yet. The
+// athletes' ids count from 1.
+fn write_meet(entered: [Str], display: Str) {
+  write_file("meet/entries.csv", "athlete,name,preferred\n")
+  for at, name in entered { add_rows("entries.csv", "{at + 1},{name},\n") }
+  write_file("meet/heats.csv", "heat,athlete\n")
+  write_file("meet/displays.csv", "display,width,characters,capitals,forms\n{display}")
+  write_file("meet/substitutes.csv", "letter,substitute\n")
+}
+
+const plain_bib = `bib,10,A-Z ,all_names,{family}|{given:1} {family}`
+const narrow_bib = `bib,6,A-Z,all_names,{family}|{family:6}`
+
+test "a label that could mean someone else waits until the athlete is in a heat" with scenarios {
+  with_example(() => {
+    write_meet(["John [Smith]", "Jane [Smith]", "Tom [Smith]", "Femke [Bol]"], plain_bib)
+    expect run_command("meet") == CommandResult {
+      exit_code: 1,
+      stdout: """
+        display,athlete,name,label,problem
+        bib,1,John Smith,,SMITH could also mean 2 once heats are drawn
+        bib,2,Jane Smith,,SMITH could also mean 1 once heats are drawn
+        bib,3,Tom Smith,T SMITH,
+        bib,4,Femke Bol,BOL,
+
+        """,
+      stderr: "scoreboard-names: 2 cases need a human decision\n",
+    }
+
+    expect read_file("meet/issued.csv") == "display,athlete,label\nbib,3,T SMITH\nbib,4,BOL\n"
+
+    add_rows("heats.csv", "Heat 1,1\nHeat 1,4\n")
+    expect run_command("meet") == CommandResult {
+      exit_code: 1,
+      stdout: """
+        display,athlete,name,label,problem
+        bib,1,John Smith,SMITH,
+        bib,2,Jane Smith,,SMITH could also mean 1 once heats are drawn
+        bib,3,Tom Smith,T SMITH,
+        bib,4,Femke Bol,BOL,
+
+        """,
+      stderr: "scoreboard-names: 1 case needs a human decision\n",
+    }
+
+    add_rows("heats.csv", "Heat 2,2\nHeat 2,3\n")
+    expect run_command("meet") == CommandResult {
+      exit_code: 0,
+      stdout: """
+        display,athlete,name,label,problem
+        bib,1,John Smith,SMITH,
+        bib,2,Jane Smith,J SMITH,
+        bib,3,Tom Smith,T SMITH,
+        bib,4,Femke Bol,BOL,
+
+        """,
+    }
+  })
+}
+
+test "before the draw, issued labels stay, and cuts and missing letters count" with scenarios {
+  with_example(() => {
+    write_meet(
+      ["John [Smith]", "Jane [Smith]", "Ann [Martin]", "Ana [Martinez]", "Paweł [Smith]"],
+      narrow_bib,
+    )
+
+    write_file("meet/issued.csv", "display,athlete,label\nbib,1,SMITH\nbib,2,SMITH\n")
+    expect run_command("meet") == CommandResult {
+      exit_code: 1,
+      stdout: """
+        display,athlete,name,label,problem
+        bib,1,John Smith,SMITH,
+        bib,2,Jane Smith,SMITH,
+        bib,3,Ann Martin,MARTIN,
+        bib,4,Ana Martinez,,MARTIN could also mean 3 once heats are drawn
+        bib,5,Paweł Smith,,no approved substitute for ł (U+0142)
+
+        """,
+      stderr: "scoreboard-names: 2 cases need a human decision\n",
+    }
+  })
+}
+
+test "an athlete in no heat isn't given a label that the same run gives to another" with scenarios {
+  with_example(() => {
+    write_meet(["Ann [Martin]", "Ana [Martinez]"], narrow_bib)
+    add_rows("heats.csv", "Heat 1,2\n")
+    first = run_command("meet")
+    expect first.stdout == """
+      display,athlete,name,label,problem
+      bib,1,Ann Martin,,MARTIN could also mean 2 once heats are drawn
+      bib,2,Ana Martinez,MARTIN,
+
+      """
+
+    expect run_command("meet") == first
+  })
+}
+
 // Runs a meet in which everyone is in one heat, and returns each one's label or else their problem.
 fn shown(entered: [Str], display: Str, rows: Str = "") -> List<Text> {
-  write_file("meet/entries.csv", "athlete,name,preferred\n")
-  write_file("meet/heats.csv", "heat,athlete\n")
-  for at, name in entered {
-    add_rows("entries.csv", "{at + 1},{name},\n")
-    add_rows("heats.csv", "Final,{at + 1}\n")
-  }
-
-  write_file("meet/displays.csv", "display,width,characters,capitals,forms\ntv,30,{display}")
-  write_file("meet/substitutes.csv", "letter,substitute\n{rows}")
+  write_meet(entered, "tv,30,{display}")
+  for id in 1..=entered.size { add_rows("heats.csv", "Final,{id}\n") }
+  add_rows("substitutes.csv", rows)
   ran = run_command("--dry-run meet")
   if ran.exit_code == 2 { return [ran.stderr] }
   csv.rows(ran.stdout, ',')[1..].map(row => "{row[3]}{row[4]}")
