@@ -174,18 +174,34 @@ fn model_label(samples: [Sample], at: Int) -> Text? {
   }
 
   if own.status is :unspelled { return none }
-  for among in [others, rivals] {
-    for (label, cuts) in own.candidates {
-      is_taken = among.any(other => {
-        other.holds(label)
-          or other.candidates.any(((theirs, n)) => theirs.is_like(label) and n <= cuts)
-      })
+  fitting = own.candidates.filter(((label, _)) => label.fits())
+  if own.heats.is_empty() {
+    return fitting.first_where(wanted => first_meant(samples, at, wanted) is none)?.0.text
+  }
 
-      if label.fits() and not is_taken { return label.text }
+  for among in [others, rivals] {
+    for wanted in fitting {
+      if not among.any(other => other.answers_to(wanted)) { return wanted.0.text }
     }
   }
 
   none
+}
+
+// Finds whom else the label of someone in no heat could mean, once those in heats have theirs.
+fn first_meant(samples: [Sample], at: Int, wanted: (SmallLabel, FewCuts)) -> Int? {
+  for position, other in samples {
+    given: Text? = if other.heats.is_empty() { none } else { model_label(samples, position) }
+    is_given = SmallLabel.all.any(label => given == label.text and label.is_like(wanted.0))
+    if position != at and (is_given or other.answers_to(wanted)) { return position }
+  }
+
+  none
+}
+
+fn Sample.answers_to(self, wanted: (SmallLabel, FewCuts)) -> Bool {
+  (label, cuts) = wanted
+  @holds(label) or @candidates.any(((theirs, n)) => theirs.is_like(label) and n <= cuts)
 }
 
 fn SmallLabel.fits(self) -> Bool { self is not :too_long | :unshown }
@@ -200,5 +216,20 @@ test "the labels match a slow model" (samples: Samples) {
   for at, outcome in choose_labels(board(), samples.map(sample => sample.entrant())) {
     label: Text? = if outcome is :labeled(text) { text } else { none }
     expect label == model_label(samples, at)
+  }
+}
+
+test "no draw takes back a label that was chosen for someone in no heat" (samples: Samples) {
+  entrants = samples.map(sample => sample.entrant())
+  outcomes = choose_labels(board(), entrants)
+  var finalists = List<Entrant>()
+  for at, own in entrants {
+    issued = own.issued else outcomes[at].label()
+    finalists.push(Entrant { ..own, heats: Set.of(["final"]), issued })
+  }
+
+  for at, outcome in choose_labels(board(), finalists) {
+    was_chosen = entrants[at].issued is none and outcomes[at] is :labeled(_)
+    if was_chosen and entrants[at].heats.is_empty() { expect outcome == outcomes[at] }
   }
 }

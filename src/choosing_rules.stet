@@ -183,3 +183,17 @@ pub proof fn rivals_differ(display: Display, entrants: [Entrant], a: Size, b: Si
     }
   }
 }
+
+// A label that's chosen for an entrant in no heat will do whoever they're drawn against.
+pub proof fn undrawn_label_is_unique(display: Display, entrants: [Entrant], a: Size, b: Size) {
+  require a < entrants.size, b < entrants.size
+  claim if a != b and entrants[a].heats.is_empty() and entrants[a].issued is none {
+    if right_label(display, entrants, a) is some(label) {
+      not are_alike(label, right_label(display, entrants, b))
+        and not are_alike(label, entrants[b].issued)
+        and any wanted in entrants[a].candidates {
+          wanted.label == label and not could_mean(wanted, entrants[b])
+        }
+    }
+  }
+}

@@ -33,6 +33,7 @@ fn entrant(athlete: Athlete, layout: Layout, speller: Speller, record: Issued) -
 fn label_display(athletes: [Athlete], layout: Layout, speller: Speller, record: Issued) -> Column {
   claim identical(result.display, layout.display)
   claim tells_rivals_apart(result, athletes), always_fits(result)
+  claim is_ready_for_any_draw(result, athletes, record)
   claim keeps_issued_labels(result, athletes, record)
   claim follows_the_steps(result, athletes, layout, speller, record)
   claim invents_no_label(result, athletes, layout, speller, record)
@@ -46,6 +47,15 @@ fn label_display(athletes: [Athlete], layout: Layout, speller: Speller, record: 
     }
   } by {
     choosing.rivals_differ(display, entrants, a, b)
+  }
+
+  prove every a in 0..athletes.size, b in 0..athletes.size {
+    if a != b and athletes[a].heats.is_empty() and entrants[a].issued is none {
+      not are_alike(outcomes[a].label(), outcomes[b].label())
+        and not are_alike(outcomes[a].label(), entrants[b].issued)
+    }
+  } by {
+    choosing.undrawn_label_is_unique(display, entrants, a, b)
   }
 
   prove every at in 0..athletes.size {
@@ -74,6 +84,9 @@ pub fn label_meet(event: Meet, speller: Speller, record: Issued) -> List<Column>
 
   // Two athletes who share a heat never get the same label.
   claim every column in result { tells_rivals_apart(column, event.athletes) }
+
+  // An athlete who's in no heat is never given a label that someone else has.
+  claim every column in result { is_ready_for_any_draw(column, event.athletes, record) }
 
   // A label always fits.
   claim every column in result { always_fits(column) }

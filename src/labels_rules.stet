@@ -9,6 +9,21 @@ spec fn tells_rivals_apart(column: Column, athletes: [Athlete]) -> Bool {
   }
 }
 
+// A new label for an athlete in no heat is like nobody else's, whether that's printed or withheld.
+spec fn is_ready_for_any_draw(column: Column, athletes: [Athlete], record: Issued) -> Bool {
+  column.outcomes.size == athletes.size and every a in 0..athletes.size, b in 0..athletes.size {
+    if a != b
+        and athletes[a].heats.is_empty()
+        and not record.has((column.display.name, athletes[a].id)) {
+      not are_alike(column.outcomes[a].label(), column.outcomes[b].label())
+        and not are_alike(
+          column.outcomes[a].label(),
+          record.get((column.display.name, athletes[b].id)),
+        )
+    }
+  }
+}
+
 spec fn always_fits(column: Column) -> Bool {
   every outcome in column.outcomes {
     if outcome is :labeled(label) { column.display.fits(label) }

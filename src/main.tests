@@ -527,15 +527,19 @@ fn Model.label(self, own: Person) -> Text? {
   }
 
   if own == :lukasz { return none }
+  is_undrawn = @heats[own].is_empty()
   for among in [others, rivals] {
     for (label, cuts) in own.options() {
       is_taken = among.any(other => {
         @record.get(other) == label
+          or (is_undrawn and not @heats[other].is_empty() and @label(other) == label)
           or other.options().any(((theirs, n)) => theirs == label and n <= cuts)
       })
 
       if label.size <= 8 and not is_taken { return label }
     }
+
+    if is_undrawn { break }
   }
 
   none

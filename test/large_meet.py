@@ -1,8 +1,9 @@
 #!/usr/bin/env python3
 """Runs $PROGRAM over three days of a meet with 60,000 athletes, and checks the rules on its output.
 
-A third of them share one marathon, and family names repeat heavily. Each day adds entries, and
-heats that are drawn at random. Heats' names are typed with slips in their capitals and spacing.
+Nearly a third share one marathon, and family names repeat heavily. Each day adds entries, and
+heats that are drawn at random. A tenth of the entries come with no heat. Heats' names are typed with
+slips in their capitals and spacing.
 """
 import collections
 import csv
@@ -52,6 +53,7 @@ def check(rows, entries, heats, issued):
     for heat, athlete in heats:
         heats_of[athlete].add(heat)
 
+    holders = collections.Counter((row["display"], row["label"].casefold()) for row in rows)
     for row in rows:
         width, characters, _, _ = DISPLAYS[row["display"]]
         who, label = (row["display"], row["athlete"]), row["label"]
@@ -60,7 +62,11 @@ def check(rows, entries, heats, issued):
         assert ("ł" in row["name"]) == ("no approved substitute for ł" in row["problem"]), row
         if rival := re.search(r"(\d+) in the same heat$", row["problem"]):
             assert rival[1] != row["athlete"] and heats_of[rival[1]] & heats_of[row["athlete"]], row
+        if other := re.search(r"(\d+) once heats are drawn$", row["problem"]):
+            assert other[1] != row["athlete"] and not heats_of[row["athlete"]], row
         if label:
+            if who not in issued and not heats_of[row["athlete"]]:
+                assert holders[row["display"], label.casefold()] == 1, row
             labels[who] = label
             assert issued.setdefault(who, label) == label, row
         elif who in issued:
@@ -80,7 +86,8 @@ for day, size in enumerate([58_000, 59_000, 60_000]):
     for number in range(len(entries), size):
         family = rng.choice(FAMILIES) if rng.random() < 0.25 else word()
         entries.append([str(number), f"{word()} [{family}]", ""])
-        heats.append(["Marathon" if number % 3 == 0 else f"Heat {number // 12}", str(number)])
+        if number % 10 != 1:
+            heats.append(["Marathon" if number % 3 == 0 else f"Heat {number // 12}", str(number)])
     heats += [[f"Final {day}.{at // 8}", entry[0]] for at, entry in enumerate(rng.sample(entries, 8_000))]
     write("entries.csv", "athlete name preferred", entries)
     write("heats.csv", "heat athlete", [[mistyped(heat), who] for heat, who in heats])
