@@ -2,14 +2,14 @@
 
 ## Open questions about the spec
 
+- **Does a label that the same run gives to an athlete in a heat count as issued,** when one is chosen
+  for an athlete in no heat? It does, to keep rule 7. So if Martinez is in a heat and is cut to
+  `MARTIN`, a Martin who's in no heat moves on to another form, or is flagged. The alternative gives
+  both `MARTIN` with no warning, and withholds both if they meet.
 - **What if a heat that's drawn later brings together two athletes who already have the same
   label?** They can't both keep it and be told apart. Both labels are withheld and flagged, and
   neither is changed until a person does so. To make that rare, a label that nobody else at the meet
   could have is chosen ahead of an earlier shortening that's only unique within the athlete's heats.
-- **Should athletes who share no heat yet be given the same label?** They are, with no warning, if
-  each form could mean both. So before heats are drawn, John and Jane Smith are both `SMITH`. A late
-  Jane is `SMITH` too, although John holds that and nobody holds `J SMITH`. The alternative is to flag
-  every label that's shared at the meet, which needs many more decisions but never withholds one later.
 - **When are two heats' names the same?** When they differ only in capitals, spacing or invisible
   characters. That joins "10 000 m" and "10000 m", but also "Heat 1 1" and "Heat 11", whose athletes
   may then be flagged as rivals. "Men's 100 m" and "Men’s 100 m" are two heats, so their athletes may
@@ -42,6 +42,7 @@
 5. A name is only shortened in ways that the organizers approved, tried in their order.
 6. Nobody is left out: on each display, every athlete has a label or a reason why a person must
    decide, and that reason is true.
+7. A label that's chosen for an athlete in no heat couldn't mean anyone else who's entered.
 
 ## Other rules that a user would notice
 
@@ -51,7 +52,9 @@
 - Heats with the same name are one heat, so name the event too, as in "100 m heat 1".
 - Athletes' ids and displays' names have to match exactly, apart from spaces at their ends and
   repeated spaces. One that doesn't match stops the run.
-- An athlete who's in no heat still gets labels.
+- Athletes in different heats are given one label, with no warning, if each form could mean both. So a
+  late Jane Smith in another heat is `SMITH` too, although John holds that and nobody holds `J SMITH`.
+- An athlete in no heat keeps an issued label, even if someone else holds it too.
 - An athlete with a preferred spelling never falls back to the name as it was entered.
 - A letter with no substitute is flagged even if a form would have cut it off, unless the athlete
   already has an issued label on that display. Until it has one, rivals are compared with the letter

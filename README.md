@@ -55,6 +55,10 @@ accents or other marks.
 3. The label is the first form that fits and couldn't mean anyone else at the meet, so that it will
    still do in a final. Failing that, it's the first that couldn't mean anyone in the athlete's heats.
    Failing that, the athlete is flagged.
+4. An athlete who's in no heat could be drawn against anyone, so only a form that couldn't mean anyone
+   else at the meet will do. Labels that this run gives to athletes in heats count as issued. If forms
+   fit but none will do, the flag names the first that fits, and the first athlete in `entries.csv`
+   whom it could mean, as in `SMITH could also mean 2 once heats are drawn`.
 
 A label *could mean* someone if it's issued to them, or if one of their forms gives it with no more
 fields cut short. So John and Jane Smith in one heat are neither `SMITH` nor `J SMITH`, but Martin is
@@ -73,12 +77,13 @@ hold for every meet.
 |-|-|
 | Each athlete is in just the heats that the rows of heats.csv list. Spaces in a heat's name make no difference. | That its capitals and invisible characters make none, and that different names stay apart. |
 | Two athletes who share a heat never get the same label, even if a person wrote it. Labels are compared in capitals, by Unicode's rules. | That this overlooks every difference in capitals, and that it leaves out just the invisible characters. |
+| A label that's chosen for an athlete in no heat couldn't mean anyone else who's entered, and nobody else gets it in that run. | |
 | Every label fits: it isn't blank or too long, and the display has all of its characters. | |
 | An athlete with a label in the record never gets a different one. | That the next run reads back what was saved, even after a crash or with two runs at once. |
 | Every label that the command chooses is one of the display's forms, applied to one of the athlete's spellings. That spelling has each letter of the name in order, as itself, a row of the table or its decomposition. Only punctuation can become blank, and a letter or a digit stays a letter or a digit, except that the signs in NOTES.md may become apostrophes. A row of the table is accepted just if it keeps that rule, and is for one letter. If no spelling can be written so, an athlete with no issued label is flagged with the missing letters. | Which characters count as letters, accents and punctuation, capitalizing them, finding a letter's rows in either case, and which of them is used. |
 | A form writes each of its pieces in order, and is skipped just if a field would be empty. | What each field holds, such as where given names are split, the spaces between a name's parts, and that initials and cuts keep the letters that they should. Counting cuts, and that tidying spaces and accents loses no letter. |
-| The spelling and the label are exactly those that steps 1 to 3 give, with the forms in their order. So nobody is flagged who could have had a label by those steps. | Taking the preferred spellings in place of the name. |
-| The reason for a flag is true: which letters are missing, that the forms are too long or give nothing, which characters the display lacks, or which heat-mate the label could mean or was issued to. | Putting the reason into words, including the heat-mate's id. |
+| The spelling and the label are exactly those that steps 1 to 4 give, with the forms in their order. So nobody is flagged who could have had a label by those steps. | Taking the preferred spellings in place of the name. |
+| The reason for a flag is true: which letters are missing, that the forms are too long or give nothing, which characters the display lacks, which heat-mate the label could mean or was issued to, or which form and athlete come first in step 4. | Putting the reason into words, including the other athlete's id. |
 | What's printed is CSV with one row for each athlete on each display, which has their label or else a reason. | The exit code. |
 | A run saves the earlier record as it was, and then a line for each new label that it prints, and no other. It prints only after saving. A dry run saves nothing. | That the file is the folder's issued.csv, and that a dry run obeys it. |
 

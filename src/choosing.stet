@@ -1,7 +1,8 @@
 // Chooses everyone's label for one display.
 //
 // Nobody gets a label that could just as well mean a rival. So if John and Jane Smith share a heat,
-// neither is J SMITH or SMITH, and the order of the entries makes no difference.
+// neither is J SMITH or SMITH, and the order of the entries makes no difference. Someone who's in
+// no heat could be drawn against anyone, so their label mustn't mean anyone else at the meet.
 part choosing_rules
 
 import ./displays { Display }
@@ -23,6 +24,7 @@ pub type Problem =
   | too_long
   | unshown(label: Text, characters: List<Char>)
   | ambiguous(label: Text, rival: Size)
+  | ambiguous_once_drawn(label: Text, rival: Size)
   | issued_misfit(label: Text)
   | issued_twice(label: Text, rival: Size)
 
@@ -55,6 +57,8 @@ fn collect_bids(entrants: [Entrant]) -> Bids {
       bids.has(bid) == (bid.entrant < at and is_made(bid, entrants))
     }
 
+    invariant is_in_order(bids)
+
     if entrant.issued is some(label) { bids.push(issued_bid(at, label)) }
     bids.append(entrant.candidates.map(candidate => candidate_bid(at, candidate)))
   }
@@ -64,6 +68,11 @@ fn collect_bids(entrants: [Entrant]) -> Bids {
     invariant every earlier in bids[..done] { is_listed(earlier, index) }
     invariant every label_key, group in index {
       every member in group { label_key == folded(member.label) and bids.has(member) }
+    }
+
+    invariant every _, group in index {
+      is_in_order(group)
+        and every member in group, later in bids[done..] { member.entrant <= later.entrant }
     }
 
     index.get_or_insert(caseless(bid.label), []).push(bid)
@@ -149,21 +158,87 @@ fn explain(display: Display, entrants: [Entrant], bids: Bids, at: Size) -> Probl
   :ambiguous(wanted.label, rival)
 }
 
-fn choose(display: Display, entrants: [Entrant], bids: Bids, at: Size) -> Outcome {
+// Returns none for an entrant in no heat who needs a label, since that depends on what others get.
+fn settle(display: Display, entrants: [Entrant], bids: Bids, at: Size) -> Outcome? {
   proved require at < entrants.size and is_index(bids, entrants)
-  claim result.label() == right_label(display, entrants, at)
-  claim flags_missing_letters(entrants[at], result)
-  claim if result is :flagged(problem) { is_true_reason(problem, display, entrants, at) }
+  claim (result is none) == awaits_draw(entrants[at])
+  claim if result is some(outcome) {
+    outcome.label() == settled_label(display, entrants, at)
+      and flags_missing_letters(entrants[at], outcome)
+      and if outcome is :flagged(problem) { is_true_reason(problem, display, entrants, at) }
+  }
 
   entrant = entrants[at]
   if entrant.issued is some(label) { return keep(display, entrants, bids, at, label) }
   if not entrant.missing.is_empty() { return :flagged(:no_substitute(entrant.missing)) }
+  if entrant.heats.is_empty() { return none }
 
   // A label that's unique in the whole meet will still do in a final that hasn't been drawn yet.
   chosen = first_usable(display, entrants, bids, at, :whole_meet)
     else first_usable(display, entrants, bids, at, :own_heats)
   if chosen is some(candidate) { return :labeled(candidate.label) }
   :flagged(explain(display, entrants, bids, at))
+}
+
+// Finds the first entrant whom the label could also mean. One who has just been given it counts,
+// however many cuts that took.
+fn find_namesake(
+  display: Display,
+  entrants: [Entrant],
+  bids: Bids,
+  settled: [Outcome?],
+  at: Size,
+  wanted: Candidate,
+) -> Size? {
+  proved require is_index(bids, entrants) and are_settled(settled, display, entrants)
+  claim if result is some(other) {
+    is_first_namesake(display, entrants, at, wanted, other)
+  } else {
+    has_no_namesake(display, entrants, at, wanted)
+  }
+
+  prove every other in 0..entrants.size {
+    if is_namesake(display, entrants, at, wanted, other) {
+      any bid: Bid {
+        bid.entrant == other and rules_out(bid, wanted, display, entrants)
+      }
+    }
+  } by {
+    namesake_made_a_bid(display, entrants, at, wanted, other)
+  }
+
+  for bid in try bids.get(caseless(wanted.label)) {
+    is_given = settled[bid.entrant] is some(:labeled(label)) and label == bid.label
+    if bid.entrant != at and (bid.cuts <= wanted.cuts or is_given) { return bid.entrant }
+  }
+
+  none
+}
+
+fn choose_before_draw(
+  display: Display,
+  entrants: [Entrant],
+  bids: Bids,
+  settled: [Outcome?],
+  at: Size,
+) -> Outcome {
+  proved require at < entrants.size and is_index(bids, entrants)
+  proved require are_settled(settled, display, entrants) and awaits_draw(entrants[at])
+  claim result.label() == right_label(display, entrants, at)
+  claim if result is :flagged(problem) { is_true_reason(problem, display, entrants, at) }
+
+  candidates = entrants[at].candidates
+  chosen = candidates.first_where(candidate => {
+    display.fits(candidate.label)
+      and find_namesake(display, entrants, bids, settled, at, candidate) is none
+  })
+
+  if chosen is some(candidate) { return :labeled(candidate.label) }
+  wanted = candidates.first_where(candidate => display.fits(candidate.label))
+    else return :flagged(explain_misfit(display, candidates))
+  other = find_namesake(display, entrants, bids, settled, at, wanted)
+    else panic("a candidate that fits and has no namesake is chosen")
+  :flagged(:ambiguous_once_drawn(wanted.label, other))
 }
 
 // Returns an outcome for each entrant, in the same order.
@@ -176,8 +251,13 @@ pub fn choose_labels(display: Display, entrants: [Entrant]) -> List<Outcome> {
   }
 
   bids = collect_bids(entrants)
+  var settled = List<Outcome?>()
+  for at in 0..entrants.size { settled.push(settle(display, entrants, bids, at)) }
+
   var outcomes = List<Outcome>()
-  for at in 0..entrants.size { outcomes.push(choose(display, entrants, bids, at)) }
+  for at, outcome in settled {
+    outcomes.push(outcome else choose_before_draw(display, entrants, bids, settled, at))
+  }
 
   outcomes
 }

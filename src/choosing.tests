@@ -26,11 +26,12 @@ test "the first form that fits is used" {
 }
 
 test "a flag says whether the forms are too long, can't be shown or give nothing" {
-  expect choose_labels(board(), [entrant("1", "KIPCHUMBA 1|J. KIP 1|KIP 2")])
+  heats = each("1", "")
+  expect choose_labels(board(), [entrant(heats, "KIPCHUMBA 1|J. KIP 1|KIP 2")])
     == [:flagged(:unshown("J. KIP 1", ['.', '1']))]
 
-  expect choose_labels(board(), [entrant("1", " |KIPCHUMBA")]) == [:flagged(:too_long)]
-  formless = each(entrant("1", " "), Entrant { ..entrant("1", ""), candidates: [] })
+  expect choose_labels(board(), [entrant(heats, " |KIPCHUMBA")]) == [:flagged(:too_long)]
+  formless = each(entrant(heats, " "), Entrant { ..entrant(heats, ""), candidates: [] })
   expect choose_labels(board(), [formless]) == [:flagged(:no_form_applies)]
 }
 
@@ -100,6 +101,26 @@ test "athletes in different heats share a label only if no form tells them apart
 
   expect choose_labels(board(), [entrant("1", "SMITH|J SMITH*"), entrant("2", "SMITH|J SMITH*")])
     == [:labeled("SMITH"), :labeled("SMITH")]
+}
+
+test "someone in no heat is told the first form that fits, and the first whom it could mean" {
+  smith = entrant("", "JOHN SMITH|SMITH|J SMITH*")
+  entrants = [entrant("", "SMITH*"), smith, entrant("1", "Smith|J SMITH*"), smith]
+  expect choose_labels(board(), entrants) == [
+    :flagged(:ambiguous_once_drawn("SMITH", 1)),
+    :flagged(:ambiguous_once_drawn("SMITH", 2)),
+    :labeled("Smith"),
+    :flagged(:ambiguous_once_drawn("SMITH", 1)),
+  ]
+}
+
+test "someone in no heat makes way for a name that's cut to theirs only if that's given" {
+  martin = entrant("", "MARTIN|A MARTIN*")
+  expect choose_labels(board(), [martin, entrant("1", "MARTIN*")])
+    == [:labeled("A MARTIN"), :labeled("MARTIN")]
+
+  expect choose_labels(board(), [martin, entrant("1", "MARTIN*|MARTINEZ")])
+    == [:labeled("MARTIN"), :labeled("MARTINEZ")]
 }
 
 test "a letter with no substitute is flagged even if a form avoids it, and rivals leave room" {

@@ -16,13 +16,18 @@ spec fn is_listed(bid: Bid, bids: Bids) -> Bool {
   any label_key, group in bids { label_key == folded(bid.label) and group.has(bid) }
 }
 
-// The index has every bid that's made, and no other.
+spec fn is_in_order(bids: [Bid]) -> Bool {
+  every a in 0..bids.size, b in a..bids.size { bids[a].entrant <= bids[b].entrant }
+}
+
+// The index has every bid that's made, and no other. Each group is in the entrants' order.
 spec fn is_index(bids: Bids, entrants: [Entrant]) -> Bool {
   (every bid: Bid {
     if is_made(bid, entrants) { is_listed(bid, bids) }
   })
     and every label_key, group in bids {
-      every bid in group { label_key == folded(bid.label) and is_made(bid, entrants) }
+      is_in_order(group)
+        and every bid in group { label_key == folded(bid.label) and is_made(bid, entrants) }
     }
 }
 
@@ -56,8 +61,13 @@ spec fn first_choice(display: Display, entrants: [Entrant], at: Size, among: Amo
   })
 }
 
-// The entrant's label, or none if a person has to decide.
-pub spec fn right_label(display: Display, entrants: [Entrant], at: Size) -> Text? {
+// The entrant is in no heat, and a label has to be chosen for them.
+spec fn awaits_draw(entrant: Entrant) -> Bool {
+  entrant.heats.is_empty() and entrant.issued is none and entrant.missing.is_empty()
+}
+
+// The label of an entrant who's in a heat, or who was issued one.
+spec fn settled_label(display: Display, entrants: [Entrant], at: Size) -> Text? {
   opaque
   entrant = try entrants.get(at)
   if entrant.issued is some(label) {
@@ -68,9 +78,63 @@ pub spec fn right_label(display: Display, entrants: [Entrant], at: Size) -> Text
     }
   }
 
-  if not entrant.missing.is_empty() { return none }
+  if not entrant.missing.is_empty() or entrant.heats.is_empty() { return none }
   (first_choice(display, entrants, at, :whole_meet)
     else first_choice(display, entrants, at, :own_heats))?.label
+}
+
+spec fn are_settled(settled: [Outcome?], display: Display, entrants: [Entrant]) -> Bool {
+  settled.size == entrants.size and every at, outcome in settled {
+    if outcome is some(own) {
+      own.label() == settled_label(display, entrants, at)
+    } else {
+      settled_label(display, entrants, at) is none
+    }
+  }
+}
+
+// The label could mean this other entrant, or they're given it in this run.
+spec fn is_namesake(
+  display: Display,
+  entrants: [Entrant],
+  at: Size,
+  wanted: Candidate,
+  other: Size,
+) -> Bool {
+  other != at
+    and other < entrants.size
+    and (could_mean(wanted, entrants[other])
+      or are_alike(settled_label(display, entrants, other), wanted.label))
+}
+
+spec fn has_no_namesake(
+  display: Display,
+  entrants: [Entrant],
+  at: Size,
+  wanted: Candidate,
+) -> Bool {
+  every other in 0..entrants.size { not is_namesake(display, entrants, at, wanted, other) }
+}
+
+spec fn is_first_namesake(
+  display: Display,
+  entrants: [Entrant],
+  at: Size,
+  wanted: Candidate,
+  other: Size,
+) -> Bool {
+  is_namesake(display, entrants, at, wanted, other)
+    and every earlier in 0..other { not is_namesake(display, entrants, at, wanted, earlier) }
+}
+
+// The entrant's label, or none if a person has to decide.
+pub spec fn right_label(display: Display, entrants: [Entrant], at: Size) -> Text? {
+  opaque
+  entrant = try entrants.get(at)
+  if not awaits_draw(entrant) { return settled_label(display, entrants, at) }
+  entrant.candidates.first_where(candidate => {
+    display.fits(candidate.label) and has_no_namesake(display, entrants, at, candidate)
+  })?.label
 }
 
 pub spec fn flags_missing_letters(entrant: Entrant, outcome: Outcome) -> Bool {
@@ -118,6 +182,10 @@ pub spec fn is_true_reason(
       and any wanted in own.candidates {
         wanted.label == label and could_mean(wanted, entrants[rival])
       }
+    :ambiguous_once_drawn(label, rival) => awaits_draw(own)
+      and own.candidates.first_where(candidate => display.fits(candidate.label)) is some(wanted)
+      and wanted.label == label
+      and is_first_namesake(display, entrants, at, wanted, rival)
     :issued_misfit(label) => own.issued == label and not display.fits(label)
     :issued_twice(label, rival) => own.issued == label
       and are_rivals(entrants, at, rival)
@@ -149,12 +217,46 @@ pub proof fn label_is_approved(display: Display, entrants: [Entrant], at: Size) 
 }
 
 proof fn label_was_won(display: Display, entrants: [Entrant], at: Size) {
-  claim if right_label(display, entrants, at) is some(label) {
+  claim if settled_label(display, entrants, at) is some(label) {
     winning_bid(display, entrants, at) is some(bid)
       and bid.entrant == at
       and bid.label == label
       and is_made(bid, entrants)
       and not is_contested(bid, entrants, :own_heats)
+  }
+}
+
+spec fn rules_out(bid: Bid, wanted: Candidate, display: Display, entrants: [Entrant]) -> Bool {
+  is_made(bid, entrants)
+    and folded(bid.label) == folded(wanted.label)
+    and (bid.cuts <= wanted.cuts or settled_label(display, entrants, bid.entrant) == bid.label)
+}
+
+// So it's enough to look for a namesake in the index.
+proof fn namesake_made_a_bid(
+  display: Display,
+  entrants: [Entrant],
+  at: Size,
+  wanted: Candidate,
+  other: Size,
+) {
+  claim if is_namesake(display, entrants, at, wanted, other) {
+    any bid: Bid {
+      bid.entrant == other and rules_out(bid, wanted, display, entrants)
+    }
+  }
+
+  entrant = entrants.get(other) else return
+  prove every theirs in entrant.candidates {
+    if are_alike(theirs.label, wanted.label)
+        and (theirs.cuts <= wanted.cuts
+          or settled_label(display, entrants, other) == theirs.label) {
+      rules_out(candidate_bid(other, theirs), wanted, display, entrants)
+    }
+  }
+
+  prove if entrant.issued is some(label) and are_alike(label, wanted.label) {
+    rules_out(issued_bid(other, label), wanted, display, entrants)
   }
 }
 

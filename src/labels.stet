@@ -164,6 +164,8 @@ fn describe(problem: Problem, display: Display, athletes: [Athlete]) -> Text {
     :unshown(label, characters) =>
       "{label} can't be shown: this display has no {describe_letters(characters.map(c => "{c}"))}"
     :ambiguous(label, rival) => "{label} could also mean {athletes[rival].id} in the same heat"
+    :ambiguous_once_drawn(label, rival) =>
+      "{label} could also mean {athletes[rival].id} once heats are drawn"
     :issued_misfit(label) => "the issued label {label} doesn't fit this display"
     :issued_twice(label, rival) =>
       "{label} was also issued to {athletes[rival].id} in the same heat"
