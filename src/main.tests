@@ -291,6 +291,88 @@ test "an athlete in no heat isn't given a label that the same run gives to anoth
   })
 }
 
+test "the kind of apostrophe or dash in a heat's name doesn't split it in two" with scenarios {
+  with_example(() => {
+    write_meet(
+      ["John [Smith]", "Jane [Smith]", "Jin [Kim]", "Jun [Kim]", "Jo [Lee]", "Jay [Lee]"],
+      plain_bib,
+    )
+
+    add_rows("heats.csv", "Men's 100 m,1\nMen’s 100 m,2\nSemi-final 1,3\nSemi–final 1,4\n")
+    add_rows("heats.csv", "Heat 1-12,5\nHeat 11-2,6\n")
+    expect run_command("--dry-run meet") == CommandResult {
+      exit_code: 1,
+      stdout: """
+        display,athlete,name,label,problem
+        bib,1,John Smith,,SMITH could also mean 2 in the same heat
+        bib,2,Jane Smith,,SMITH could also mean 1 in the same heat
+        bib,3,Jin Kim,,KIM could also mean 4 in the same heat
+        bib,4,Jun Kim,,KIM could also mean 3 in the same heat
+        bib,5,Jo Lee,LEE,
+        bib,6,Jay Lee,LEE,
+
+        """,
+      stderr: "scoreboard-names: 4 cases need a human decision\n",
+    }
+  })
+}
+
+const punctuated_caption = `caption,20,A-Za-z '’–-,family_name,{family}|{name}`
+
+test "rivals aren't told apart by the kind of apostrophe or dash, but keep theirs" with scenarios {
+  with_example(() => {
+    write_meet(
+      ["Sean [O'Day]", "Liam [O’Day]", "Pat [ODay]", "Ann [Day-Li]", "Eve [Day–Li]"],
+      punctuated_caption,
+    )
+
+    for id in 1..=5 { add_rows("heats.csv", "Final,{id}\n") }
+    expect run_command("meet") == CommandResult {
+      exit_code: 0,
+      stdout: """
+        display,athlete,name,label,problem
+        caption,1,Sean O'Day,Sean O'DAY,
+        caption,2,Liam O’Day,Liam O’DAY,
+        caption,3,Pat ODay,ODAY,
+        caption,4,Ann Day-Li,Ann DAY-LI,
+        caption,5,Eve Day–Li,Eve DAY–LI,
+
+        """,
+    }
+
+    expect read_file("meet/issued.csv") == """
+      display,athlete,label
+      caption,1,Sean O'DAY
+      caption,2,Liam O’DAY
+      caption,3,ODAY
+      caption,4,Ann DAY-LI
+      caption,5,Eve DAY–LI
+
+      """
+  })
+}
+
+test "rivals' issued labels are withheld if only the kind of apostrophe differs" with scenarios {
+  with_example(() => {
+    write_meet(["Sean [O'Day]", "Liam [O’Day]"], punctuated_caption)
+    add_rows("heats.csv", "Final,1\nFinal,2\n")
+    record = "display,athlete,label\ncaption,1,O'DAY\ncaption,2,O’DAY\n"
+    write_file("meet/issued.csv", record)
+    expect run_command("meet") == CommandResult {
+      exit_code: 1,
+      stdout: """
+        display,athlete,name,label,problem
+        caption,1,Sean O'Day,,O'DAY was also issued to 2 in the same heat
+        caption,2,Liam O’Day,,O’DAY was also issued to 1 in the same heat
+
+        """,
+      stderr: "scoreboard-names: 2 cases need a human decision\n",
+    }
+
+    expect read_file("meet/issued.csv") == record
+  })
+}
+
 // Runs a meet in which everyone is in one heat, and returns each one's label or else their problem.
 fn shown(entered: [Str], display: Str, rows: Str = "") -> List<Text> {
   write_meet(entered, "tv,30,{display}")
