@@ -1,10 +1,11 @@
 import unicode
+import ./helpers { mark_pairs }
 
 fn board() -> Display {
   Display {
     name: "board",
     width: 8,
-    characters: displays.read_characters("A-Za-z "),
+    characters: displays.read_characters("A-Za-z '’–-"),
     capitals: :all_names,
   }
 }
@@ -84,6 +85,18 @@ test "no invisible character tells rivals apart, wherever it is" {
   }
 }
 
+test "two marks tell rivals apart unless both are apostrophes or both are dashes" {
+  (start, end) = each(("O", "Day"), ("", "Ana"), ("A É", ""))
+  for pair in mark_pairs() {
+    retyped = unicode.upper(start + pair.other + end)
+    expect are_told_apart(start + pair.one + end, retyped) != pair.are_one_mark
+  }
+}
+
+test "the apostrophe in the capital of ŉ is like any other" {
+  expect not are_told_apart("ŉ", each("\u{2bc}N", "'n", "’N"))
+}
+
 test "rivals whom no form tells apart are both flagged" {
   smith = entrant("12", "J SMITH*|SMITH")
   expect choose_labels(board(), [smith, Entrant { ..smith, heats: Set.of(["2", "3"]) }])
@@ -160,6 +173,8 @@ table SmallLabel | text: Str {
   small_li       | "Li"
   wu             | "WU"
   wei_li         | "W LI"
+  straight       | "O'-LI"
+  curly          | "O’–Li"
   too_long       | "KIPCHUMBA"
   unshown        | "W.LI"
 }
@@ -227,9 +242,9 @@ fn Sample.answers_to(self, wanted: (SmallLabel, FewCuts)) -> Bool {
 
 fn SmallLabel.fits(self) -> Bool { self is not :too_long | :unshown }
 
-fn SmallLabel.is_like(self, other: SmallLabel) -> Bool {
-  @text.upper_ascii() == other.text.upper_ascii()
-}
+fn SmallLabel.is_like(self, other: SmallLabel) -> Bool { @plain() == other.plain() }
+
+fn SmallLabel.plain(self) -> Text { @text.upper_ascii().replace("’", "'").replace("–", "-") }
 
 fn Sample.holds(self, label: SmallLabel) -> Bool { @status is :issued(own) and own.is_like(label) }
 

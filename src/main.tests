@@ -587,10 +587,12 @@ table Person | entry: Str                    | labels: Str {
   lukasz     | "Łukasz [Martin],"            | "MARTIN|Ł MARTIN*|MARTIN"
 }
 
-table HeatCell | text: Str      | heat: Int {
-  spaced       | "100 m heat 1" | 1
-  unspaced     | "100M Heat1"   | 1
-  second       | "100 m heat 2" | 2
+table HeatCell | text: Str          | heat: Int {
+  spaced       | "100 m heat 1"     | 1
+  unspaced     | "100M Heat1"       | 1
+  second       | "100 m heat 2"     | 2
+  straight     | "Men's semi-final" | 3
+  curly        | "Men’s semi–final" | 3
 }
 
 type Step = enter(Person) | draw(Person, HeatCell) | run | dry_run

@@ -1,4 +1,5 @@
 import unicode
+import ./helpers { mark_pairs }
 import ./sheets { Mistake }
 
 // Makes a small meet's files, with a row added to one of them. It's on line 3.
@@ -52,6 +53,14 @@ test "every letter of a heat's name may be in either case" {
     letter = "{Char.of(u32(code)) else panic("it's a character")}"
     expect heat_key(unicode.upper(letter)) == heat_key(letter)
     expect heat_key(unicode.lower(letter)) == heat_key(letter)
+  }
+}
+
+test "two marks in a heat's name are the same just if both are apostrophes or both are dashes" {
+  (start, end) = each(("Men", "s 100 m"), ("Heat 1 ", " 2"), ("", "Final"), ("Final", ""))
+  for pair in mark_pairs() {
+    retyped = unicode.upper(start + pair.other + end)
+    expect (heat_key(start + pair.one + end) == heat_key(retyped)) == pair.are_one_mark
   }
 }
 

@@ -3,7 +3,7 @@
 
 Nearly a third share one marathon, and family names repeat heavily. Each day adds entries, and
 heats that are drawn at random. A tenth of the entries come with no heat. Heats' names are typed with
-slips in their capitals and spacing.
+slips in their capitals, spacing, apostrophes and dashes.
 """
 import collections
 import csv
@@ -36,6 +36,7 @@ def write(file, header, rows):
 
 
 def mistyped(heat):
+    heat = heat.replace("'", rng.choice("'‘’ʻʼ`´′")).replace("-", rng.choice("-‐‑‒–—―−"))
     return rng.choice([heat, heat.upper(), heat.replace(" ", ""), heat.replace(" ", "\u00a0 ")])
 
 
@@ -87,8 +88,8 @@ for day, size in enumerate([58_000, 59_000, 60_000]):
         family = rng.choice(FAMILIES) if rng.random() < 0.25 else word()
         entries.append([str(number), f"{word()} [{family}]", ""])
         if number % 10 != 1:
-            heats.append(["Marathon" if number % 3 == 0 else f"Heat {number // 12}", str(number)])
-    heats += [[f"Final {day}.{at // 8}", entry[0]] for at, entry in enumerate(rng.sample(entries, 8_000))]
+            heats.append(["Marathon" if number % 3 == 0 else f"Men's heat-{number // 12}", str(number)])
+    heats += [[f"Men's semi-final {day}.{at // 8}", entry[0]] for at, entry in enumerate(rng.sample(entries, 8_000))]
     write("entries.csv", "athlete name preferred", entries)
     write("heats.csv", "heat athlete", [[mistyped(heat), who] for heat, who in heats])
     check(run(), entries, heats, issued)
