@@ -10,13 +10,6 @@
   label?** They can't both keep it and be told apart. Both labels are withheld and flagged, and
   neither is changed until a person does so. To make that rare, a label that nobody else at the meet
   could have is chosen ahead of an earlier shortening that's only unique within the athlete's heats.
-- **When are two heats' names the same?** When they differ only in capitals, spacing or invisible
-  characters. That joins "10 000 m" and "10000 m", but also "Heat 1 1" and "Heat 11", whose athletes
-  may then be flagged as rivals. "Men's 100 m" and "Men’s 100 m" are two heats, so their athletes may
-  share a label. The alternative is a list of heats, against which any other name is refused.
-- **Do letters that only look alike tell labels apart?** Yes, on a display that has both, such as the
-  Latin `KOT` and the Cyrillic `КОТ`, or `O'DAY` and `O’DAY`. The alternative needs a table of the
-  characters that each display draws alike.
 - **Does a mark that can't be composed with its letter take up width?** Yes. But a cut counts it with
   its letter, so `{family:8}` of a Thai or Yoruba name may not fit in 8, and the athlete is flagged.
   The alternative is to count width as a cut does, if the displays really draw such marks in place.
@@ -34,7 +27,8 @@
 
 ## Rules that must always hold
 
-1. Two athletes who share a heat never get the same label on a display.
+1. Two athletes who share a heat never get the same label on a display, or labels that differ only
+   in capitals, invisible characters, or the kind of apostrophe or dash.
 2. A label always fits its display: it isn't too long, and has only characters that it can show.
 3. An athlete keeps one label per display throughout the event, however often the command is run
    and whatever entries and heats are added. Only a person can change it.
@@ -46,10 +40,10 @@
 
 ## Other rules that a user would notice
 
-- Labels that would be the same in capitals count as the same, as `Weiß` and `Weiss` do, and so do
-  labels that differ only in invisible characters. Labels that differ in an accent or in punctuation
-  don't.
-- Heats with the same name are one heat, so name the event too, as in "100 m heat 1".
+- Labels that would be the same in capitals count as the same, as `Weiß` and `Weiss` do. Labels that
+  differ in an accent or in punctuation don't, unless it's just the kind of apostrophe or dash.
+- Heats with the same name are one heat, so name the event too, as in "100 m heat 1". Spacing doesn't
+  count, which joins "10 000 m" and "10000 m", but also "Heat 1 1" and "Heat 11".
 - Athletes' ids and displays' names have to match exactly, apart from spaces at their ends and
   repeated spaces. One that doesn't match stops the run.
 - Athletes in different heats are given one label, with no warning, if each form could mean both. So a

@@ -68,6 +68,21 @@ To settle a case, add a substitute, a preferred spelling or a form, or put the l
 yourself, as in `bib,106,JO SMITH`, and run the command again. An issued label that doesn't fit, or
 that two athletes in a heat both hold, is left blank and flagged until you change or delete its line.
 
+## When labels or heats are the same
+
+Labels and heats' names are compared without regard to capitals or invisible characters, and heats'
+names without regard to spacing. The apostrophes ``' ‘ ’ ʻ ʼ ` ´ ′`` count as one character. So do the
+hyphen, the dashes from U+2010 to U+2015 and the minus sign. An apostrophe or a dash still differs from
+having none. This is only for comparing: a label is spelled, fitted, printed and saved with its own
+characters.
+
+There are two limits:
+
+- Any other difference in a heat's name makes another heat, whose athletes may be given the same
+  labels. So "Men's 100 m" and "Mens 100 m" are two heats.
+- Letters of different alphabets count as different even if they look alike, as the Latin `KOT` and
+  the Cyrillic `КОТ` do.
+
 ## What's proved
 
 The proofs start from the rows that were read from the files, and from Python's decompositions. They
@@ -75,8 +90,8 @@ hold for every meet.
 
 | Proved | Only tested |
 |-|-|
-| Each athlete is in just the heats that the rows of heats.csv list. Spaces in a heat's name make no difference. | That its capitals and invisible characters make none, and that different names stay apart. |
-| Two athletes who share a heat never get the same label, even if a person wrote it. Labels are compared in capitals, by Unicode's rules. | That this overlooks every difference in capitals, and that it leaves out just the invisible characters. |
+| Each athlete is in just the heats that the rows of heats.csv list. Spaces in a heat's name make no difference. | That its capitals, invisible characters and kinds of apostrophe or dash make none, and that different names stay apart. |
+| Two athletes who share a heat never get the same label, even if a person wrote it. Labels are compared in capitals, by Unicode's rules, and then with each apostrophe and dash above made plain. | That this overlooks every difference in capitals or in the kind of apostrophe or dash, and that it leaves out just the invisible characters. |
 | A label that's chosen for an athlete in no heat couldn't mean anyone else who's entered, and nobody else gets it in that run. | |
 | Every label fits: it isn't blank or too long, and the display has all of its characters. | |
 | An athlete with a label in the record never gets a different one. | That the next run reads back what was saved, even after a crash or with two runs at once. |

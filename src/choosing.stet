@@ -7,7 +7,7 @@ part choosing_rules
 
 import ./displays { Display }
 import ./forms { Candidate }
-import ./names { caseless, folded }
+import ./names { comparable, folded }
 
 // An athlete as one display sees them. `candidates` are in the order of the approved forms.
 pub data Entrant {
@@ -45,7 +45,7 @@ fn candidate_bid(entrant: Size, candidate: Candidate) -> Bid {
 // An issued label has a better right than any candidate.
 fn issued_bid(entrant: Size, label: Str) -> Bid { Bid { label, entrant, cuts: -1 } }
 
-// Labels that differ only in their capitals or invisible characters are in one group.
+// Labels that count as the same are in one group.
 type Bids = Map<Text, List<Bid>>
 
 fn collect_bids(entrants: [Entrant]) -> Bids {
@@ -75,7 +75,7 @@ fn collect_bids(entrants: [Entrant]) -> Bids {
         and every member in group, later in bids[done..] { member.entrant <= later.entrant }
     }
 
-    index.get_or_insert(caseless(bid.label), []).push(bid)
+    index.get_or_insert(comparable(bid.label), []).push(bid)
   }
 
   index
@@ -93,7 +93,7 @@ fn find_rival(entrants: [Entrant], bids: Bids, own: Bid, among: Among) -> Size? 
     }
   }
 
-  for bid in try bids.get(caseless(own.label)) {
+  for bid in try bids.get(comparable(own.label)) {
     if bid.entrant == own.entrant or bid.cuts > own.cuts { continue }
     if among == :whole_meet or entrants[own.entrant].heats.has_any(entrants[bid.entrant].heats) {
       return bid.entrant
@@ -207,7 +207,7 @@ fn find_namesake(
     namesake_made_a_bid(display, entrants, at, wanted, other)
   }
 
-  for bid in try bids.get(caseless(wanted.label)) {
+  for bid in try bids.get(comparable(wanted.label)) {
     is_given = settled[bid.entrant] is some(:labeled(label)) and label == bid.label
     if bid.entrant != at and (bid.cuts <= wanted.cuts or is_given) { return bid.entrant }
   }

@@ -74,10 +74,12 @@ fn read_heats(sheet: Sheet, entered: Map<Text, Athlete>) -> List<HeatRow> {
   rows
 }
 
-// A slip in a heat's capitals or spacing mustn't split it in two.
-fn heat_key(heat: Str) -> Text { caseless_key(heat.char_list().filter(c => not c.is_space())) }
+// A slip in a heat's capitals, spacing, apostrophes or dashes mustn't split it in two.
+fn heat_key(heat: Str) -> Text {
+  comparable_chars(heat.char_list().filter(c => not c.is_space()))
+}
 
-fn caseless_key(chars: [Char]) -> Text { names.caseless(chars.map(c => "{c}").join("")) }
+fn comparable_chars(chars: [Char]) -> Text { names.comparable(chars.map(c => "{c}").join("")) }
 
 pub proof fn spacing_splits_no_heat(a: Str, b: Str) {
   require a.char_list().filter(c => not c.is_space()) == b.char_list().filter(c => not c.is_space())
