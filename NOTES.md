@@ -6,24 +6,6 @@
   for an athlete in no heat? It does, to keep rule 7. So if Martinez is in a heat and is cut to
   `MARTIN`, a Martin who's in no heat moves on to another form, or is flagged. The alternative gives
   both `MARTIN` with no warning, and withholds both if they meet.
-- **What if a heat that's drawn later brings together two athletes who already have the same
-  label?** They can't both keep it and be told apart. Both labels are withheld and flagged, and
-  neither is changed until a person does so. To make that rare, a label that nobody else at the meet
-  could have is chosen ahead of an earlier shortening that's only unique within the athlete's heats.
-- **Does a mark that can't be composed with its letter take up width?** Yes. But a cut counts it with
-  its letter, so `{family:8}` of a Thai or Yoruba name may not fit in 8, and the athlete is flagged.
-  The alternative is to count width as a cut does, if the displays really draw such marks in place.
-- **Should a second preferred spelling be tried if the first gives no label?** It isn't. Just one
-  spelling is used on each display, and the athlete is flagged.
-- **Does a case that needs a human decision get a label meanwhile?** No. Its label is blank, because
-  a stand-in would have to change later, and might be printed first.
-- **May the table give a substitute for a letter that does decompose,** such as `ü` to `ue`? The
-  spec has the table only for those that don't. Such a row is obeyed, since someone approved it.
-- **Is a letter deleted if the table turns it into punctuation,** as `ł,-` does? Yes, since initials
-  and cuts leave punctuation out. So a row is refused unless it gives a letter or a digit for a letter
-  or a digit. That includes vowels that are written as marks, and the likes of `Ⅲ` and `ⓐ`. But `ь`,
-  `ъ` and the signs from `ʹ` to `ʿ`, such as the ʻokina, may become a single or double apostrophe, as
-  they're usually written. With the row `ʻ,'`, the initial of `ʻAna` is `A`.
 
 ## Rules that must always hold
 
@@ -48,16 +30,25 @@
   repeated spaces. One that doesn't match stops the run.
 - Athletes in different heats are given one label, with no warning, if each form could mean both. So a
   late Jane Smith in another heat is `SMITH` too, although John holds that and nobody holds `J SMITH`.
+- If a later heat brings together two athletes who hold the same label, both labels are withheld and
+  flagged, and neither is changed until a person does so.
 - An athlete in no heat keeps an issued label, even if someone else holds it too.
-- An athlete with a preferred spelling never falls back to the name as it was entered.
+- A case that needs a decision has a blank label meanwhile, and never a stand-in.
+- An athlete with a preferred spelling never falls back to the name as it was entered. Just one
+  spelling is tried on each display, so if that gives no label, the athlete is flagged.
 - A letter with no substitute is flagged even if a form would have cut it off, unless the athlete
   already has an issued label on that display. Until it has one, rivals are compared with the letter
   as it is, so Lena Nowak may be `L NOWAK` beside Łukasz Nowak.
 - Only Latin, Greek and Cyrillic accents are dropped by decomposing. Other marks, such as Thai vowels,
   need a row in the table.
-- The table may turn punctuation or a space into nothing, but a row that does so to a letter is
-  refused. A letter may have several rows, and the first that the display can show is used. If it has
-  rows of its own, those of its other case aren't tried.
+- A row of the table is obeyed even for a letter that decomposes, such as `ü` to `ue`.
+- The table may turn punctuation or a space into nothing. But a row is refused unless it gives a letter
+  or a digit for a letter or a digit, so `ł,-` is. That includes vowels that are written as marks, and
+  the likes of `Ⅲ` and `ⓐ`.
+- `ь`, `ъ` and the signs from `ʹ` to `ʿ`, such as the ʻokina, may become a single or double apostrophe.
+  With the row `ʻ,'`, the initial of `ʻAna` is `A`.
+- A letter may have several rows, and the first that the display can show is used. If it has rows of
+  its own, those of its other case aren't tried.
 - Capitals follow Unicode's default rules, so `ß` becomes `SS`, and a Turkish `i` becomes `I`. If the
   display has those capitals, a row for the letter isn't used.
 - A capital's substitute is all in capitals unless a small letter comes next, so `Þór` is `Thor` and
@@ -70,6 +61,8 @@
 - The table applies to names, and not to an id. A form is skipped on a display that lacks one of the
   id's characters, or that has no way to write the space between a family name and the rest.
 - Width counts Unicode characters, after each letter is composed with its accents where it can be.
+  So a mark that can't be composed takes up width, although a cut counts it with its letter.
+  `{family:8}` of a Thai or Yoruba name may therefore not fit in 8, and the athlete is flagged.
 - An issued label stays even if the name is corrected. Delete its line to have it chosen again.
 - A line of issued.csv for an unknown athlete or display stops the run. So take an athlete who
   withdraws out of the heats, and leave the entry.
