@@ -107,4 +107,4 @@ id or a display that's listed twice. So are Python's decompositions. That Python
 each letter, and that the record has its three columns, are checked on every run.
 
 The tests also compare several days of runs with a slow model. A test meet of 60,000 athletes and
-three displays takes about three seconds.
+three displays takes three to six seconds, depending on the machine.
