@@ -2,23 +2,24 @@
 
 ## Open questions about the spec
 
-- **Does a label that the same run gives to an athlete in a heat count as issued,** when one is chosen
-  for an athlete in no heat? It does, to keep rule 7. So if Martinez is in a heat and is cut to
-  `MARTIN`, a Martin who's in no heat moves on to another form, or is flagged. The alternative gives
-  both `MARTIN` with no warning, and withholds both if they meet.
+None.
 
 ## Rules that must always hold
 
 1. Two athletes who share a heat never get the same label on a display, or labels that differ only
    in capitals, invisible characters, or the kind of apostrophe or dash.
 2. A label always fits its display: it isn't too long, and has only characters that it can show.
-3. An athlete keeps one label per display throughout the event, however often the command is run
-   and whatever entries and heats are added. Only a person can change it.
+3. An athlete keeps one label per display throughout the meet, however often the command is run
+   and whatever entries, heats and events are added. Only a person can change it.
 4. A letter with no approved substitute is flagged, and never simply deleted.
 5. A name is only shortened in ways that the organizers approved, tried in their order.
 6. Nobody is left out: on each display, every athlete has a label or a reason why a person must
    decide, and that reason is true.
-7. A label that's chosen for an athlete in no heat couldn't mean anyone else who's entered.
+7. A label that's chosen for an athlete in no heat and no event couldn't mean anyone else who's
+   entered. Labels that the same run gives to athletes in heats or events count as issued.
+8. A label that's chosen for an athlete couldn't mean anyone who shares an event with them.
+9. Two athletes who share an event never show the same label without a warning on both rows.
+10. Adding or changing events never changes or withholds an issued label.
 
 ## Other rules that a user would notice
 
@@ -28,12 +29,16 @@
   count, which joins "10 000 m" and "10000 m", but also "Heat 1 1" and "Heat 11".
 - Athletes' ids and displays' names have to match exactly, apart from spaces at their ends and
   repeated spaces. One that doesn't match stops the run.
-- Athletes in different heats are given one label, with no warning, if each form could mean both. So a
-  late Jane Smith in another heat is `SMITH` too, although John holds that and nobody holds `J SMITH`.
+- Athletes who share no heat and no event are given one label, with no warning, if each form could mean
+  both. So a late Jane Smith in another event is `SMITH` too, although John holds that and nobody holds
+  `J SMITH`.
 - If a later heat brings together two athletes who hold the same label, both labels are withheld and
   flagged, and neither is changed until a person does so.
 - An athlete in no heat keeps an issued label, even if someone else holds it too.
-- A case that needs a decision has a blank label meanwhile, and never a stand-in.
+- A case that needs a decision has a blank label meanwhile, and never a stand-in. Only an issued label
+  that someone in the same event holds too is printed, with its warning. Each such row counts as a case.
+- An events.csv that's empty, with no header, stops the run. So does a link of that name to a file
+  that's missing.
 - An athlete with a preferred spelling never falls back to the name as it was entered. Just one
   spelling is tried on each display, so if that gives no label, the athlete is flagged.
 - A letter with no substitute is flagged even if a form would have cut it off, unless the athlete
@@ -65,5 +70,5 @@
   `{family:8}` of a Thai or Yoruba name may therefore not fit in 8, and the athlete is flagged.
 - An issued label stays even if the name is corrected. Delete its line to have it chosen again.
 - A line of issued.csv for an unknown athlete or display stops the run. So take an athlete who
-  withdraws out of the heats, and leave the entry.
+  withdraws out of the heats and events, and leave the entry.
 - The output's cells are exact, for the displays' software. They aren't escaped for a spreadsheet.
