@@ -16,15 +16,15 @@ Row is csv.Csv { is_saved = true }
 // Labels, by the display's name and the athlete's id.
 pub type Issued = Map<(Text, Text), Text>
 
-pub fn read(text: Str, event: Meet) -> Issued {
-  ids = Set.of(event.athletes.map(athlete => copy athlete.id))
+pub fn read(text: Str, meet: Meet) -> Issued {
+  ids = Set.of(meet.athletes.map(athlete => copy athlete.id))
   var labels = Issued()
   Sheet { file, text }.each_row<Row>(row => {
     // To skip an unknown name would lose a decision, or relabel a display that was renamed.
     display = identifier("display", row.display)
     athlete = identifier("athlete", row.athlete)
     if not ids.has(athlete) { fail BadRow { message: "athlete {athlete} isn't entered" } }
-    if not event.layouts.any(layout => layout.display.name == display) {
+    if not meet.layouts.any(layout => layout.display.name == display) {
       fail BadRow { message: "display {display} isn't listed" }
     }
 

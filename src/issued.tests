@@ -41,9 +41,9 @@ test "rows that are added read back, beside those that were there" (
     })
   }
 
-  event = meet_of(rows + [Row { display: "old", athlete: "0", label: "X" }])
-  var expected = read(start.text, event)
+  meet = meet_of(rows + [Row { display: "old", athlete: "0", label: "X" }])
+  var expected = read(start.text, meet)
   for row in rows { expected[(row.display, row.athlete)] = row.label }
   half = rows.size / 2
-  expect read(with_rows(with_rows(start.text, rows[..half]), rows[half..]), event) == expected
+  expect read(with_rows(with_rows(start.text, rows[..half]), rows[half..]), meet) == expected
 }

@@ -74,37 +74,37 @@ fn label_display(athletes: [Athlete], layout: Layout, speller: Speller, record: 
   Column { display, outcomes }
 }
 
-pub fn label_meet(event: Meet, speller: Speller, record: Issued) -> List<Column> {
+pub fn label_meet(meet: Meet, speller: Speller, record: Issued) -> List<Column> {
   // Every athlete has an outcome on every display.
-  claim result.size == event.layouts.size
+  claim result.size == meet.layouts.size
   claim every at, column in result {
-    identical(column.display, event.layouts[at].display)
-      and column.outcomes.size == event.athletes.size
+    identical(column.display, meet.layouts[at].display)
+      and column.outcomes.size == meet.athletes.size
   }
 
   // Two athletes who share a heat never get the same label.
-  claim every column in result { tells_rivals_apart(column, event.athletes) }
+  claim every column in result { tells_rivals_apart(column, meet.athletes) }
 
   // An athlete who's in no heat is never given a label that someone else has.
-  claim every column in result { is_ready_for_any_draw(column, event.athletes, record) }
+  claim every column in result { is_ready_for_any_draw(column, meet.athletes, record) }
 
   // A label always fits.
   claim every column in result { always_fits(column) }
 
   // An athlete who has been issued a label never gets another.
-  claim every column in result { keeps_issued_labels(column, event.athletes, record) }
+  claim every column in result { keeps_issued_labels(column, meet.athletes, record) }
 
   // A new label is an approved form of the athlete's own name, and no letter of that was deleted.
   claim every at, column in result {
-    invents_no_label(column, event.athletes, event.layouts[at], speller, record)
+    invents_no_label(column, meet.athletes, meet.layouts[at], speller, record)
   }
 
   // The forms are tried in order, and nobody is flagged without need, or for a false reason.
   claim every at, column in result {
-    follows_the_steps(column, event.athletes, event.layouts[at], speller, record)
+    follows_the_steps(column, meet.athletes, meet.layouts[at], speller, record)
   }
 
-  event.layouts.map(layout => label_display(event.athletes, layout, speller, record))
+  meet.layouts.map(layout => label_display(meet.athletes, layout, speller, record))
 }
 
 // Returns the labels that the record doesn't have yet.

@@ -42,13 +42,13 @@ fn read_meet(folder: Path) -> Meet {
   })
 }
 
-fn preview_labels(path: Path, event: Meet, speller: Speller) -> List<Column> {
+fn preview_labels(path: Path, meet: Meet, speller: Speller) -> List<Column> {
   text = io.read_text(path) catch io.Error { reason: :missing, .. } { issued.empty }
-  labels.label_meet(event, speller, issued.read(text, event))
+  labels.label_meet(meet, speller, issued.read(text, meet))
 }
 
 // Runs take turns with the record, so two of them can't issue different labels to one athlete.
-fn issue_labels(path: Path, event: Meet, speller: Speller) -> List<Column> {
+fn issue_labels(path: Path, meet: Meet, speller: Speller) -> List<Column> {
   claim never uses files except [io.update]
   claim io.update.calls.size <= 1
 
@@ -61,14 +61,14 @@ fn issue_labels(path: Path, event: Meet, speller: Speller) -> List<Column> {
         and last labels.label_meet(_, _, obeyed) returned given
         and identical(obeyed, record)
         and last labels.new_rows returned rows
-        and rows == labels.unsaved_rows(event.athletes, given, record)
+        and rows == labels.unsaved_rows(meet.athletes, given, record)
         and issued.adds_rows(result, text, rows)
     }
 
     text = (saved else issued.empty.bytes).utf8() else fail io.error(path, :not_utf8)
-    record = issued.read(text, event)
-    columns = labels.label_meet(event, speller, record)
-    issued.with_rows(text, labels.new_rows(event.athletes, columns, record)).into_bytes()
+    record = issued.read(text, meet)
+    columns = labels.label_meet(meet, speller, record)
+    issued.with_rows(text, labels.new_rows(meet.athletes, columns, record)).into_bytes()
   })
 
   columns
@@ -106,16 +106,16 @@ fn run(options: Options) -> Int {
       and identical(table, read.substitutes)
   }
 
-  event = read_meet(options.folder.path())
-  speller = Speller(event.athletes.flat_map(athlete => athlete.spellings()), event.substitutes)
+  meet = read_meet(options.folder.path())
+  speller = Speller(meet.athletes.flat_map(athlete => athlete.spellings()), meet.substitutes)
   path: Path = "{options.folder.path()}/{issued.file}"
   columns = if options.dry_run {
-    preview_labels(path, event, speller)
+    preview_labels(path, meet, speller)
   } else {
-    issue_labels(path, event, speller)
+    issue_labels(path, meet, speller)
   }
 
-  io.write_stdout(labels.report(event.athletes, columns))
+  io.write_stdout(labels.report(meet.athletes, columns))
   labels.count_flagged(columns)
 }
 

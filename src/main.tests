@@ -573,7 +573,7 @@ test "a damaged file gives an error or a report, and the next run agrees" (
   })
 }
 
-// A slow model of a whole event on one display, written from the README. Each person's labels are
+// A slow model of a whole meet on one display, written from the README. Each person's labels are
 // worked out by hand, in the order of the forms, with a * for each cut.
 const model_display = `bib,8,A-Z -,all_names,{family}|{initials} {family}|{family:6}`
 
