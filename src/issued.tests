@@ -19,7 +19,13 @@ fn as_cell(text: Str) -> Text? {
 fn meet_of(rows: [Row]) -> Meet {
   name = Name { before: "", family: "Bol", after: "" }
   Meet {
-    athletes: rows.map(row => Athlete { id: row.athlete, name, preferred: [], heats: Set() }),
+    athletes: rows.map(row => Athlete {
+      id: row.athlete,
+      name,
+      preferred: [],
+      heats: Set(),
+      events: Set(),
+    }),
     layouts: rows.map(row => Layout {
       display: Display { name: row.display, width: 1, characters: Set(), capitals: :all_names },
       forms: [],

@@ -7,13 +7,13 @@ import io
 import system
 import ./issued
 import ./labels { Column }
-import ./meet { Meet, Sheets }
+import ./meet { Meet, Sheets, no_events }
 import ./sheets { Mistake, Sheet }
 import ./spelling { Speller }
 
 // Shortens athletes' names to fit each display, and keeps everyone in a heat distinguishable.
 data Options {
-  folder: cli.File,  // has entries.csv, heats.csv, displays.csv and substitutes.csv
+  folder: cli.File,  // has entries.csv, heats.csv, displays.csv, substitutes.csv and any events.csv
   dry_run: Bool,     // print the labels, but don't save them in issued.csv
 }
 
@@ -33,10 +33,21 @@ fn read_sheet(folder: Path, file: Str) -> Sheet {
   Sheet { file, text: io.read_text("{folder}/{file}") }
 }
 
+// A link to a missing file counts as there, so it's reported, and isn't taken to mean no events.
+fn read_events_sheet(folder: Path) -> Sheet {
+  file = "events.csv"
+  if io.exists("{folder}/{file}") {
+    read_sheet(folder, file)
+  } else {
+    Sheet { file, text: no_events }
+  }
+}
+
 fn read_meet(folder: Path) -> Meet {
   Meet.read(Sheets {
     entries: read_sheet(folder, "entries.csv"),
     heats: read_sheet(folder, "heats.csv"),
+    events: read_events_sheet(folder),
     displays: read_sheet(folder, "displays.csv"),
     substitutes: read_sheet(folder, "substitutes.csv"),
   })

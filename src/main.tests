@@ -373,6 +373,44 @@ test "rivals' issued labels are withheld if only the kind of apostrophe differs"
   })
 }
 
+test "a mistake in events.csv stops the run, and nothing is saved" with scenarios {
+  (text, message) = each(
+    ("event,athlete\n400 m,1\n400 m,9\n", "line 3: athlete 9 isn't entered"),
+    ("heat,athlete\n", "line 1: there's no column named event"),
+    ("", "line 1: there's no column named event"),
+  )
+
+  with_example(() => {
+    write_meet(["Femke [Bol]"], plain_bib)
+    write_file("meet/events.csv", text)
+    expect run_command("meet")
+      == CommandResult { exit_code: 2, stderr: "scoreboard-names: events.csv, {message}\n" }
+
+    expect read_file("meet/issued.csv") is none
+  })
+}
+
+type Unreadable = not_utf8 | denied | folder
+
+test "an events.csv that can't be read isn't taken for a missing one" with scenarios {
+  kind = each(Unreadable.all)
+  with_example(() => {
+    write_meet(["Femke [Bol]"], plain_bib)
+    match kind {
+      :not_utf8 => write_file("meet/events.csv", concat(["event,athlete\nH", [0xfc], "rden,1\n"]))
+      :denied => {
+        write_file("meet/events.csv", "event,athlete\n")
+        scenarios.main_host().edit_disk(disk => disk.denied.push("meet/events.csv"))
+      }
+      :folder => write_file("meet/events.csv/400 m.csv", "")
+    }
+
+    ran = run_command("meet")
+    expect ran.exit_code == 2 and ran.stdout == "" and ran.stderr.contains("meet/events.csv")
+    expect read_file("meet/issued.csv") is none
+  })
+}
+
 // Runs a meet in which everyone is in one heat, and returns each one's label or else their problem.
 fn shown(entered: [Str], display: Str, rows: Str = "") -> List<Text> {
   write_meet(entered, "tv,30,{display}")

@@ -6,14 +6,20 @@ import ./names { Name }
 import ./sheets { BadRow, Sheet, identifier }
 import ./substitutes { Substitutes }
 
-pub data Athlete { id: Text, name: Name, preferred: List<Name>, heats: Set<Text> }
+pub data Athlete {
+  id: Text,
+  name: Name,
+  preferred: List<Name>,
+  heats: Set<Text>,
+  events: Set<Text>,
+}
 
 // A display, with its approved forms in the order that they're tried.
 pub data Layout { display: Display, forms: List<Form> }
 
 pub data Meet { athletes: List<Athlete>, layouts: List<Layout>, substitutes: Substitutes }
 
-pub data Sheets { entries: Sheet, heats: Sheet, displays: Sheet, substitutes: Sheet }
+pub data Sheets { entries: Sheet, heats: Sheet, events: Sheet, displays: Sheet, substitutes: Sheet }
 
 // An athlete who has said how to write their name never falls back to the name as it was entered.
 pub fn Athlete.spellings(self) -> List<Name> {
@@ -21,17 +27,24 @@ pub fn Athlete.spellings(self) -> List<Name> {
 }
 
 pub fn Meet.read(files: Sheets) -> Meet {
-  // Everyone who was entered is there, in just the heats that heats.csv puts them in.
+  // Everyone who was entered is there, in just the heats and events that the files put them in.
   claim if succeeds {
     read_entries(files.entries) returns entered
-      and read_heats(files.heats, entered) returns rows
+      and read_heats(files.heats, entered) returns heats
+      and read_events(files.events, entered) returns events
       and result.athletes.size == entered.size
-      and every at, athlete in result.athletes { is_placed(athlete, entered.values()[at], rows) }
+      and every at, athlete in result.athletes {
+        is_placed(athlete, entered.values()[at], heats, events)
+      }
   }
 
   entered = read_entries(files.entries)
   Meet {
-    athletes: with_heats(entered.values(), read_heats(files.heats, entered)),
+    athletes: place(
+      entered.values(),
+      read_heats(files.heats, entered),
+      read_events(files.events, entered),
+    ),
     layouts: read_layouts(files.displays),
     substitutes: read_substitutes(files.substitutes),
   }
@@ -51,7 +64,7 @@ fn read_entries(sheet: Sheet) -> Map<Text, Athlete> {
     if athletes.has(id) { fail BadRow { message: "athlete {id} is entered twice" } }
     name = read_name(row.name)
     preferred = alternatives(row.preferred).map(spelling => read_name(spelling))
-    athletes[id] = Athlete { id, name, preferred, heats: Set() }
+    athletes[id] = Athlete { id, name, preferred, heats: Set(), events: Set() }
   })
 
   athletes
@@ -59,22 +72,39 @@ fn read_entries(sheet: Sheet) -> Map<Text, Athlete> {
 
 fn alternatives(cell: Str) -> List<Str> { cell.split('|').filter(part => not part.is_blank()) }
 
+// Says that an athlete is in the heat or the event that has this name.
+data Listing { name: Text, athlete: Text }
+
+fn read_listing(column: Str, cell: Str, athlete: Str, entered: Map<Text, Athlete>) -> Listing {
+  name = identifier(column, cell)
+  id = identifier("athlete", athlete)
+  if not entered.has(id) { fail BadRow { message: "athlete {id} isn't entered" } }
+  Listing { name, athlete: id }
+}
+
 data HeatRow { heat: Text, athlete: Text }
 HeatRow is csv.Csv
 
-fn read_heats(sheet: Sheet, entered: Map<Text, Athlete>) -> List<HeatRow> {
-  var rows = List<HeatRow>()
-  sheet.each_row<HeatRow>(row => {
-    heat = identifier("heat", row.heat)
-    id = identifier("athlete", row.athlete)
-    if not entered.has(id) { fail BadRow { message: "athlete {id} isn't entered" } }
-    rows.push(HeatRow { heat, athlete: id })
-  })
-
+fn read_heats(sheet: Sheet, entered: Map<Text, Athlete>) -> List<Listing> {
+  var rows = List<Listing>()
+  sheet.each_row<HeatRow>(row => rows.push(read_listing("heat", row.heat, row.athlete, entered)))
   rows
 }
 
-// A slip in a heat's capitals, spacing, apostrophes or dashes mustn't split it in two.
+data EventRow { event: Text, athlete: Text }
+EventRow is csv.Csv
+
+// What a folder with no events.csv is taken to say.
+pub const no_events = "event,athlete\n"
+
+fn read_events(sheet: Sheet, entered: Map<Text, Athlete>) -> List<Listing> {
+  var rows = List<Listing>()
+  sheet.each_row<EventRow>(row => rows.push(read_listing("event", row.event, row.athlete, entered)))
+  rows
+}
+
+// A slip in a heat's capitals, spacing, apostrophes or dashes mustn't split it in two. Events'
+// names are compared by this key too.
 fn heat_key(heat: Str) -> Text {
   comparable_chars(heat.char_list().filter(c => not c.is_space()))
 }
@@ -86,21 +116,40 @@ pub proof fn spacing_splits_no_heat(a: Str, b: Str) {
   claim heat_key(a) == heat_key(b)
 }
 
-spec fn is_placed(athlete: Athlete, entry: Athlete, rows: [HeatRow]) -> Bool {
-  identical(athlete, Athlete { ..entry, heats: athlete.heats }) and every heat: Text {
-    athlete.heats.has(heat)
-      == any row in rows { row.athlete == athlete.id and heat_key(row.heat) == heat }
+spec fn are_listed_for(id: Str, keys: Set<Text>, rows: [Listing]) -> Bool {
+  every key: Text {
+    keys.has(key) == any row in rows { row.athlete == id and heat_key(row.name) == key }
   }
 }
 
-fn with_heats(entries: [Athlete], rows: [HeatRow]) -> List<Athlete> {
+spec fn is_placed(athlete: Athlete, entry: Athlete, heats: [Listing], events: [Listing]) -> Bool {
+  identical(athlete, Athlete { ..entry, heats: athlete.heats, events: athlete.events })
+    and are_listed_for(athlete.id, athlete.heats, heats)
+    and are_listed_for(athlete.id, athlete.events, events)
+}
+
+// Returns the keys of each entry's heats, or of each one's events.
+fn listed_keys(entries: [Athlete], rows: [Listing]) -> List<Set<Text>> {
   claim result.size == entries.size
-  claim every at, athlete in result { is_placed(athlete, entries[at], rows) }
+  claim every at, keys in result { are_listed_for(entries[at].id, keys, rows) }
 
   by_athlete = rows.group_by(row => copy row.athlete)
   entries.map(entry => {
     own = by_athlete.get(entry.id) else []
-    Athlete { ..entry, heats: Set.of(own.map(row => heat_key(row.heat))) }
+    Set.of(own.map(row => heat_key(row.name)))
+  })
+}
+
+fn place(entries: [Athlete], heats: [Listing], events: [Listing]) -> List<Athlete> {
+  claim result.size == entries.size
+  claim every at, athlete in result { is_placed(athlete, entries[at], heats, events) }
+
+  own_heats = listed_keys(entries, heats)
+  own_events = listed_keys(entries, events)
+  List.filled_by(entries.size, at => Athlete {
+    ..entries[at],
+    heats: own_heats[at],
+    events: own_events[at],
   })
 }
 

@@ -7,6 +7,7 @@ fn with_row(file: Str, row: Str) -> Sheets {
   Sheets {
     entries: sheet("entries", "athlete,name,preferred\n1,Femke [Bol],\n", file, row),
     heats: sheet("heats", "heat,athlete\nFinal,1\n", file, row),
+    events: sheet("events", "event,athlete\n400 m,1\n", file, row),
     displays: sheet(
       "displays",
       "display,width,characters,capitals,forms\nbib,8,A-Z,all_names,\{family}\n",
@@ -94,6 +95,21 @@ test "two athletes share a heat just if two rows of the file say so" (
   expect athletes[0].heats.has_any(athletes[1].heats) == heats_of[0].has_any(heats_of[1])
 }
 
+test "events are read and compared as heats are, and kept apart from them" (
+  rows: List<(HeatName, Runner)>,
+) {
+  lines = rows.map(((name, runner)) => "{runner.cell},,{name.cell}\n").join("")
+  plain = with_row("entries", "11,Gina [Day],")
+  heats = Sheet { file: "heats", text: "athlete,lane,heat\n" + lines }
+  events = Sheet { file: "events", text: "athlete,lane,event\n" + lines }
+  in_heats = Meet.read(Sheets { ..plain, heats }).athletes
+  in_events = Meet.read(Sheets { ..plain, events }).athletes
+  for at, athlete in Meet.read(plain).athletes {
+    expect in_events[at] == Athlete { ..athlete, events: in_heats[at].heats }
+    expect in_heats[at].events == athlete.events
+  }
+}
+
 test "a spreadsheet's export is read, with its own order of columns and its blank rows" {
   text = "\u{feff}name,team,preferred,athlete\r\nFemke [Bol],\"a\nb\",,1\r\n,,,\r\n"
   plain = with_row("", "")
@@ -123,6 +139,11 @@ test refusal {
   "entries", "2,[Day]"                       => "a row has a different number of cells than the header"
   "heats", "Final,2"                         => "athlete 2 isn't entered"
   "heats", ",1"                              => "heat is blank"
+  "events", "400 m,2"                        => "athlete 2 isn't entered"
+  "events", " ,1"                            => "event is blank"
+  "events", "400 m,"                         => "athlete is blank"
+  "events", "400\u{1b}m,1"                   => "event has a line break or another control character"
+  "events", "400 m"                          => "a row has a different number of cells than the header"
   "displays", `bib,9,A-Z,all_names,{family}` => "display bib is listed twice"
   "displays", `tv,0,A-Z,all_names,{family}`  => "width: must be at least 1"
   "displays", `tv,9,A-Z,upper,{family}`      => "capitals: must be one of the allowed values (all_names, family_name, as_entered)"

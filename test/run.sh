@@ -28,3 +28,11 @@ printf 'athlete,name,preferred\n1,Zoë [Novak],\n2,Paweł [Nowak],\n' > meet/ent
 "$PROGRAM" meet > out
 grep -qx 'bib,1,Zoë Novak,DVORAK,' out
 printf 'display,athlete,label\nbib,1,DVORAK\nbib,2,NOWAK\n' | diff - meet/issued.csv
+
+# A link to a missing events.csv mustn't be taken to mean that there are no events.
+ln -s moved.csv meet/events.csv
+code=0
+"$PROGRAM" meet > out 2> err || code=$?
+test "$code" = 2
+test ! -s out
+grep -q events.csv err
