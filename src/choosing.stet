@@ -1,8 +1,9 @@
 // Chooses everyone's label for one display.
 //
 // Nobody gets a label that could just as well mean a rival. So if John and Jane Smith share a heat,
-// neither is J SMITH or SMITH, and the order of the entries makes no difference. Someone who's in
-// no heat could be drawn against anyone, so their label mustn't mean anyone else at the meet.
+// neither is J SMITH or SMITH, and the order of the entries makes no difference. The same goes if
+// they share an event. Someone who's in no heat and no event could be drawn against anyone, so
+// their label mustn't mean anyone else at the meet.
 part choosing_rules
 
 import ./displays { Display }
@@ -12,6 +13,7 @@ import ./names { comparable, folded }
 // An athlete as one display sees them. `candidates` are in the order of the approved forms.
 pub data Entrant {
   heats: Set<Text>,
+  events: Set<Text>,
   missing: List<Text>,
   candidates: List<Candidate>,
   issued: Text? = none,  // the label from an earlier run, or from a person
@@ -24,6 +26,7 @@ pub type Problem =
   | too_long
   | unshown(label: Text, characters: List<Char>)
   | ambiguous(label: Text, rival: Size)
+  | ambiguous_in_event(label: Text, rival: Size)
   | ambiguous_once_drawn(label: Text, rival: Size)
   | issued_misfit(label: Text)
   | issued_twice(label: Text, rival: Size)
@@ -81,9 +84,18 @@ fn collect_bids(entrants: [Entrant]) -> Bids {
   index
 }
 
-type Among = whole_meet | own_heats
+type Among = whole_meet | own_heats | own_events | own_heats_and_events
 
-// Finds someone else with at least as good a right to the label.
+fn Among.includes(self, own: Entrant, other: Entrant) -> Bool {
+  match self {
+    :whole_meet => true
+    :own_heats => own.heats.has_any(other.heats)
+    :own_events => own.events.has_any(other.events)
+    :own_heats_and_events => own.heats.has_any(other.heats) or own.events.has_any(other.events)
+  }
+}
+
+// Finds the first other entrant with at least as good a right to the label.
 fn find_rival(entrants: [Entrant], bids: Bids, own: Bid, among: Among) -> Size? {
   proved require own.entrant < entrants.size and is_index(bids, entrants)
   claim (result is not none) == is_contested(own, entrants, among)
@@ -93,11 +105,13 @@ fn find_rival(entrants: [Entrant], bids: Bids, own: Bid, among: Among) -> Size? 
     }
   }
 
+  claim every other: Bid {
+    if challenges(other, own, entrants, among) { result is some(rival) and rival <= other.entrant }
+  }
+
   for bid in try bids.get(comparable(own.label)) {
     if bid.entrant == own.entrant or bid.cuts > own.cuts { continue }
-    if among == :whole_meet or entrants[own.entrant].heats.has_any(entrants[bid.entrant].heats) {
-      return bid.entrant
-    }
+    if among.includes(entrants[own.entrant], entrants[bid.entrant]) { return bid.entrant }
   }
 
   none
@@ -153,12 +167,18 @@ fn explain(display: Display, entrants: [Entrant], bids: Bids, at: Size) -> Probl
 
   wanted = entrants[at].candidates.first_where(candidate => display.fits(candidate.label))
     else return explain_misfit(display, entrants[at].candidates)
-  rival = find_rival(entrants, bids, candidate_bid(at, wanted), :own_heats)
+  bid = candidate_bid(at, wanted)
+  if find_rival(entrants, bids, bid, :own_heats) is some(rival) {
+    return :ambiguous(wanted.label, rival)
+  }
+
+  rival = find_rival(entrants, bids, bid, :own_events)
     else panic("a candidate that fits and has no rival is usable")
-  :ambiguous(wanted.label, rival)
+  :ambiguous_in_event(wanted.label, rival)
 }
 
-// Returns none for an entrant in no heat who needs a label, since that depends on what others get.
+// Returns none for an entrant in no heat and no event who needs a label, since that depends on what
+// others get.
 fn settle(display: Display, entrants: [Entrant], bids: Bids, at: Size) -> Outcome? {
   proved require at < entrants.size and is_index(bids, entrants)
   claim (result is none) == awaits_draw(entrants[at])
@@ -171,11 +191,11 @@ fn settle(display: Display, entrants: [Entrant], bids: Bids, at: Size) -> Outcom
   entrant = entrants[at]
   if entrant.issued is some(label) { return keep(display, entrants, bids, at, label) }
   if not entrant.missing.is_empty() { return :flagged(:no_substitute(entrant.missing)) }
-  if entrant.heats.is_empty() { return none }
+  if entrant.heats.is_empty() and entrant.events.is_empty() { return none }
 
   // A label that's unique in the whole meet will still do in a final that hasn't been drawn yet.
   chosen = first_usable(display, entrants, bids, at, :whole_meet)
-    else first_usable(display, entrants, bids, at, :own_heats)
+    else first_usable(display, entrants, bids, at, :own_heats_and_events)
   if chosen is some(candidate) { return :labeled(candidate.label) }
   :flagged(explain(display, entrants, bids, at))
 }

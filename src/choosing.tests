@@ -10,10 +10,12 @@ fn board() -> Display {
   }
 }
 
-// Each character of `heats` names a heat. A label has a * after it for each of its cuts.
-fn entrant(heats: Str, labels: Str) -> Entrant {
+// Each character of `heats` names a heat, and each of `events` an event. A label has a * after it
+// for each of its cuts.
+fn entrant(heats: Str, labels: Str, events: Str = "") -> Entrant {
   Entrant {
     heats: Set.of(heats.char_list().map(heat => "{heat}")),
+    events: Set.of(events.char_list().map(event => "{event}")),
     missing: [],
     candidates: labels.split('|')
       .map(label => Candidate { label: label.trim_chars("*"), cuts: label.count("*") }),
@@ -142,6 +144,28 @@ test "a letter with no substitute is flagged even if a form avoids it, and rival
     == [:flagged(:no_substitute(["ł"])), :labeled("A NOWAK")]
 }
 
+test "someone in an event is told the first form that fits, and a heat-mate before anyone else" {
+  smith = "JOHN SMITH|SMITH|J SMITH*"
+  entrants = [
+    entrant("", "SMITH*", events: "a"),
+    entrant("1", smith, events: "b"),
+    entrant("2", smith, events: "ab"),
+    entrant("1", smith, events: "a"),
+  ]
+
+  expect choose_labels(board(), entrants) == [
+    :flagged(:ambiguous_in_event("SMITH", 2)),
+    :flagged(:ambiguous("SMITH", 3)),
+    :flagged(:ambiguous_in_event("SMITH", 1)),
+    :flagged(:ambiguous("SMITH", 1)),
+  ]
+}
+
+test "an event and a heat that have one name are unrelated" {
+  expect choose_labels(board(), [entrant("1", "LI"), entrant("", "LI", events: "1")])
+    == [:labeled("LI"), :labeled("LI")]
+}
+
 fn holding(label: Str, heats: Str, labels: Str) -> Entrant {
   Entrant { ..entrant(heats, labels), issued: label }
 }
@@ -183,13 +207,18 @@ type SmallHeat = first | second | final
 type FewCuts = Int where 0 <= it <= 2
 type FewCandidates = List<(SmallLabel, FewCuts)> where it.size <= 4
 type FewHeats = List<SmallHeat> where it.size <= 2
+
+// An event has the name of a heat, which mustn't join them.
+type SmallEvent = mile | relay | final
+type FewEvents = List<SmallEvent> where it.size <= 2
 type Status = fresh | unspelled | issued(SmallLabel)
-data Sample { heats: FewHeats, candidates: FewCandidates, status: Status }
+data Sample { heats: FewHeats, events: FewEvents, candidates: FewCandidates, status: Status }
 type Samples = List<Sample> where it.size <= 6
 
 fn Sample.entrant(self) -> Entrant {
   Entrant {
     heats: Set.of(@heats.map(heat => "{heat}")),
+    events: Set.of(@events.map(event => "{event}")),
     missing: if @status is :unspelled { ["ł"] } else { [] },
     candidates: @candidates.map(((label, cuts)) => Candidate { label: label.text, cuts }),
     issued: if @status is :issued(label) { label.text } else { none },
@@ -211,11 +240,12 @@ fn model_label(samples: [Sample], at: Int) -> Text? {
 
   if own.status is :unspelled { return none }
   fitting = own.candidates.filter(((label, _)) => label.fits())
-  if own.heats.is_empty() {
+  if own.is_unplaced() {
     return fitting.first_where(wanted => first_meant(samples, at, wanted) is none)?.0.text
   }
 
-  for among in [others, rivals] {
+  may_meet = rivals + others.filter(other => other.shares_an_event(own))
+  for among in [others, may_meet] {
     for wanted in fitting {
       if not among.any(other => other.answers_to(wanted)) { return wanted.0.text }
     }
@@ -224,15 +254,21 @@ fn model_label(samples: [Sample], at: Int) -> Text? {
   none
 }
 
-// Finds whom else the label of someone in no heat could mean, once those in heats have theirs.
+// Finds whom else the label of someone in no heat or event could mean, once the rest have theirs.
 fn first_meant(samples: [Sample], at: Int, wanted: (SmallLabel, FewCuts)) -> Int? {
   for position, other in samples {
-    given: Text? = if other.heats.is_empty() { none } else { model_label(samples, position) }
+    given: Text? = if other.is_unplaced() { none } else { model_label(samples, position) }
     is_given = SmallLabel.all.any(label => given == label.text and label.is_like(wanted.0))
     if position != at and (is_given or other.answers_to(wanted)) { return position }
   }
 
   none
+}
+
+fn Sample.is_unplaced(self) -> Bool { @heats.is_empty() and @events.is_empty() }
+
+fn Sample.shares_an_event(self, other: Sample) -> Bool {
+  @events.any(event => other.events.has(event))
 }
 
 fn Sample.answers_to(self, wanted: (SmallLabel, FewCuts)) -> Bool {
@@ -255,7 +291,9 @@ test "the labels match a slow model" (samples: Samples) {
   }
 }
 
-test "no draw takes back a label that was chosen for someone in no heat" (samples: Samples) {
+test "no draw takes back a label that was chosen for someone in no heat or event" (
+  samples: Samples,
+) {
   entrants = samples.map(sample => sample.entrant())
   outcomes = choose_labels(board(), entrants)
   var finalists = List<Entrant>()
@@ -266,6 +304,25 @@ test "no draw takes back a label that was chosen for someone in no heat" (sample
 
   for at, outcome in choose_labels(board(), finalists) {
     was_chosen = entrants[at].issued is none and outcomes[at] is :labeled(_)
-    if was_chosen and entrants[at].heats.is_empty() { expect outcome == outcomes[at] }
+    if was_chosen and samples[at].is_unplaced() { expect outcome == outcomes[at] }
+  }
+}
+
+test "no round of an event takes back a label that was chosen for someone in it" (
+  samples: Samples,
+) {
+  entrants = samples.map(sample => sample.entrant())
+  outcomes = choose_labels(board(), entrants)
+  var finalists = List<Entrant>()
+  for at, own in entrants {
+    issued = own.issued else outcomes[at].label()
+    heats = own.heats.union(Set.of(own.events.map(event => "{event} final")))
+    finalists.push(Entrant { ..own, heats, issued })
+  }
+
+  for at, outcome in choose_labels(board(), finalists) {
+    if entrants[at].issued is none and outcomes[at] is :labeled(_) {
+      expect outcome == outcomes[at]
+    }
   }
 }

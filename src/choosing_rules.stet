@@ -5,6 +5,20 @@ pub spec fn share_a_heat(a: Set<Text>, b: Set<Text>) -> Bool {
   any heat in a { b.has(heat) }
 }
 
+pub spec fn share_an_event(a: Set<Text>, b: Set<Text>) -> Bool {
+  any event in a { b.has(event) }
+}
+
+spec fn is_among(other: Entrant, own: Entrant, among: Among) -> Bool {
+  match among {
+    :whole_meet => true
+    :own_heats => share_a_heat(own.heats, other.heats)
+    :own_events => share_an_event(own.events, other.events)
+    :own_heats_and_events =>
+      share_a_heat(own.heats, other.heats) or share_an_event(own.events, other.events)
+  }
+}
+
 spec fn is_made(bid: Bid, entrants: [Entrant]) -> Bool {
   if bid.entrant >= entrants.size { return false }
   entrant = entrants[bid.entrant]
@@ -37,8 +51,7 @@ spec fn challenges(other: Bid, own: Bid, entrants: [Entrant], among: Among) -> B
     and other.entrant != own.entrant
     and folded(other.label) == folded(own.label)
     and other.cuts <= own.cuts
-    and (among == :whole_meet
-      or share_a_heat(entrants[own.entrant].heats, entrants[other.entrant].heats))
+    and is_among(entrants[other.entrant], entrants[own.entrant], among)
 }
 
 spec fn is_contested(own: Bid, entrants: [Entrant], among: Among) -> Bool {
@@ -61,12 +74,16 @@ spec fn first_choice(display: Display, entrants: [Entrant], at: Size, among: Amo
   })
 }
 
-// The entrant is in no heat, and a label has to be chosen for them.
-spec fn awaits_draw(entrant: Entrant) -> Bool {
-  entrant.heats.is_empty() and entrant.issued is none and entrant.missing.is_empty()
+spec fn is_unplaced(entrant: Entrant) -> Bool {
+  entrant.heats.is_empty() and entrant.events.is_empty()
 }
 
-// The label of an entrant who's in a heat, or who was issued one.
+// The entrant is in no heat and no event, and a label has to be chosen for them.
+spec fn awaits_draw(entrant: Entrant) -> Bool {
+  is_unplaced(entrant) and entrant.issued is none and entrant.missing.is_empty()
+}
+
+// The label of an entrant who's in a heat or an event, or who was issued one.
 spec fn settled_label(display: Display, entrants: [Entrant], at: Size) -> Text? {
   opaque
   entrant = try entrants.get(at)
@@ -78,9 +95,9 @@ spec fn settled_label(display: Display, entrants: [Entrant], at: Size) -> Text? 
     }
   }
 
-  if not entrant.missing.is_empty() or entrant.heats.is_empty() { return none }
+  if not entrant.missing.is_empty() or is_unplaced(entrant) { return none }
   (first_choice(display, entrants, at, :whole_meet)
-    else first_choice(display, entrants, at, :own_heats))?.label
+    else first_choice(display, entrants, at, :own_heats_and_events))?.label
 }
 
 spec fn are_settled(settled: [Outcome?], display: Display, entrants: [Entrant]) -> Bool {
@@ -150,6 +167,13 @@ spec fn are_rivals(entrants: [Entrant], a: Size, b: Size) -> Bool {
     and share_a_heat(entrants[a].heats, entrants[b].heats)
 }
 
+spec fn are_in_one_event(entrants: [Entrant], a: Size, b: Size) -> Bool {
+  a < entrants.size
+    and b < entrants.size
+    and a != b
+    and share_an_event(entrants[a].events, entrants[b].events)
+}
+
 // The label was issued to the entrant, or one of their forms gives it with no more cuts.
 spec fn could_mean(wanted: Candidate, entrant: Entrant) -> Bool {
   are_alike(entrant.issued, wanted.label) or any theirs in entrant.candidates {
@@ -182,6 +206,16 @@ pub spec fn is_true_reason(
       and any wanted in own.candidates {
         wanted.label == label and could_mean(wanted, entrants[rival])
       }
+    :ambiguous_in_event(label, rival) => are_in_one_event(entrants, at, rival)
+      and own.candidates.first_where(candidate => display.fits(candidate.label)) is some(wanted)
+      and wanted.label == label
+      and could_mean(wanted, entrants[rival])
+      and every other in 0..entrants.size {
+        if are_rivals(entrants, at, other)
+            or (other < rival and are_in_one_event(entrants, at, other)) {
+          not could_mean(wanted, entrants[other])
+        }
+      }
     :ambiguous_once_drawn(label, rival) => awaits_draw(own)
       and own.candidates.first_where(candidate => display.fits(candidate.label)) is some(wanted)
       and wanted.label == label
@@ -200,7 +234,7 @@ spec fn winning_bid(display: Display, entrants: [Entrant], at: Size) -> Bid? {
   candidate_bid(
     at,
     try (first_choice(display, entrants, at, :whole_meet)
-      else first_choice(display, entrants, at, :own_heats)),
+      else first_choice(display, entrants, at, :own_heats_and_events)),
   )
 }
 
@@ -286,10 +320,11 @@ pub proof fn rivals_differ(display: Display, entrants: [Entrant], a: Size, b: Si
   }
 }
 
-// A label that's chosen for an entrant in no heat will do whoever they're drawn against.
+// A label that's chosen for an entrant in no heat and no event will do whoever they're drawn
+// against.
 pub proof fn undrawn_label_is_unique(display: Display, entrants: [Entrant], a: Size, b: Size) {
   require a < entrants.size, b < entrants.size
-  claim if a != b and entrants[a].heats.is_empty() and entrants[a].issued is none {
+  claim if a != b and is_unplaced(entrants[a]) and entrants[a].issued is none {
     if right_label(display, entrants, a) is some(label) {
       not are_alike(label, right_label(display, entrants, b))
         and not are_alike(label, entrants[b].issued)

@@ -13,7 +13,7 @@ import ./spelling { Speller, Spelling }
 pub data Column { display: Display, outcomes: List<Outcome> }
 
 fn entrant(athlete: Athlete, layout: Layout, speller: Speller, record: Issued) -> Entrant {
-  claim identical(result.heats, athlete.heats)
+  claim identical(result.heats, athlete.heats), identical(result.events, athlete.events)
   claim result.issued == record.get((layout.display.name, athlete.id))
   claim stands_for(result, athlete, layout, speller, record)
   claim every candidate in result.candidates {
@@ -24,6 +24,7 @@ fn entrant(athlete: Athlete, layout: Layout, speller: Speller, record: Issued) -
   fields = speller.fields(spelled, layout.display)
   Entrant {
     heats: athlete.heats,
+    events: athlete.events,
     missing: spelled.missing,
     candidates: layout.forms.filter_map(form => form.apply(fields, athlete.id)),
     issued: record.get((layout.display.name, athlete.id)),
@@ -50,7 +51,10 @@ fn label_display(athletes: [Athlete], layout: Layout, speller: Speller, record: 
   }
 
   prove every a in 0..athletes.size, b in 0..athletes.size {
-    if a != b and athletes[a].heats.is_empty() and entrants[a].issued is none {
+    if a != b
+        and athletes[a].heats.is_empty()
+        and athletes[a].events.is_empty()
+        and entrants[a].issued is none {
       not are_alike(outcomes[a].label(), outcomes[b].label())
         and not are_alike(outcomes[a].label(), entrants[b].issued)
     }
@@ -85,7 +89,7 @@ pub fn label_meet(meet: Meet, speller: Speller, record: Issued) -> List<Column> 
   // Two athletes who share a heat never get the same label.
   claim every column in result { tells_rivals_apart(column, meet.athletes) }
 
-  // An athlete who's in no heat is never given a label that someone else has.
+  // An athlete who's in no heat and no event is never given a label that someone else has.
   claim every column in result { is_ready_for_any_draw(column, meet.athletes, record) }
 
   // A label always fits.
@@ -164,6 +168,8 @@ fn describe(problem: Problem, display: Display, athletes: [Athlete]) -> Text {
     :unshown(label, characters) =>
       "{label} can't be shown: this display has no {describe_letters(characters.map(c => "{c}"))}"
     :ambiguous(label, rival) => "{label} could also mean {athletes[rival].id} in the same heat"
+    :ambiguous_in_event(label, rival) =>
+      "{label} could also mean {athletes[rival].id} in the same event"
     :ambiguous_once_drawn(label, rival) =>
       "{label} could also mean {athletes[rival].id} once heats are drawn"
     :issued_misfit(label) => "the issued label {label} doesn't fit this display"

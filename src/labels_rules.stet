@@ -9,11 +9,13 @@ spec fn tells_rivals_apart(column: Column, athletes: [Athlete]) -> Bool {
   }
 }
 
-// A new label for an athlete in no heat is like nobody else's, whether that's printed or withheld.
+// A new label for an athlete in no heat and no event is like nobody else's, whether that's printed
+// or withheld.
 spec fn is_ready_for_any_draw(column: Column, athletes: [Athlete], record: Issued) -> Bool {
   column.outcomes.size == athletes.size and every a in 0..athletes.size, b in 0..athletes.size {
     if a != b
         and athletes[a].heats.is_empty()
+        and athletes[a].events.is_empty()
         and not record.has((column.display.name, athletes[a].id)) {
       not are_alike(column.outcomes[a].label(), column.outcomes[b].label())
         and not are_alike(
@@ -39,8 +41,8 @@ spec fn keeps_issued_labels(column: Column, athletes: [Athlete], record: Issued)
   }
 }
 
-// The entrant has the athlete's heats and issued label, the letters that their best spelling lacks,
-// and what the display's forms make of that spelling, in the forms' order.
+// The entrant has the athlete's heats, events and issued label, the letters that their best
+// spelling lacks, and what the display's forms make of that spelling, in the forms' order.
 spec fn stands_for(
   entrant: Entrant,
   athlete: Athlete,
@@ -50,6 +52,7 @@ spec fn stands_for(
 ) -> Bool {
   opaque
   identical(entrant.heats, athlete.heats)
+    and identical(entrant.events, athlete.events)
     and entrant.issued == record.get((layout.display.name, athlete.id))
     and any spelled: Spelling {
       speller.is_best_spelling(spelled, athlete.spellings(), layout.display)

@@ -373,6 +373,92 @@ test "rivals' issued labels are withheld if only the kind of apostrophe differs"
   })
 }
 
+fn write_events(rows: Str) { write_file("meet/events.csv", "event,athlete\n" + rows) }
+
+test "labels are kept apart within an event, before the draw and after it" with scenarios {
+  with_example(() => {
+    write_meet(["John [Smith]", "Jane [Smith]", "Tom [Smith]", "Femke [Bol]"], plain_bib)
+    write_events("100 m,3\n100 m,1\nShot put,2\n")
+    first = """
+      display,athlete,name,label,problem
+      bib,1,John Smith,J SMITH,
+      bib,2,Jane Smith,SMITH,
+      bib,3,Tom Smith,T SMITH,
+      bib,4,Femke Bol,BOL,
+
+      """
+
+    expect run_command("meet") == CommandResult { exit_code: 0, stdout: first }
+
+    add_rows("entries.csv", "5,Jim [Smith],\n6,Tim [Smith],\n")
+    write_events("100 m,6\n100 m,5\n100 m,3\n100 m,1\nShot put,2\n")
+    add_rows("heats.csv", "100 m heat 1,1\n100 m heat 2,3\n100 m heat 2,6\n100 m heat 3,5\n")
+    expect run_command("meet") == CommandResult {
+      exit_code: 1,
+      stdout: first
+        + "bib,5,Jim Smith,,SMITH could also mean 1 in the same event\n"
+        + "bib,6,Tim Smith,,SMITH could also mean 3 in the same heat\n",
+      stderr: "scoreboard-names: 2 cases need a human decision\n",
+    }
+  })
+}
+
+test "only a shared event or heat makes two athletes meet, however it's typed" with scenarios {
+  with_example(() => {
+    write_meet(
+      [
+        "John [Smith]", "Jim [Smith]", "Jiho [Kim]", "Jiwoo [Kim]", "Wei [Li]", "Wen [Li]",
+        "Femke [Bol]",
+      ],
+      plain_bib,
+    )
+
+    add_rows("heats.csv", "High jump,4\n")
+    write_events("Men's 100 m,1\nMEN’S 100m,2\nHigh jump,3\nHigh jump,3\n")
+    add_rows("events.csv", "200 m,5\n200 m,7\n400 m,7\n400 m,6\n")
+    expect run_command("--dry-run meet") == CommandResult {
+      exit_code: 1,
+      stdout: """
+        display,athlete,name,label,problem
+        bib,1,John Smith,,SMITH could also mean 2 in the same event
+        bib,2,Jim Smith,,SMITH could also mean 1 in the same event
+        bib,3,Jiho Kim,KIM,
+        bib,4,Jiwoo Kim,KIM,
+        bib,5,Wei Li,LI,
+        bib,6,Wen Li,LI,
+        bib,7,Femke Bol,BOL,
+
+        """,
+      stderr: "scoreboard-names: 2 cases need a human decision\n",
+    }
+  })
+}
+
+test "the other reasons for a flag still apply beside events" with scenarios {
+  with_example(() => {
+    write_meet(
+      ["Ana [Martin]", "Luis [Martinez]", "Mary [Williams]", "Noah [Williamson]", "Paweł [Nowak]"],
+      `bib,6,A-Z ,all_names,{family}|{family:6}`,
+    )
+
+    add_rows("heats.csv", "Guest race,3\nGuest race,4\n")
+    write_events("Mile,2\nMile,5\nDiscus,3\nHammer,4\n")
+    expect run_command("meet") == CommandResult {
+      exit_code: 1,
+      stdout: """
+        display,athlete,name,label,problem
+        bib,1,Ana Martin,,MARTIN could also mean 2 once heats are drawn
+        bib,2,Luis Martinez,MARTIN,
+        bib,3,Mary Williams,,WILLIA could also mean 4 in the same heat
+        bib,4,Noah Williamson,,WILLIA could also mean 3 in the same heat
+        bib,5,Paweł Nowak,,no approved substitute for ł (U+0142)
+
+        """,
+      stderr: "scoreboard-names: 4 cases need a human decision\n",
+    }
+  })
+}
+
 test "a mistake in events.csv stops the run, and nothing is saved" with scenarios {
   (text, message) = each(
     ("event,athlete\n400 m,1\n400 m,9\n", "line 3: athlete 9 isn't entered"),
