@@ -31,10 +31,16 @@ pub type Problem =
   | issued_misfit(label: Text)
   | issued_twice(label: Text, rival: Size)
 
-pub type Outcome = labeled(Text) | flagged(Problem)
+pub type Outcome =
+  | labeled(Text)
+  | warned(label: Text, holder: Size)  // someone in the same event was issued the label too
+  | flagged(Problem)
 
 pub fn Outcome.label(self) -> Text? {
-  if self is :labeled(text) { text } else { none }
+  match self {
+    :labeled(text) | :warned(text, _) => text
+    :flagged(_) => none
+  }
 }
 
 // Says that a label could mean an entrant. The bid with the fewest cuts has the best right to it,
@@ -120,16 +126,23 @@ fn find_rival(entrants: [Entrant], bids: Bids, own: Bid, among: Among) -> Size? 
 // An issued label is never replaced. If it can't be used, it's withheld until a person changes it.
 fn keep(display: Display, entrants: [Entrant], bids: Bids, at: Size, label: Str) -> Outcome {
   proved require at < entrants.size and is_index(bids, entrants)
-  claim if result is :labeled(kept) { kept == label }
-  claim (result is :labeled(_))
+  claim if result.label() is some(kept) { kept == label }
+  claim (result.label() is not none)
     == is_usable(display, entrants, label, issued_bid(at, label), :own_heats)
   claim if result is :flagged(problem) and entrants[at].issued == label {
     is_true_reason(problem, display, entrants, at)
   }
 
+  claim if entrants[at].issued == label { has_right_warning(result, entrants, at) }
+
   if not display.fits(label) { return :flagged(:issued_misfit(label)) }
   if find_rival(entrants, bids, issued_bid(at, label), :own_heats) is some(rival) {
     return :flagged(:issued_twice(label, rival))
+  }
+
+  // The label still serves until its holders share a heat.
+  if find_rival(entrants, bids, issued_bid(at, label), :own_events) is some(holder) {
+    return :warned(label, holder)
   }
 
   :labeled(label)
@@ -185,6 +198,7 @@ fn settle(display: Display, entrants: [Entrant], bids: Bids, at: Size) -> Outcom
   claim if result is some(outcome) {
     outcome.label() == settled_label(display, entrants, at)
       and flags_missing_letters(entrants[at], outcome)
+      and has_right_warning(outcome, entrants, at)
       and if outcome is :flagged(problem) { is_true_reason(problem, display, entrants, at) }
   }
 
@@ -228,7 +242,7 @@ fn find_namesake(
   }
 
   for bid in try bids.get(comparable(wanted.label)) {
-    is_given = settled[bid.entrant] is some(:labeled(label)) and label == bid.label
+    is_given = settled[bid.entrant] is some(outcome) and outcome.label() == bid.label
     if bid.entrant != at and (bid.cuts <= wanted.cuts or is_given) { return bid.entrant }
   }
 
@@ -245,6 +259,7 @@ fn choose_before_draw(
   proved require at < entrants.size and is_index(bids, entrants)
   proved require are_settled(settled, display, entrants) and awaits_draw(entrants[at])
   claim result.label() == right_label(display, entrants, at)
+  claim has_right_warning(result, entrants, at)
   claim if result is :flagged(problem) { is_true_reason(problem, display, entrants, at) }
 
   candidates = entrants[at].candidates
@@ -266,6 +281,7 @@ pub fn choose_labels(display: Display, entrants: [Entrant]) -> List<Outcome> {
   claim result.size == entrants.size
   claim every at, outcome in result { outcome.label() == right_label(display, entrants, at) }
   claim every at, outcome in result { flags_missing_letters(entrants[at], outcome) }
+  claim every at, outcome in result { has_right_warning(outcome, entrants, at) }
   claim every at, outcome in result {
     if outcome is :flagged(problem) { is_true_reason(problem, display, entrants, at) }
   }

@@ -166,8 +166,8 @@ test "an event and a heat that have one name are unrelated" {
     == [:labeled("LI"), :labeled("LI")]
 }
 
-fn holding(label: Str, heats: Str, labels: Str) -> Entrant {
-  Entrant { ..entrant(heats, labels), issued: label }
+fn holding(label: Str, heats: Str, labels: Str, events: Str = "") -> Entrant {
+  Entrant { ..entrant(heats, labels, events), issued: label }
 }
 
 test "an issued label stays, and a late entry makes way for it" {
@@ -189,6 +189,18 @@ test "an issued label that breaks a rule is withheld, and not replaced" {
 
   expect choose_labels(board(), [holding("LI", "13", "W LI*"), holding("Li", "23", "N LI*")])
     == [:flagged(:issued_twice("LI", 1)), :flagged(:issued_twice("Li", 0))]
+}
+
+test "a warning names the first holder in the event, even one whose own label doesn't fit" {
+  entrants = [
+    holding("O'LI", "", "LI", events: "b"),
+    holding("O`LI", "", "LI", events: "a"),
+    holding("O’Li", "", "LI", events: "a"),
+    holding("O'LI", "", "LI", events: "a"),
+  ]
+
+  expect choose_labels(board(), entrants)
+    == [:labeled("O'LI"), :flagged(:issued_misfit("O`LI")), :warned("O’Li", 1), :warned("O'LI", 1)]
 }
 
 // With so few labels and heats, generated entrants often collide.
@@ -265,6 +277,18 @@ fn first_meant(samples: [Sample], at: Int, wanted: (SmallLabel, FewCuts)) -> Int
   none
 }
 
+// Finds whom the warning names, for someone whose label is shown.
+fn model_holder(samples: [Sample], at: Int) -> Int? {
+  :issued(label) = samples[at].status else return none
+  for position, other in samples {
+    if position != at and other.shares_an_event(samples[at]) and other.holds(label) {
+      return position
+    }
+  }
+
+  none
+}
+
 fn Sample.is_unplaced(self) -> Bool { @heats.is_empty() and @events.is_empty() }
 
 fn Sample.shares_an_event(self, other: Sample) -> Bool {
@@ -286,8 +310,11 @@ fn Sample.holds(self, label: SmallLabel) -> Bool { @status is :issued(own) and o
 
 test "the labels match a slow model" (samples: Samples) {
   for at, outcome in choose_labels(board(), samples.map(sample => sample.entrant())) {
-    label: Text? = if outcome is :labeled(text) { text } else { none }
-    expect label == model_label(samples, at)
+    match (model_label(samples, at), model_holder(samples, at)) {
+      (some(label), none) => expect outcome == :labeled(label)
+      (some(label), some(holder)) => expect outcome == :warned(label, holder)
+      (none, _) => expect outcome is :flagged(_)
+    }
   }
 }
 

@@ -174,6 +174,22 @@ spec fn are_in_one_event(entrants: [Entrant], a: Size, b: Size) -> Bool {
     and share_an_event(entrants[a].events, entrants[b].events)
 }
 
+// The two share an event, and were issued the same label.
+spec fn hold_one_label(entrants: [Entrant], a: Size, b: Size) -> Bool {
+  are_in_one_event(entrants, a, b) and are_alike(entrants[a].issued, entrants[b].issued)
+}
+
+// A label that's shown has a warning just if someone in the same event was issued it too, and the
+// warning names the first of them.
+pub spec fn has_right_warning(outcome: Outcome, entrants: [Entrant], at: Size) -> Bool {
+  match outcome {
+    :labeled(_) => every other in 0..entrants.size { not hold_one_label(entrants, at, other) }
+    :warned(_, holder) => hold_one_label(entrants, at, holder)
+      and every earlier in 0..holder { not hold_one_label(entrants, at, earlier) }
+    :flagged(_) => true
+  }
+}
+
 // The label was issued to the entrant, or one of their forms gives it with no more cuts.
 spec fn could_mean(wanted: Candidate, entrant: Entrant) -> Bool {
   are_alike(entrant.issued, wanted.label) or any theirs in entrant.candidates {

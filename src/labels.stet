@@ -63,7 +63,7 @@ fn label_display(athletes: [Athlete], layout: Layout, speller: Speller, record: 
   }
 
   prove every at in 0..athletes.size {
-    if outcomes[at] is :labeled(label) {
+    if outcomes[at].label() is some(label) {
       display.fits(label)
         and if entrants[at].issued is some(earlier) {
           label == earlier
@@ -103,7 +103,8 @@ pub fn label_meet(meet: Meet, speller: Speller, record: Issued) -> List<Column> 
     invents_no_label(column, meet.athletes, meet.layouts[at], speller, record)
   }
 
-  // The forms are tried in order, and nobody is flagged without need, or for a false reason.
+  // The forms are tried in order, and nobody is flagged or warned without need, or for a false
+  // reason.
   claim every at, column in result {
     follows_the_steps(column, meet.athletes, meet.layouts[at], speller, record)
   }
@@ -116,7 +117,7 @@ pub fn new_rows(athletes: [Athlete], columns: [Column], record: Issued) -> List<
   // No label is left out of the record.
   claim every column in columns {
     every at, athlete in athletes {
-      if column.outcomes.get(at) is some(:labeled(label))
+      if column.outcomes.get(at)?.label() is some(label)
           and not record.has((column.display.name, athlete.id)) {
         result.has(issued.Row { display: column.display.name, athlete: athlete.id, label })
       }
@@ -132,7 +133,7 @@ pub fn new_rows(athletes: [Athlete], columns: [Column], record: Issued) -> List<
     for at, athlete in athletes {
       invariant rows == earlier + unsaved_in(column, athletes[..at], record)
 
-      if column.outcomes[at] is :labeled(label)
+      if column.outcomes[at].label() is some(label)
           and not record.has((column.display.name, athlete.id)) {
         rows.push(issued.Row { display: column.display.name, athlete: athlete.id, label })
       }
@@ -142,10 +143,11 @@ pub fn new_rows(athletes: [Athlete], columns: [Column], record: Issued) -> List<
   rows
 }
 
-pub fn count_flagged(columns: [Column]) -> Int {
+// Counts the flags and the warnings.
+pub fn count_cases(columns: [Column]) -> Int {
   claim (result == 0) == are_all_labeled(columns)
 
-  columns.sum(column => column.outcomes.count(outcome => outcome is :flagged(_)))
+  columns.sum(column => column.outcomes.count(outcome => outcome is not :labeled(_)))
 }
 
 // The code points identify a character that's invisible, or that looks like another.
@@ -178,6 +180,12 @@ fn describe(problem: Problem, display: Display, athletes: [Athlete]) -> Text {
   }
 }
 
+fn describe_warning(label: Str, holder: Athlete) -> Text {
+  claim not result.is_empty()
+
+  "{label} was also issued to {holder.id} in the same event"
+}
+
 const header: List<Text> = ["display", "athlete", "name", "label", "problem"]
 
 fn report_row(column: Column, athletes: [Athlete], at: Size) -> List<Text> {
@@ -185,13 +193,14 @@ fn report_row(column: Column, athletes: [Athlete], at: Size) -> List<Text> {
 
   (label, problem) = match column.outcomes[at] {
     :labeled(text) => (copy text, "")
+    :warned(text, holder) => (copy text, describe_warning(text, athletes[holder]))
     :flagged(reason) => ("", describe(reason, column.display, athletes))
   }
 
   [column.display.name, athletes[at].id, athletes[at].name.whole(), label, problem]
 }
 
-// Has a row for each athlete on each display, with either a label or a problem.
+// Has a row for each athlete on each display, with a label or a problem. A warning has both.
 pub fn report(athletes: [Athlete], columns: [Column]) -> Text {
   claim reports(result, athletes, columns)
 

@@ -28,13 +28,13 @@ spec fn is_ready_for_any_draw(column: Column, athletes: [Athlete], record: Issue
 
 spec fn always_fits(column: Column) -> Bool {
   every outcome in column.outcomes {
-    if outcome is :labeled(label) { column.display.fits(label) }
+    if outcome.label() is some(label) { column.display.fits(label) }
   }
 }
 
 spec fn keeps_issued_labels(column: Column, athletes: [Athlete], record: Issued) -> Bool {
   column.outcomes.size == athletes.size and every at, athlete in athletes {
-    if column.outcomes[at] is :labeled(label)
+    if column.outcomes[at].label() is some(label)
         and record.get((column.display.name, athlete.id)) is some(earlier) {
       label == earlier
     }
@@ -77,6 +77,7 @@ spec fn follows_the_steps(
       stands_for(entrants[at], athletes[at], layout, speller, record)
         and outcome.label() == choosing.right_label(layout.display, entrants, at)
         and choosing.flags_missing_letters(entrants[at], outcome)
+        and choosing.has_right_warning(outcome, entrants, at)
         and if outcome is :flagged(problem) {
           choosing.is_true_reason(problem, layout.display, entrants, at)
         }
@@ -104,7 +105,7 @@ spec fn invents_no_label(
   record: Issued,
 ) -> Bool {
   column.outcomes.size == athletes.size and every at, athlete in athletes {
-    if column.outcomes[at] is :labeled(label)
+    if column.outcomes[at].label() is some(label)
         and not record.has((layout.display.name, athlete.id)) {
       is_own_name(label, athlete, layout, speller)
     }
@@ -120,7 +121,7 @@ pub spec fn are_all_labeled(columns: [Column]) -> Bool {
 spec fn unsaved_in(column: Column, athletes: [Athlete], record: Issued) -> [issued.Row] {
   last = athletes.last() else return []
   earlier = unsaved_in(column, athletes[..athletes.size - 1], record)
-  if column.outcomes.get(athletes.size - 1) is some(:labeled(label))
+  if column.outcomes.get(athletes.size - 1)?.label() is some(label)
       and not record.has((column.display.name, last.id)) {
     earlier + [issued.Row { display: column.display.name, athlete: last.id, label }]
   } else {
@@ -133,7 +134,8 @@ pub spec fn unsaved_rows(athletes: [Athlete], columns: [Column], record: Issued)
   columns.flat_map(column => unsaved_in(column, athletes, record))
 }
 
-// The row names the display and the athlete, and has their label or else their problem.
+// The row names the display and the athlete, and has their label, their problem, or their label
+// and its warning.
 spec fn is_row_for(cells: [List<u8>], column: Column, athletes: [Athlete], at: Int) -> Bool {
   opaque
   [display, id, name, label, problem] = cells else return false
@@ -144,6 +146,10 @@ spec fn is_row_for(cells: [List<u8>], column: Column, athletes: [Athlete], at: I
     and name == athlete.name.whole()
     and match outcome {
       :labeled(text) => label == text and problem.is_empty()
+      :warned(text, holder) => label == text
+        and not problem.is_empty()
+        and athletes.get(holder) is some(other)
+        and problem == describe_warning(text, other)
       :flagged(reason) => label.is_empty()
         and not problem.is_empty()
         and problem == describe(reason, column.display, athletes)

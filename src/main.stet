@@ -101,7 +101,7 @@ fn run(options: Options) -> Int {
 
   claim before labels.label_meet(_, _, _) { not io.update returned _ }
 
-  // The report is always printed, and the count is 0 just if nobody is flagged.
+  // The report is always printed, and the count is 0 just if nobody is flagged or warned.
   claim if succeeds {
     io.write_stdout.calls.size == 1
       and last labels.label_meet returned given
@@ -127,7 +127,7 @@ fn run(options: Options) -> Int {
   }
 
   io.write_stdout(labels.report(meet.athletes, columns))
-  labels.count_flagged(columns)
+  labels.count_cases(columns)
 }
 
 fn stop(exit: Exit, message: Str) -> u8 {
@@ -136,13 +136,13 @@ fn stop(exit: Exit, message: Str) -> u8 {
 
 fn main() -> u8 {
   options = cli.read<Options>("scoreboard-names") catch e { return cli.report(e) }
-  flagged = run(options) catch e {
+  cases = run(options) catch e {
     return match e {
       Mistake(mistake) => stop(:failed, mistake.text())
       io.Error(error) => stop(:failed, "{error}")
     }
   }
 
-  if flagged == 0 { return Exit.all_labeled.code }
-  stop(:needs_decisions, "{flagged.with_noun("case needs", "cases need")} a human decision")
+  if cases == 0 { return Exit.all_labeled.code }
+  stop(:needs_decisions, "{cases.with_noun("case needs", "cases need")} a human decision")
 }

@@ -459,6 +459,55 @@ test "the other reasons for a flag still apply beside events" with scenarios {
   })
 }
 
+test "one label in one event has a warning, until its holders meet or it's settled" with scenarios {
+  with_example(() => {
+    write_meet(["John [Smith]", "Jane [Smith]", "Jim [Smith]"], plain_bib)
+    add_rows("heats.csv", "Heat 1,1\nHeat 2,2\nHeat 3,3\n")
+    write_events("Mile,3\nMile,2\nMile,1\n")
+    record = "display,athlete,label\nbib,1,SMITH\nbib,2,SMITH\nbib,3,SMITH\n"
+    write_file("meet/issued.csv", record)
+    expect run_command("meet") == CommandResult {
+      exit_code: 1,
+      stdout: """
+        display,athlete,name,label,problem
+        bib,1,John Smith,SMITH,SMITH was also issued to 2 in the same event
+        bib,2,Jane Smith,SMITH,SMITH was also issued to 1 in the same event
+        bib,3,Jim Smith,SMITH,SMITH was also issued to 1 in the same event
+
+        """,
+      stderr: "scoreboard-names: 3 cases need a human decision\n",
+    }
+
+    add_rows("heats.csv", "Semifinal,1\nSemifinal,3\n")
+    expect run_command("meet") == CommandResult {
+      exit_code: 1,
+      stdout: """
+        display,athlete,name,label,problem
+        bib,1,John Smith,,SMITH was also issued to 3 in the same heat
+        bib,2,Jane Smith,SMITH,SMITH was also issued to 1 in the same event
+        bib,3,Jim Smith,,SMITH was also issued to 1 in the same heat
+
+        """,
+      stderr: "scoreboard-names: 3 cases need a human decision\n",
+    }
+
+    expect read_file("meet/issued.csv") == record
+
+    write_events("Mile,3\nMile,1\n")
+    write_file("meet/issued.csv", record.replace("3,SMITH", "3,JIM SMITH"))
+    expect run_command("meet") == CommandResult {
+      exit_code: 0,
+      stdout: """
+        display,athlete,name,label,problem
+        bib,1,John Smith,SMITH,
+        bib,2,Jane Smith,SMITH,
+        bib,3,Jim Smith,JIM SMITH,
+
+        """,
+    }
+  })
+}
+
 test "a mistake in events.csv stops the run, and nothing is saved" with scenarios {
   (text, message) = each(
     ("event,athlete\n400 m,1\n400 m,9\n", "line 3: athlete 9 isn't entered"),
@@ -719,12 +768,37 @@ table HeatCell | text: Str          | heat: Int {
   curly        | "Men’s semi–final" | 3
 }
 
-type Step = enter(Person) | draw(Person, HeatCell) | run | dry_run
-type Steps = List<Step> where it.size <= 12
-data Model { heats: Map<Person, Set<Int>> = Map(), record: Map<Person, Text> = Map() }
+// The cells of heats name events too, so an event often has the name of a heat.
+type Step =
+  | enter(Person)
+  | draw(Person, HeatCell)
+  | sign_up(Person, HeatCell)
+  | knock_out(Person)
+  | run
+  | dry_run
+
+type Steps = List<Step> where it.size <= 18
+
+data Model {
+  heats: Map<Person, Set<Int>> = Map(),
+  events: List<(Person, HeatCell)> = [],
+  record: Map<Person, Text> = Map(),
+}
 
 fn Person.options(self) -> List<(Text, Int)> {
   @labels.split('|').map(label => (copy label.trim_chars("*"), label.count("*")))
+}
+
+fn Model.events_of(self, person: Person) -> Set<Int> {
+  Set.of(@events.filter(row => row.0 == person).map(row => row.1.heat))
+}
+
+fn Model.in_same_event(self, own: Person) -> List<Person> {
+  @heats.keys().filter(other => other != own and @events_of(other).has_any(@events_of(own)))
+}
+
+fn Model.is_unplaced(self, person: Person) -> Bool {
+  @heats[person].is_empty() and @events_of(person).is_empty()
 }
 
 fn Model.label(self, own: Person) -> Text? {
@@ -735,12 +809,12 @@ fn Model.label(self, own: Person) -> Text? {
   }
 
   if own == :lukasz { return none }
-  is_undrawn = @heats[own].is_empty()
-  for among in [others, rivals] {
+  is_undrawn = @is_unplaced(own)
+  for among in [others, rivals + @in_same_event(own)] {
     for (label, cuts) in own.options() {
       is_taken = among.any(other => {
         @record.get(other) == label
-          or (is_undrawn and not @heats[other].is_empty() and @label(other) == label)
+          or (is_undrawn and not @is_unplaced(other) and @label(other) == label)
           or other.options().any(((theirs, n)) => theirs == label and n <= cuts)
       })
 
@@ -753,6 +827,15 @@ fn Model.label(self, own: Person) -> Text? {
   none
 }
 
+fn Model.has_problem(self, own: Person) -> Bool {
+  label = @label(own) else return true
+  @in_same_event(own).any(other => @record.get(other) == label)
+}
+
+fn Model.write_events(self) {
+  write_events(@events.map(((person, cell)) => "{cell.text},{person}\n").join(""))
+}
+
 fn Model.enter(edit self, person: Person) {
   if @heats.has(person) { return }
   @heats[person] = Set()
@@ -762,9 +845,9 @@ fn Model.enter(edit self, person: Person) {
 fn Model.check_run(edit self, is_dry: Bool) {
   expected = @heats.keys().map(person => (person, @label(person)))
   ran = run_command(if is_dry { "--dry-run meet" } else { "meet" })
-  expect ran.exit_code == if expected.all(((_, label)) => label is not none) { 0 } else { 1 }
+  expect ran.exit_code == if expected.any(((person, _)) => @has_problem(person)) { 1 } else { 0 }
   expect csv.rows(ran.stdout, ',')[1..].map(row => "{row[0]},{row[1]},{row[3]},{row[4].is_empty()}")
-    == expected.map(((person, label)) => "bib,{person},{label else ""},{label is not none}")
+    == expected.map(((person, label)) => "bib,{person},{label else ""},{not @has_problem(person)}")
 
   for (person, label) in expected {
     if not is_dry and label is some(given) { @record[person] = given }
@@ -787,6 +870,15 @@ test "run after run, the report and the record match a slow model" (steps: Steps
           model.enter(person)
           model.heats[person].add(cell.heat)
           add_rows("heats.csv", "{cell.text},{person}\n")
+        }
+        :sign_up(person, cell) => {
+          model.enter(person)
+          model.events.push((person, cell))
+          model.write_events()
+        }
+        :knock_out(person) => {
+          model.events.retain(row => row.0 != person)
+          model.write_events()
         }
         :run => model.check_run(is_dry: false)
         :dry_run => model.check_run(is_dry: true)
