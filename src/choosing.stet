@@ -54,8 +54,24 @@ fn candidate_bid(entrant: Size, candidate: Candidate) -> Bid {
 // An issued label has a better right than any candidate.
 fn issued_bid(entrant: Size, label: Str) -> Bid { Bid { label, entrant, cuts: -1 } }
 
-// Labels that count as the same are in one group.
-type Bids = Map<Text, List<Bid>>
+// A set of entrants in which a rival is looked for.
+type Pool = whole_meet | heat(Text) | event(Text)
+
+type Among = whole_meet | own_heats | own_events | own_heats_and_events
+
+fn Entrant.pools(self, among: Among) -> List<Pool> {
+  match among {
+    :whole_meet => [:whole_meet]
+    :own_heats => @heats.map(heat => Pool.heat(heat))
+    :own_events => @events.map(event => Pool.event(event))
+    :own_heats_and_events =>
+      @heats.map(heat => Pool.heat(heat)) + @events.map(event => Pool.event(event))
+  }
+}
+
+// Labels that count as the same are in one group. Each heat and event has its own groups, so that
+// looking for a heat-mate doesn't read the bids of thousands of namesakes in other heats.
+type Bids = Map<(Pool, Text), List<Bid>>
 
 fn collect_bids(entrants: [Entrant]) -> Bids {
   claim is_index(result, entrants)
@@ -73,32 +89,15 @@ fn collect_bids(entrants: [Entrant]) -> Bids {
   }
 
   var index = Bids()
-  for done, bid in bids {
-    invariant every earlier in bids[..done] { is_listed(earlier, index) }
-    invariant every label_key, group in index {
-      every member in group { label_key == folded(member.label) and bids.has(member) }
+  for bid in bids {
+    label_key = comparable(bid.label)
+    index.get_or_insert((:whole_meet, label_key), []).push(bid)
+    for pool in entrants[bid.entrant].pools(:own_heats_and_events) {
+      index.get_or_insert((pool, label_key), []).push(bid)
     }
-
-    invariant every _, group in index {
-      is_in_order(group)
-        and every member in group, later in bids[done..] { member.entrant <= later.entrant }
-    }
-
-    index.get_or_insert(comparable(bid.label), []).push(bid)
   }
 
   index
-}
-
-type Among = whole_meet | own_heats | own_events | own_heats_and_events
-
-fn Among.includes(self, own: Entrant, other: Entrant) -> Bool {
-  match self {
-    :whole_meet => true
-    :own_heats => own.heats.has_any(other.heats)
-    :own_events => own.events.has_any(other.events)
-    :own_heats_and_events => own.heats.has_any(other.heats) or own.events.has_any(other.events)
-  }
 }
 
 // Finds the first other entrant with at least as good a right to the label.
@@ -115,12 +114,13 @@ fn find_rival(entrants: [Entrant], bids: Bids, own: Bid, among: Among) -> Size? 
     if challenges(other, own, entrants, among) { result is some(rival) and rival <= other.entrant }
   }
 
-  for bid in try bids.get(comparable(own.label)) {
-    if bid.entrant == own.entrant or bid.cuts > own.cuts { continue }
-    if among.includes(entrants[own.entrant], entrants[bid.entrant]) { return bid.entrant }
-  }
-
-  none
+  label_key = comparable(own.label)
+  entrants[own.entrant].pools(among)
+    .filter_map(pool => {
+      group = try bids.get((pool, label_key))
+      group.first_where(bid => bid.entrant != own.entrant and bid.cuts <= own.cuts)?.entrant
+    })
+    .min()
 }
 
 // An issued label is never replaced. If it can't be used, it's withheld until a person changes it.
@@ -241,7 +241,7 @@ fn find_namesake(
     namesake_made_a_bid(display, entrants, at, wanted, other)
   }
 
-  for bid in try bids.get(comparable(wanted.label)) {
+  for bid in try bids.get((:whole_meet, comparable(wanted.label))) {
     is_given = settled[bid.entrant] is some(outcome) and outcome.label() == bid.label
     if bid.entrant != at and (bid.cuts <= wanted.cuts or is_given) { return bid.entrant }
   }

@@ -26,22 +26,37 @@ spec fn is_made(bid: Bid, entrants: [Entrant]) -> Bool {
     or any candidate in entrant.candidates { bid == candidate_bid(bid.entrant, candidate) }
 }
 
-spec fn is_listed(bid: Bid, bids: Bids) -> Bool {
-  any label_key, group in bids { label_key == folded(bid.label) and group.has(bid) }
+spec fn is_in_pool(entrant: Entrant, pool: Pool) -> Bool {
+  match pool {
+    :whole_meet => true
+    :heat(heat) => entrant.heats.has(heat)
+    :event(event) => entrant.events.has(event)
+  }
+}
+
+spec fn is_made_in(pool: Pool, bid: Bid, entrants: [Entrant]) -> Bool {
+  is_made(bid, entrants) and is_in_pool(entrants[bid.entrant], pool)
+}
+
+spec fn is_listed(bid: Bid, pool: Pool, bids: Bids) -> Bool {
+  any key, group in bids {
+    key.0 == pool and key.1 == folded(bid.label) and group.has(bid)
+  }
 }
 
 spec fn is_in_order(bids: [Bid]) -> Bool {
   every a in 0..bids.size, b in a..bids.size { bids[a].entrant <= bids[b].entrant }
 }
 
-// The index has every bid that's made, and no other. Each group is in the entrants' order.
+// Each pool has every bid that's made in it, and no other. Each group is in the entrants' order.
 spec fn is_index(bids: Bids, entrants: [Entrant]) -> Bool {
-  (every bid: Bid {
-    if is_made(bid, entrants) { is_listed(bid, bids) }
+  (every bid: Bid, pool: Pool {
+    if is_made_in(pool, bid, entrants) { is_listed(bid, pool, bids) }
   })
-    and every label_key, group in bids {
-      is_in_order(group)
-        and every bid in group { label_key == folded(bid.label) and is_made(bid, entrants) }
+    and every key, group in bids {
+      is_in_order(group) and every bid in group {
+        key.1 == folded(bid.label) and is_made_in(key.0, bid, entrants)
+      }
     }
 }
 
