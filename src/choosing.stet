@@ -60,6 +60,17 @@ type Pool = whole_meet | heat(Text) | event(Text)
 type Among = whole_meet | own_heats | own_events | own_heats_and_events
 
 fn Entrant.pools(self, among: Among) -> List<Pool> {
+  claim every other: Entrant {
+    is_among(other, self, among) == any pool in result { is_in_pool(other, pool) }
+  }
+
+  claim every pool in result { is_in_pool(self, pool) }
+  claim every pool: Pool {
+    if among == :own_heats_and_events and pool != :whole_meet and is_in_pool(self, pool) {
+      result.has(pool)
+    }
+  }
+
   match among {
     :whole_meet => [:whole_meet]
     :own_heats => @heats.map(heat => Pool.heat(heat))
@@ -72,6 +83,33 @@ fn Entrant.pools(self, among: Among) -> List<Pool> {
 // Labels that count as the same are in one group. Each heat and event has its own groups, so that
 // looking for a heat-mate doesn't read the bids of thousands of namesakes in other heats.
 type Bids = Map<(Pool, Text), List<Bid>>
+
+fn file_bid(edit index: Bids, entrants: [Entrant], bid: Bid) {
+  proved require is_made(bid, entrants)
+    and is_sound(index, entrants)
+    and ends_by(index, bid.entrant)
+  claim is_sound(index, entrants) and ends_by(index, bid.entrant)
+  claim every pool: Pool {
+    if is_made_in(pool, bid, entrants) { is_listed(bid, pool, index) }
+  }
+
+  claim every earlier: Bid, pool: Pool {
+    if is_listed(earlier, pool, old index) { is_listed(earlier, pool, index) }
+  }
+
+  label_key = comparable(bid.label)
+  pools =
+    entrants[bid.entrant].pools(:whole_meet) + entrants[bid.entrant].pools(:own_heats_and_events)
+  for done, pool in pools {
+    invariant is_sound(index, entrants) and ends_by(index, bid.entrant)
+    invariant every filed in pools[..done] { is_listed(bid, filed, index) }
+    invariant every earlier: Bid, other: Pool {
+      if is_listed(earlier, other, old index) { is_listed(earlier, other, index) }
+    }
+
+    index.get_or_insert((pool, label_key), []).push(bid)
+  }
+}
 
 fn collect_bids(entrants: [Entrant]) -> Bids {
   claim is_index(result, entrants)
@@ -89,15 +127,38 @@ fn collect_bids(entrants: [Entrant]) -> Bids {
   }
 
   var index = Bids()
-  for bid in bids {
-    label_key = comparable(bid.label)
-    index.get_or_insert((:whole_meet, label_key), []).push(bid)
-    for pool in entrants[bid.entrant].pools(:own_heats_and_events) {
-      index.get_or_insert((pool, label_key), []).push(bid)
+  for done, bid in bids {
+    invariant is_sound(index, entrants)
+    invariant every later in bids[done..] { ends_by(index, later.entrant) }
+    invariant every earlier in bids[..done], pool: Pool {
+      if is_made_in(pool, earlier, entrants) { is_listed(earlier, pool, index) }
     }
+
+    file_bid(edit index, entrants, bid)
   }
 
   index
+}
+
+fn find_rival_in(entrants: [Entrant], bids: Bids, own: Bid, key: (Pool, Text)) -> Size? {
+  proved require is_index(bids, entrants) and key.1 == folded(own.label)
+  claim if result is some(rival) {
+    any other: Bid {
+      other.entrant == rival and is_made_in(key.0, other, entrants) and outbids(other, own)
+    }
+  }
+
+  claim every other: Bid {
+    if is_made_in(key.0, other, entrants) and outbids(other, own) {
+      result is some(rival) and rival <= other.entrant
+    }
+  }
+
+  for bid in try bids.get(key) {
+    if bid.entrant != own.entrant and bid.cuts <= own.cuts { return bid.entrant }
+  }
+
+  none
 }
 
 // Finds the first other entrant with at least as good a right to the label.
@@ -115,12 +176,26 @@ fn find_rival(entrants: [Entrant], bids: Bids, own: Bid, among: Among) -> Size? 
   }
 
   label_key = comparable(own.label)
-  entrants[own.entrant].pools(among)
-    .filter_map(pool => {
-      group = try bids.get((pool, label_key))
-      group.first_where(bid => bid.entrant != own.entrant and bid.cuts <= own.cuts)?.entrant
-    })
-    .min()
+  pools = entrants[own.entrant].pools(among)
+  var first: Size? = none
+  for done, pool in pools {
+    invariant if first is some(rival) {
+      any other: Bid {
+        other.entrant == rival and challenges(other, own, entrants, among)
+      }
+    }
+
+    invariant every searched in pools[..done], other: Bid {
+      if is_made_in(searched, other, entrants) and outbids(other, own) {
+        first is some(rival) and rival <= other.entrant
+      }
+    }
+
+    found = find_rival_in(entrants, bids, own, (pool, label_key)) else continue
+    first = min(found, first else found)
+  }
+
+  first
 }
 
 // An issued label is never replaced. If it can't be used, it's withheld until a person changes it.
@@ -138,6 +213,14 @@ fn keep(display: Display, entrants: [Entrant], bids: Bids, at: Size, label: Str)
   if not display.fits(label) { return :flagged(:issued_misfit(label)) }
   if find_rival(entrants, bids, issued_bid(at, label), :own_heats) is some(rival) {
     return :flagged(:issued_twice(label, rival))
+  }
+
+  prove every other in 0..entrants.size {
+    if entrants[at].issued == label
+        and hold_one_label(entrants, at, other)
+        and entrants[other].issued is some(theirs) {
+      challenges(issued_bid(other, theirs), issued_bid(at, label), entrants, :own_events)
+    }
   }
 
   // The label still serves until its holders share a heat.
@@ -183,6 +266,16 @@ fn explain(display: Display, entrants: [Entrant], bids: Bids, at: Size) -> Probl
   bid = candidate_bid(at, wanted)
   if find_rival(entrants, bids, bid, :own_heats) is some(rival) {
     return :ambiguous(wanted.label, rival)
+  }
+
+  prove every other in 0..entrants.size {
+    if other != at and could_mean(wanted, entrants[other]) {
+      any theirs: Bid {
+        theirs.entrant == other and is_made(theirs, entrants) and outbids(theirs, bid)
+      }
+    }
+  } by {
+    rival_made_a_bid(entrants, at, wanted, other)
   }
 
   rival = find_rival(entrants, bids, bid, :own_events)
@@ -288,10 +381,20 @@ pub fn choose_labels(display: Display, entrants: [Entrant]) -> List<Outcome> {
 
   bids = collect_bids(entrants)
   var settled = List<Outcome?>()
-  for at in 0..entrants.size { settled.push(settle(display, entrants, bids, at)) }
+  for at in 0..entrants.size {
+    invariant settled.size == at and every done, outcome in settled {
+      (outcome is none) == awaits_draw(entrants[done])
+        and if outcome is some(own) { is_explained(own, display, entrants, done) }
+    }
+
+    settled.push(settle(display, entrants, bids, at))
+  }
 
   var outcomes = List<Outcome>()
   for at, outcome in settled {
+    invariant outcomes.size == at
+      and every done, own in outcomes { is_explained(own, display, entrants, done) }
+
     outcomes.push(outcome else choose_before_draw(display, entrants, bids, settled, at))
   }
 

@@ -48,24 +48,39 @@ spec fn is_in_order(bids: [Bid]) -> Bool {
   every a in 0..bids.size, b in a..bids.size { bids[a].entrant <= bids[b].entrant }
 }
 
-// Each pool has every bid that's made in it, and no other. Each group is in the entrants' order.
-spec fn is_index(bids: Bids, entrants: [Entrant]) -> Bool {
-  (every bid: Bid, pool: Pool {
-    if is_made_in(pool, bid, entrants) { is_listed(bid, pool, bids) }
-  })
-    and every key, group in bids {
-      is_in_order(group) and every bid in group {
-        key.1 == folded(bid.label) and is_made_in(key.0, bid, entrants)
-      }
+// Each group has only bids for its label that are made in its pool, in the entrants' order.
+spec fn is_sound(bids: Bids, entrants: [Entrant]) -> Bool {
+  every key, group in bids {
+    is_in_order(group) and every bid in group {
+      key.1 == folded(bid.label) and is_made_in(key.0, bid, entrants)
     }
+  }
+}
+
+spec fn ends_by(bids: Bids, entrant: Size) -> Bool {
+  every _, group in bids {
+    every bid in group { bid.entrant <= entrant }
+  }
+}
+
+// Each pool has every bid that's made in it, and no other.
+spec fn is_index(bids: Bids, entrants: [Entrant]) -> Bool {
+  is_sound(bids, entrants) and every bid: Bid, pool: Pool {
+    if is_made_in(pool, bid, entrants) { is_listed(bid, pool, bids) }
+  }
+}
+
+// The other bid is someone else's for the same label, and has at least as good a right to it.
+spec fn outbids(other: Bid, own: Bid) -> Bool {
+  other.entrant != own.entrant
+    and folded(other.label) == folded(own.label)
+    and other.cuts <= own.cuts
 }
 
 spec fn challenges(other: Bid, own: Bid, entrants: [Entrant], among: Among) -> Bool {
   is_made(other, entrants)
     and own.entrant < entrants.size
-    and other.entrant != own.entrant
-    and folded(other.label) == folded(own.label)
-    and other.cuts <= own.cuts
+    and outbids(other, own)
     and is_among(entrants[other.entrant], entrants[own.entrant], among)
 }
 
@@ -197,6 +212,7 @@ spec fn hold_one_label(entrants: [Entrant], a: Size, b: Size) -> Bool {
 // A label that's shown has a warning just if someone in the same event was issued it too, and the
 // warning names the first of them.
 pub spec fn has_right_warning(outcome: Outcome, entrants: [Entrant], at: Size) -> Bool {
+  opaque
   match outcome {
     :labeled(_) => every other in 0..entrants.size { not hold_one_label(entrants, at, other) }
     :warned(_, holder) => hold_one_label(entrants, at, holder)
@@ -258,6 +274,14 @@ pub spec fn is_true_reason(
   }
 }
 
+// The outcome has any flag or warning that it needs, and what that says is so.
+spec fn is_explained(outcome: Outcome, display: Display, entrants: [Entrant], at: Size) -> Bool {
+  at < entrants.size
+    and flags_missing_letters(entrants[at], outcome)
+    and has_right_warning(outcome, entrants, at)
+    and if outcome is :flagged(problem) { is_true_reason(problem, display, entrants, at) }
+}
+
 // The bid by which an entrant gets their label.
 spec fn winning_bid(display: Display, entrants: [Entrant], at: Size) -> Bid? {
   opaque
@@ -288,6 +312,29 @@ proof fn label_was_won(display: Display, entrants: [Entrant], at: Size) {
       and bid.label == label
       and is_made(bid, entrants)
       and not is_contested(bid, entrants, :own_heats)
+  }
+}
+
+// So it's enough to look for a rival in the index.
+proof fn rival_made_a_bid(entrants: [Entrant], at: Size, wanted: Candidate, other: Size) {
+  require other < entrants.size
+  claim if other != at and could_mean(wanted, entrants[other]) {
+    any bid: Bid {
+      bid.entrant == other and is_made(bid, entrants) and outbids(bid, candidate_bid(at, wanted))
+    }
+  }
+
+  own = candidate_bid(at, wanted)
+  if entrants[other].candidates.first_where(
+    theirs => are_alike(theirs.label, wanted.label) and theirs.cuts <= wanted.cuts
+  ) is some(theirs) {
+    prove is_made(candidate_bid(other, theirs), entrants)
+    prove if other != at { outbids(candidate_bid(other, theirs), own) }
+  } else if entrants[other].issued is some(label) {
+    prove is_made(issued_bid(other, label), entrants)
+    prove if other != at and are_alike(label, wanted.label) {
+      outbids(issued_bid(other, label), own)
+    }
   }
 }
 
