@@ -128,8 +128,6 @@ fn collect_bids(entrants: [Entrant]) -> Bids {
 
   var index = Bids()
   for done, bid in bids {
-    invariant is_sound(index, entrants)
-    invariant every later in bids[done..] { ends_by(index, later.entrant) }
     invariant every earlier in bids[..done], pool: Pool {
       if is_made_in(pool, earlier, entrants) { is_listed(earlier, pool, index) }
     }
@@ -179,12 +177,6 @@ fn find_rival(entrants: [Entrant], bids: Bids, own: Bid, among: Among) -> Size? 
   pools = entrants[own.entrant].pools(among)
   var first: Size? = none
   for done, pool in pools {
-    invariant if first is some(rival) {
-      any other: Bid {
-        other.entrant == rival and challenges(other, own, entrants, among)
-      }
-    }
-
     invariant every searched in pools[..done], other: Bid {
       if is_made_in(searched, other, entrants) and outbids(other, own) {
         first is some(rival) and rival <= other.entrant

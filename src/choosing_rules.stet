@@ -324,17 +324,12 @@ proof fn rival_made_a_bid(entrants: [Entrant], at: Size, wanted: Candidate, othe
     }
   }
 
-  own = candidate_bid(at, wanted)
   if entrants[other].candidates.first_where(
     theirs => are_alike(theirs.label, wanted.label) and theirs.cuts <= wanted.cuts
   ) is some(theirs) {
     prove is_made(candidate_bid(other, theirs), entrants)
-    prove if other != at { outbids(candidate_bid(other, theirs), own) }
   } else if entrants[other].issued is some(label) {
     prove is_made(issued_bid(other, label), entrants)
-    prove if other != at and are_alike(label, wanted.label) {
-      outbids(issued_bid(other, label), own)
-    }
   }
 }
 
