@@ -249,10 +249,9 @@ pub spec fn is_true_reason(
       and not characters.is_empty()
       and characters == label.char_list().filter(c => not display.characters.has(c))
     :ambiguous(label, rival) => are_rivals(entrants, at, rival)
-      and display.fits(label)
-      and any wanted in own.candidates {
-        wanted.label == label and could_mean(wanted, entrants[rival])
-      }
+      and own.candidates.first_where(candidate => display.fits(candidate.label)) is some(wanted)
+      and wanted.label == label
+      and could_mean(wanted, entrants[rival])
     :ambiguous_in_event(label, rival) => are_in_one_event(entrants, at, rival)
       and own.candidates.first_where(candidate => display.fits(candidate.label)) is some(wanted)
       and wanted.label == label
