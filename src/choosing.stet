@@ -84,6 +84,7 @@ fn Entrant.pools(self, among: Among) -> List<Pool> {
 // looking for a heat-mate doesn't read the bids of thousands of namesakes in other heats.
 type Bids = Map<(Pool, Text), List<Bid>>
 
+// Adds the bid to its label's group in every pool that its entrant is in.
 fn file_bid(edit index: Bids, entrants: [Entrant], bid: Bid) {
   proved require is_made(bid, entrants)
     and is_sound(index, entrants)
@@ -138,6 +139,7 @@ fn collect_bids(entrants: [Entrant]) -> Bids {
   index
 }
 
+// Does the search of `find_rival` in one pool.
 fn find_rival_in(entrants: [Entrant], bids: Bids, own: Bid, key: (Pool, Text)) -> Size? {
   proved require is_index(bids, entrants) and key.1 == folded(own.label)
   claim if result is some(rival) {
@@ -241,6 +243,14 @@ fn first_usable(
 
 // Says why none of the candidates fits.
 fn explain_misfit(display: Display, candidates: [Candidate]) -> Problem {
+  claim every entrants: List<Entrant>, at: Size {
+    if at < entrants.size
+        and entrants[at].candidates == candidates
+        and not candidates.any(candidate => display.fits(candidate.label)) {
+      is_true_reason(result, display, entrants, at)
+    }
+  }
+
   written = candidates.filter(candidate => not candidate.label.is_blank())
   if written.is_empty() { return :no_form_applies }
   short = written.first_where(candidate => candidate.label.char_count() <= display.width)
@@ -358,6 +368,12 @@ fn choose_before_draw(
     else return :flagged(explain_misfit(display, candidates))
   other = find_namesake(display, entrants, bids, settled, at, wanted)
     else panic("a candidate that fits and has no namesake is chosen")
+
+  // This step keeps the proof of the reason short.
+  prove is_true_reason(:ambiguous_once_drawn(wanted.label, other), display, entrants, at) by {
+    unfold is_true_reason(:ambiguous_once_drawn(wanted.label, other), display, entrants, at)
+  }
+
   :flagged(:ambiguous_once_drawn(wanted.label, other))
 }
 
