@@ -1,6 +1,6 @@
 # Names for the Scoreboard
 
-Shortens athletes' names to fit each display at a meet, and keeps everyone in the same heat
+Shortens athletes' names to fit each display at a meet, and keeps everyone in the same heat or event
 distinguishable. It prints a label for each athlete on each display, or else the reason why a person
 has to decide.
 
@@ -19,15 +19,18 @@ That prints this CSV, of which some rows are left out here:
     bib,103,Jörg Müller,MUELLER,
     bib,105,Paweł Nowak,,no approved substitute for ł (U+0142)
     bib,106,John Smith,,SMITH could also mean 107 in the same heat
+    bib,110,Li Wei,LI,
+    bib,111,Li Wen,LI,
     caption,101,Shelly-Ann Fraser-Pryce,SA FRASER-PRYCE,
     caption,108,苏 炳添,SU Bingtian,
 
 Without `--dry-run`, the labels are *issued*: they're saved in the folder's `issued.csv`, and later
 runs give the same ones. So use dry runs until the displays and the table are right, and then run it
-again whenever entries or heats are added.
+again whenever entries, events or heats are added.
 
-It exits with 0 if everyone has every label, 1 if some cases need a decision, and 2 if a file has a
-mistake or can't be read or written. If Python fails partway, it exits with 101 and saves nothing.
+It exits with 0 if everyone has every label and no warning, 1 if some cases need a decision, and 2 if a
+file has a mistake or can't be read or written. If Python fails partway, it exits with 101 and saves
+nothing.
 
 ## The folder
 
@@ -37,6 +40,7 @@ Each file is CSV in UTF-8, with a header row. Other columns are ignored. See [ex
 |-|-|-|
 | entries.csv | athlete, name, preferred | `athlete` is an id, such as a bib number. Brackets mark the family name: `Femke [Bol]`, `[Su] Bingtian`. `preferred` is blank, or has spellings to use instead, marked the same way, with `\|` between them. |
 | heats.csv | heat, athlete | A row for each athlete in each heat. |
+| events.csv | event, athlete | A row for each athlete in each event. The file may be left out. See [Events](#events). |
 | displays.csv | display, width, characters, capitals, forms | `characters` is a list such as `A-Z0-9 .-'`, in which a space counts. `capitals` is `all_names`, `family_name` or `as_entered`. `forms` has the approved forms in order, with `\|` between them. |
 | substitutes.csv | letter, substitute | Such as `ø,o`. A row serves both cases of its letter. A letter can't become nothing, or just punctuation. |
 | issued.csv | display, athlete, label | Written by the command, and by you. |
@@ -53,12 +57,12 @@ accents or other marks.
    `unicodedata` and written without its accents. If neither works, the athlete is flagged. Of several
    preferred spellings, the one that needs the fewest replacements is used, or the first of those.
 3. The label is the first form that fits and couldn't mean anyone else at the meet, so that it will
-   still do in a final. Failing that, it's the first that couldn't mean anyone in the athlete's heats.
-   Failing that, the athlete is flagged.
-4. An athlete who's in no heat could be drawn against anyone, so only a form that couldn't mean anyone
-   else at the meet will do. Labels that this run gives to athletes in heats count as issued. If forms
-   fit but none will do, the flag names the first that fits, and the first athlete in `entries.csv`
-   whom it could mean, as in `SMITH could also mean 2 once heats are drawn`.
+   still do in a final. Failing that, it's the first that couldn't mean anyone in the athlete's heats
+   or events. Failing that, the athlete is flagged.
+4. An athlete who's in no heat and no event could be drawn against anyone, so only a form that couldn't
+   mean anyone else at the meet will do. Labels that this run gives to athletes in heats or events
+   count as issued. If forms fit but none will do, the flag names the first that fits, and the first
+   athlete in `entries.csv` whom it could mean, as in `SMITH could also mean 2 once heats are drawn`.
 
 A label *could mean* someone if it's issued to them, or if one of their forms gives it with no more
 fields cut short. So John and Jane Smith in one heat are neither `SMITH` nor `J SMITH`, but Martin is
@@ -68,18 +72,44 @@ To settle a case, add a substitute, a preferred spelling or a form, or put the l
 yourself, as in `bib,106,JO SMITH`, and run the command again. An issued label that doesn't fit, or
 that two athletes in a heat both hold, is left blank and flagged until you change or delete its line.
 
-## When labels or heats are the same
+## Events
+
+Heats say only who meets in the rounds drawn so far. List who's entered in each event in `events.csv`,
+and a label that's chosen will do through every round of it. Athletes in an event also get their labels
+before the draw.
+
+Two athletes *may meet* if they share an event or a heat. Two who each share a different event with a
+third don't thereby meet. In the example, Li Wei runs the 100 m and Li Wen puts the shot, so both bibs
+are `LI`. An event and a heat are unrelated, even if they have one name, and a heat may have athletes
+from different events or none.
+
+If each form that fits could mean someone whom the athlete may meet, the label is blank, even if a form
+would do for the heats drawn so far. The flag names the first form that fits, and a heat-mate whom it
+could mean. If there's none, it names the first athlete in `entries.csv` whom it could mean and who
+shares an event, as in `SMITH could also mean 2 in the same event`.
+
+Events never change or withhold an issued label. Two athletes in one event may already hold one label,
+because the file came late or a person wrote it. It still serves until they share a heat, so it's
+printed with a warning:
+
+    bib,1,John Smith,SMITH,SMITH was also issued to 2 in the same event
+
+That names the first athlete in `entries.csv` who shares an event and was issued the label, even if that
+athlete's own is withheld. No other row has both a label and a problem. It counts as a case that needs
+a decision, until you change a label or take one of the two out of the event, as after a knockout.
+
+## When labels, heats or events are the same
 
 Labels and heats' names are compared without regard to capitals or invisible characters, and heats'
 names without regard to spacing. The apostrophes ``' ‘ ’ ʻ ʼ ` ´ ′`` count as one character. So do the
 hyphen, the dashes from U+2010 to U+2015 and the minus sign. An apostrophe or a dash still differs from
 having none. This is only for comparing: a label is spelled, fitted, printed and saved with its own
-characters.
+characters. Events' names are compared as heats' names are.
 
 There are two limits:
 
 - Any other difference in a heat's name makes another heat, whose athletes may be given the same
-  labels. So "Men's 100 m" and "Mens 100 m" are two heats.
+  labels. So "Men's 100 m" and "Mens 100 m" are two heats. The same goes for events.
 - Letters of different alphabets count as different even if they look alike, as the Latin `KOT` and
   the Cyrillic `КОТ` do.
 
@@ -90,16 +120,19 @@ hold for every meet.
 
 | Proved | Only tested |
 |-|-|
-| Each athlete is in just the heats that the rows of heats.csv list. Spaces in a heat's name make no difference. | That its capitals, invisible characters and kinds of apostrophe or dash make none, and that different names stay apart. |
+| Each athlete is in just the heats and events that the rows of heats.csv and events.csv list. Spaces in their names make no difference. | That their capitals, invisible characters and kinds of apostrophe or dash make none, and that different names stay apart. Telling a missing events.csv from one that can't be read. |
 | Two athletes who share a heat never get the same label, even if a person wrote it. Labels are compared in capitals, by Unicode's rules, and then with each apostrophe and dash above made plain. | That this overlooks every difference in capitals or in the kind of apostrophe or dash, and that it leaves out just the invisible characters. |
-| A label that's chosen for an athlete in no heat couldn't mean anyone else who's entered, and nobody else gets it in that run. | |
+| A label that's chosen for an athlete in no heat and no event couldn't mean anyone else who's entered, and nobody else gets it in that run. | |
+| A label that's chosen for an athlete couldn't mean anyone who shares an event with them, and none of those gets it in that run. | |
+| Two athletes who share an event never show the same label without a warning on both rows. A label has a warning just if someone in the same event was issued it too, and the warning is about the first of them. | Putting the warning into words, including the other athlete's id. |
+| An issued label is shown just if it fits and no heat-mate was issued it too, whatever the events are. | |
 | Every label fits: it isn't blank or too long, and the display has all of its characters. | |
 | An athlete with a label in the record never gets a different one. | That the next run reads back what was saved, even after a crash or with two runs at once. |
 | Every label that the command chooses is one of the display's forms, applied to one of the athlete's spellings. That spelling has each letter of the name in order, as itself, a row of the table or its decomposition. Only punctuation can become blank, and a letter or a digit stays a letter or a digit, except that the signs in NOTES.md may become apostrophes. A row of the table is accepted just if it keeps that rule, and is for one letter. If no spelling can be written so, an athlete with no issued label is flagged with the missing letters. | Which characters count as letters, accents and punctuation, capitalizing them, finding a letter's rows in either case, and which of them is used. |
 | A form writes each of its pieces in order, and is skipped just if a field would be empty. | What each field holds, such as where given names are split, the spaces between a name's parts, and that initials and cuts keep the letters that they should. Counting cuts, and that tidying spaces and accents loses no letter. |
 | The spelling and the label are exactly those that steps 1 to 4 give, with the forms in their order. So nobody is flagged who could have had a label by those steps. | Taking the preferred spellings in place of the name. |
-| The reason for a flag is true: which letters are missing, that the forms are too long or give nothing, which characters the display lacks, which heat-mate the label could mean or was issued to, or which form and athlete come first in step 4. | Putting the reason into words, including the other athlete's id. |
-| What's printed is CSV with one row for each athlete on each display, which has their label or else a reason. | The exit code. |
+| The reason for a flag is true: which letters are missing, that the forms are too long or give nothing, which characters the display lacks, which heat-mate the label could mean or was issued to, or which form and athlete come first in a flag about an event or in step 4. | Putting the reason into words, including the other athlete's id. |
+| What's printed is CSV with one row for each athlete on each display, which has their label, a reason, or their label and its warning. | The exit code. |
 | A run saves the earlier record as it was, and then a line for each new label that it prints, and no other. It prints only after saving. A dry run saves nothing. | That the file is the folder's issued.csv, and that a dry run obeys it. |
 
 Reading the files is only tested. That includes names, forms and lists of characters, and refusing an
@@ -107,4 +140,5 @@ id or a display that's listed twice. So are Python's decompositions. That Python
 each letter, and that the record has its three columns, are checked on every run.
 
 The tests also compare several days of runs with a slow model. A test meet of 60,000 athletes and
-three displays takes three to six seconds, depending on the machine.
+three displays takes three to six seconds, depending on the machine. Another test checks that one event
+of 20,000 namesakes takes about as long as one heat of them.

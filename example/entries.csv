@@ -7,3 +7,5 @@ athlete,name,preferred
 106,John [Smith],
 107,Jane [Smith],
 108,[苏] 炳添,[Su] Bingtian
+110,[Li] Wei,
+111,[Li] Wen,

@@ -1,7 +1,8 @@
 // These tests run the real main, and the real Python, on a simulated machine.
 import csv
 import server/scenarios {
-  CommandResult, check_all_or_nothing, check_concurrent, read_file, run_command, write_file,
+  CommandResult, check_all_or_nothing, check_concurrent, read_file, remove_file, run_command,
+  write_file,
 }
 
 const example = embed "../example/"
@@ -33,6 +34,8 @@ const example_report = """
   bib,106,John Smith,,SMITH could also mean 107 in the same heat
   bib,107,Jane Smith,,SMITH could also mean 106 in the same heat
   bib,108,苏 炳添,SU,
+  bib,110,Li Wei,LI,
+  bib,111,Li Wen,LI,
   caption,101,Shelly-Ann Fraser-Pryce,SA FRASER-PRYCE,
   caption,102,Nguyễn Thị Oanh,NGUYEN Thi Oanh,
   caption,103,Jörg Müller,Jörg MÜLLER,
@@ -41,6 +44,8 @@ const example_report = """
   caption,106,John Smith,John SMITH,
   caption,107,Jane Smith,Jane SMITH,
   caption,108,苏 炳添,SU Bingtian,
+  caption,110,Li Wei,LI Wei,
+  caption,111,Li Wen,LI Wen,
 
   """
 
@@ -116,7 +121,7 @@ test "labels are saved once, and a second run changes nothing" with scenarios {
     first = run_command("meet")
     record = read_file("meet/issued.csv") else panic("it was saved")
     expect record.starts_with("display,athlete,label\nbib,101,FRASER-P\n")
-    expect record.lines().size == 1 + 13
+    expect record.lines().size == 1 + 17
     expect run_command("meet") == first and read_file("meet/issued.csv") == record
   })
 }
@@ -148,7 +153,13 @@ test "a late entry with the same family name gets a longer label" with scenarios
   with_example(() => {
     _ = run_command("meet")
     add_rows("entries.csv", "109,[Su] Wei,\n")
-    expect run_command("meet").stdout.contains("bib,108,苏 炳添,SU,\nbib,109,Su Wei,W SU,\n")
+    expect run_command("meet").stdout.contains("""
+      bib,108,苏 炳添,SU,
+      bib,110,Li Wei,LI,
+      bib,111,Li Wen,LI,
+      bib,109,Su Wei,W SU,
+
+      """)
   })
 }
 
@@ -171,6 +182,7 @@ test "a person's decisions are checked, and then kept" with scenarios {
 
 test "a final that joins two athletes with one label withholds it from both" with scenarios {
   with_example(() => {
+    remove_file("meet/events.csv")
     write_file("meet/heats.csv", "heat,athlete\nHeat 1,106\nHeat 2,107\n")
     expect run_command("meet").stdout.contains("John Smith,SMITH,\nbib,107,Jane Smith,SMITH,\n")
     record = read_file("meet/issued.csv")
@@ -184,6 +196,16 @@ test "a final that joins two athletes with one label withholds it from both" wit
   })
 }
 
+test "an events.csv with only its header is like none at all" with scenarios {
+  with_example(() => {
+    remove_file("meet/events.csv")
+    without = run_command("--dry-run meet")
+    expect without.stdout.contains("bib,110,Li Wei,,LI could also mean 111 once heats are drawn\n")
+    write_events("")
+    expect run_command("--dry-run meet") == without
+  })
+}
+
 test "a slip in a heat's spacing doesn't give two rivals one label" with scenarios {
   with_example(() => {
     write_file("meet/heats.csv", "heat,athlete\n100 m heat 1,106\n100m heat 1,107\n")
@@ -191,14 +213,15 @@ test "a slip in a heat's spacing doesn't give two rivals one label" with scenari
   })
 }
 
-// Replaces the example with a meet that has one display, no substitutes and no heats yet. The
-// athletes' ids count from 1.
+// Replaces the example with a meet that has one display, no substitutes, no events and no heats
+// yet. The athletes' ids count from 1.
 fn write_meet(entered: [Str], display: Str) {
   write_file("meet/entries.csv", "athlete,name,preferred\n")
   for at, name in entered { add_rows("entries.csv", "{at + 1},{name},\n") }
   write_file("meet/heats.csv", "heat,athlete\n")
   write_file("meet/displays.csv", "display,width,characters,capitals,forms\n{display}")
   write_file("meet/substitutes.csv", "letter,substitute\n")
+  remove_file("meet/events.csv")
 }
 
 const plain_bib = `bib,10,A-Z ,all_names,{family}|{given:1} {family}`
@@ -725,7 +748,7 @@ test "a label with a comma or a quote reads back from the record" with scenarios
   })
 }
 
-type MeetFile = entries | heats | displays | substitutes | issued
+type MeetFile = entries | heats | events | displays | substitutes | issued
 
 test "a damaged file gives an error or a report, and the next run agrees" (
   file: MeetFile,
@@ -859,6 +882,7 @@ fn Model.check_run(edit self, is_dry: Bool) {
 
 test "run after run, the report and the record match a slow model" (steps: Steps) with scenarios {
   with_example(() => {
+    remove_file("meet/events.csv")
     write_file("meet/entries.csv", "athlete,name,preferred\n")
     write_file("meet/heats.csv", "heat,athlete\n")
     write_file("meet/displays.csv", "display,width,characters,capitals,forms\n{model_display}")
