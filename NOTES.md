@@ -2,7 +2,10 @@
 
 ## Open questions about the spec
 
-None.
+- Should a label that a person wrote be copied even if it could mean someone else? Say John and Jane
+  Smith share an event, a person gives them the bibs `SMITH` and `J SMITH`, and the board has the form
+  `{family}`. A copy counts as chosen, so rule 8 keeps `SMITH` off the board, and John gets one of its
+  own forms or a flag. Rule 7 does the same before the draw. `JO SMITH` and `JA SMITH` are both copied.
 
 ## Rules that must always hold
 
@@ -11,8 +14,10 @@ None.
 2. A label always fits its display: it isn't too long, and has only characters that it can show.
 3. An athlete keeps one label per display throughout the meet, however often the command is run
    and whatever entries, heats and events are added. Only a person can change it.
-4. A letter with no approved substitute is flagged, and never simply deleted.
-5. A name is only shortened in ways that the organizers approved, tried in their order.
+4. A letter with no approved substitute is flagged, unless the label is issued or copied. It's never
+   simply deleted.
+5. A name is only shortened in ways that the organizers approved, tried in their order. A copy from the
+   followed display comes before the display's own forms.
 6. Nobody is left out: on each display, every athlete has a label or a reason why a person must
    decide, and that reason is true.
 7. A label that's chosen for an athlete in no heat and no event couldn't mean anyone else who's
@@ -20,6 +25,10 @@ None.
 8. A label that's chosen for an athlete couldn't mean anyone who shares an event with them.
 9. Two athletes who share an event never show the same label without a warning on both rows.
 10. Adding or changing events never changes or withholds an issued label.
+11. A copied label is exactly what the same run prints for that athlete on the followed display.
+12. Following a display never changes that display's own labels or problems.
+
+A copy counts as a chosen label, and isn't made if it would break rule 1, 2, 7, 8 or 9.
 
 ## Other rules that a user would notice
 
@@ -42,8 +51,9 @@ None.
 - An athlete with a preferred spelling never falls back to the name as it was entered. Just one
   spelling is tried on each display, so if that gives no label, the athlete is flagged.
 - A letter with no substitute is flagged even if a form would have cut it off, unless the athlete
-  already has an issued label on that display. Until it has one, rivals are compared with the letter
-  as it is, so Lena Nowak may be `L NOWAK` beside Łukasz Nowak.
+  has an issued or a copied label on that display. Any label may be copied, whether or not a person
+  wrote it. Until the letter has a substitute, rivals are compared with it as it is, so Lena Nowak may
+  be `L NOWAK` beside Łukasz Nowak.
 - Only Latin, Greek and Cyrillic accents are dropped by decomposing. Other marks, such as Thai vowels,
   need a row in the table.
 - A row of the table is obeyed even for a letter that decomposes, such as `ü` to `ue`.
@@ -69,6 +79,8 @@ None.
   So a mark that can't be composed takes up width, although a cut counts it with its letter.
   `{family:8}` of a Thai or Yoruba name may therefore not fit in 8, and the athlete is flagged.
 - An issued label stays even if the name is corrected. Delete its line to have it chosen again.
+- Nothing says that a label wasn't copied, or why. A flag is about the display's own forms.
+- A label from a display's own forms stays too, even if the followed display later has one to copy.
 - A line of issued.csv for an unknown athlete or display stops the run. So take an athlete who
   withdraws out of the heats and events, and leave the entry.
 - The output's cells are exact, for the displays' software. They aren't escaped for a spreadsheet.
