@@ -14,8 +14,9 @@ pub data Athlete {
   events: Set<Text>,
 }
 
-// A display, with its approved forms in the order that they're tried.
-pub data Layout { display: Display, forms: List<Form> }
+// A display, with its approved forms in the order that they're tried. `follows` is the position of
+// an earlier layout, whose labels are copied in preference to those forms.
+pub data Layout { display: Display, forms: List<Form>, follows: Size? = none }
 
 pub data Meet { athletes: List<Athlete>, layouts: List<Layout>, substitutes: Substitutes }
 
@@ -153,7 +154,15 @@ fn place(entries: [Athlete], heats: [Listing], events: [Listing]) -> List<Athlet
   })
 }
 
-data DisplayRow { display: Text, width: Width, characters: Text, capitals: Capitals, forms: Text }
+data DisplayRow {
+  display: Text,
+  width: Width,
+  characters: Text,
+  capitals: Capitals,
+  forms: Text,
+  follows: Text = "",
+}
+
 DisplayRow is csv.Csv
 
 fn read_form(template: Str, display: Display) -> Form {
@@ -165,23 +174,34 @@ fn read_form(template: Str, display: Display) -> Form {
   form
 }
 
+fn read_follows(cell: Str, above: [Layout]) -> Size? {
+  name = names.tidy(cell)
+  if name.is_empty() { return none }
+  above.find_where(layout => layout.display.name == name)
+    else fail BadRow { message: "display {name} isn't listed above this one" }
+}
+
 fn read_layouts(sheet: Sheet) -> List<Layout> {
   var layouts = List<Layout>()
-  sheet.each_row<DisplayRow>(row => {
-    name = identifier("display", row.display)
-    if layouts.any(layout => layout.display.name == name) {
-      fail BadRow { message: "display {name} is listed twice" }
-    }
+  sheet.each_row<DisplayRow>(
+    row => {
+      name = identifier("display", row.display)
+      if layouts.any(layout => layout.display.name == name) {
+        fail BadRow { message: "display {name} is listed twice" }
+      }
 
-    characters = displays.read_characters(row.characters) catch range {
-      fail BadRow { message: "the range {range.first}-{range.last} runs backward" }
-    }
+      characters = displays.read_characters(row.characters) catch range {
+        fail BadRow { message: "the range {range.first}-{range.last} runs backward" }
+      }
 
-    display = Display { name, width: row.width, characters, capitals: row.capitals }
-    approved = alternatives(row.forms).map(template => read_form(template, display))
-    if approved.is_empty() { fail BadRow { message: "forms is blank" } }
-    layouts.push(Layout { display, forms: approved })
-  })
+      display = Display { name, width: row.width, characters, capitals: row.capitals }
+      approved = alternatives(row.forms).map(template => read_form(template, display))
+      if approved.is_empty() { fail BadRow { message: "forms is blank" } }
+      follows = read_follows(row.follows, layouts)
+      layouts.push(Layout { display, forms: approved, follows })
+    },
+    optional: ["follows"],
+  )
 
   layouts
 }

@@ -12,13 +12,18 @@ Mistake is Shown {
   fn text(self) -> Text { "{@file}, line {@line}: {@message}" }
 }
 
-// Passes on each row that isn't empty. Columns are found by name, and others are ignored.
-pub fn Sheet.each_row<Row: csv.Csv + Owned>(self, handle: fn(Row) fails BadRow) {
+// Passes on each row that isn't empty. Columns are found by name, and others are ignored. Those
+// in `optional` may be left out, and need a default in `Row`.
+pub fn Sheet.each_row<Row: csv.Csv + Owned>(
+  self,
+  handle: fn(Row) fails BadRow,
+  optional: [Str] = [],
+) {
   var line = 1
   {
     var reader = csv.named_reader(@text, ',')
     for column in csv.column_names<Row>() {
-      if not reader.names.has(column) {
+      if not reader.names.has(column) and not optional.has(column) {
         fail BadRow { message: "there's no column named {column}" }
       }
     }
@@ -27,13 +32,13 @@ pub fn Sheet.each_row<Row: csv.Csv + Owned>(self, handle: fn(Row) fails BadRow) 
       line = reader.line
       if reader.row.all(cell => cell.is_empty()) { continue }
       for column in csv.column_names<Row>() {
-        cell = reader.get(column) else panic("the header has every column")
+        cell = reader.get(column) else continue
         if cell.chars.any(c => c.is_unsafe_to_print()) {
           fail BadRow { message: "{column} has a line break or another control character" }
         }
       }
 
-      handle(reader.decode<Row>())
+      handle(reader.decode<Row>(csv.RecordOptions { allow_missing: optional }))
     }
   } catch e {
     fail match e {
