@@ -4,7 +4,7 @@
 // neither is J SMITH or SMITH, and the order of the entries makes no difference. The same goes if
 // they share an event. Someone who's in no heat and no event could be drawn against anyone, so
 // their label mustn't mean anyone else at the meet.
-part choosing_rules
+part choosing_rules, following
 
 import ./displays { Display }
 import ./forms { Candidate }
@@ -18,6 +18,8 @@ pub data Entrant {
   candidates: List<Candidate>,
   issued: Text? = none,  // the label from an earlier run, or from a person
 }
+
+fn Entrant.is_unplaced(self) -> Bool { @heats.is_empty() and @events.is_empty() }
 
 // `rival` is a position in the list of entrants.
 pub type Problem =
@@ -300,7 +302,7 @@ fn settle(display: Display, entrants: [Entrant], bids: Bids, at: Size) -> Outcom
   entrant = entrants[at]
   if entrant.issued is some(label) { return keep(display, entrants, bids, at, label) }
   if not entrant.missing.is_empty() { return :flagged(:no_substitute(entrant.missing)) }
-  if entrant.heats.is_empty() and entrant.events.is_empty() { return none }
+  if entrant.is_unplaced() { return none }
 
   // A label that's unique in the whole meet will still do in a final that hasn't been drawn yet.
   chosen = first_usable(display, entrants, bids, at, :whole_meet)

@@ -203,6 +203,75 @@ test "a warning names the first holder in the event, even one whose own label do
     == [:labeled("O'LI"), :flagged(:issued_misfit("O`LI")), :warned("O’Li", 1), :warned("O'LI", 1)]
 }
 
+test "a copy comes before the forms and a missing letter, but after an issued label" {
+  heats = each("1", "")
+  pawel = Entrant { ..entrant(heats, "PAWEŁ"), missing: ["ł"] }
+  entrants = [entrant(heats, "F BOL*"), pawel, holding("LI", heats, "W LI*"), entrant(heats, "WU")]
+  expect follow_labels(board(), entrants, ["Bol", "NOWAK", "LI WEI", none])
+    == [:labeled("Bol"), :labeled("NOWAK"), :labeled("LI"), :labeled("WU")]
+}
+
+test "a label that doesn't fit isn't copied" {
+  followed = each("KIPCHUMBA", "J. KIP")
+  heats = each("1", "")
+  expect follow_labels(board(), [entrant(heats, "KIP")], [followed]) == [:labeled("KIP")]
+  pawel = Entrant { ..entrant(heats, "KIP"), missing: ["ł"] }
+  expect follow_labels(board(), [pawel], [followed]) == [:flagged(:no_substitute(["ł"]))]
+}
+
+test "a label isn't copied if it was issued to someone whom the entrant could meet" {
+  (heats, events) = each(("1", ""), ("", "a"), ("", ""))
+  entrants = [entrant(heats, "A O'LI*", events), holding("O’Li", heats, "WU", events)]
+  expect follow_labels(board(), entrants, ["O'LI", "WU"]) == [:labeled("A O'LI"), :labeled("O’Li")]
+}
+
+test "athletes who don't meet may be given one copy, even if their forms tell them apart" {
+  entrants = [entrant("1", "LI WEI|LI"), entrant("", "LI WEN|LI", "a"), holding("LI", "2", "LI")]
+  expect follow_labels(board(), entrants, ["LI", "LI", "LI"])
+    == [:labeled("LI"), :labeled("LI"), :labeled("LI")]
+}
+
+test "a heat-mate's forms make way for a copy" {
+  entrants = [entrant("1", "SMITH|A SMITH*"), entrant("1", "SMITH|J SMITH*")]
+  expect follow_labels(board(), entrants, [none, "SMITH"])
+    == [:labeled("A SMITH"), :labeled("SMITH")]
+}
+
+test "a copy can't mean someone in the same event, or anyone before the draw" {
+  events = each("a", "")
+  entrants = [entrant("", "SMITH|A SMITH*", events), entrant("", "SMITH|J SMITH*", events)]
+  expect follow_labels(board(), entrants, ["AL SMITH", "SMITH"])
+    == [:labeled("AL SMITH"), :labeled("J SMITH")]
+}
+
+test "a label that two in one event have on the followed display is copied for neither" {
+  events = each("a", "")
+  other = each(entrant("", "LI WEN", events), holding("LI WEN", "", "LI WEN", events))
+  expect follow_labels(board(), [entrant("", "LI WEI", events), other], ["LI", "Li"])
+    == [:labeled("LI WEI"), :labeled("LI WEN")]
+}
+
+test "a copy has the cuts of the entrant's own form, and the worst right if none gives it" {
+  martinez = entrant("", "MARTIN*|MARTINEZ", "a")
+  (labels, given, theirs) = each(
+    ("A MARTIN*|MARTIN*|Martin", "MARTIN", "MARTINEZ"),
+    ("A MARTIN*|MARTIN*", "A MARTIN", "MARTINEZ"),
+    ("A MARTIN*", "A MARTIN", "MARTIN"),
+  )
+
+  expect follow_labels(board(), [entrant("", labels, "a"), martinez], ["MARTIN", none])
+    == [:labeled(given), :labeled(theirs)]
+}
+
+test "someone in no heat isn't given a copy that the same run gives to another" {
+  martin = entrant("", "A MARTIN*|MARTIN")
+  expect follow_labels(board(), [martin, entrant("1", "MARTIN*")], ["MARTIN", none])
+    == [:labeled("A MARTIN"), :labeled("MARTIN")]
+
+  expect follow_labels(board(), [martin, entrant("1", "MARTIN*")], ["MARTIN", "MARTINEZ"])
+    == [:labeled("MARTIN"), :labeled("MARTINEZ")]
+}
+
 // With so few labels and heats, generated entrants often collide.
 table SmallLabel | text: Str {
   li             | "LI"
