@@ -422,3 +422,87 @@ test "no round of an event takes back a label that was chosen for someone in it"
     }
   }
 }
+
+// Each sample comes with its label on the followed display.
+type Followers = List<(Sample, SmallLabel?)> where it.size <= 6
+
+fn follow_samples(followers: Followers, entrants: [Entrant]) -> List<Outcome> {
+  follow_labels(board(), entrants, followers.map(((_, label)) => label.map(own => copy own.text)))
+}
+
+// A slow model of copying, written from the ticket and the rules that must always hold.
+fn model_offer(followers: Followers, at: Int) -> SmallLabel? {
+  (own, some(label)) = followers[at] else return none
+  if own.status is :issued(_) or not label.fits() { return none }
+  cuts: FewCuts =
+    own.candidates.filter(form => form.0.is_like(label)).map(form => form.1).min() else 2
+  for (other, theirs) in followers[..at] + followers[at + 1..] {
+    has_it = other.holds(label) or (theirs is some(shown) and shown.is_like(label))
+    if other.heats.any(heat => own.heats.has(heat)) and has_it { return none }
+    if (own.is_unplaced() or other.shares_an_event(own))
+        and (has_it or other.answers_to((label, cuts))) {
+      return none
+    }
+  }
+
+  label
+}
+
+// Issues the copies, first to those in heats or events, and then one at a time to the rest.
+fn model_copies(followers: Followers) -> List<Sample> {
+  var samples = followers.map(follower => copy follower.0)
+  for is_unplaced in [false, true] {
+    for at in 0..samples.size {
+      label = model_offer(followers, at) else continue
+      if samples[at].is_unplaced() != is_unplaced { continue }
+      is_given = List.filled_by(samples.size, other => other).any(other => {
+        given = if other == at { none } else { model_label(samples, other) }
+        SmallLabel.all.any(theirs => given == theirs.text and theirs.is_like(label))
+      })
+
+      if not (is_unplaced and is_given) { samples[at].status = :issued(label) }
+    }
+  }
+
+  samples
+}
+
+test "a display that follows another matches a slow model" (followers: Followers) {
+  samples = model_copies(followers)
+  for at, outcome in follow_samples(followers, followers.map(follower => follower.0.entrant())) {
+    match (model_label(samples, at), model_holder(samples, at)) {
+      (some(label), none) => expect outcome == :labeled(label)
+      (some(label), some(holder)) => expect outcome == :warned(label, holder)
+      (none, _) => expect outcome is :flagged(_)
+    }
+  }
+}
+
+test "a second run changes nothing on a display that follows another" (followers: Followers) {
+  var entrants = followers.map(follower => follower.0.entrant())
+  outcomes = follow_samples(followers, entrants)
+  for at, edit own in entrants { own.issued = own.issued else outcomes[at].label() }
+  expect follow_samples(followers, entrants) == outcomes
+}
+
+test "no round of an event, and no draw, takes back a copy" (followers: Followers) {
+  entrants = followers.map(follower => follower.0.entrant())
+  outcomes = follow_samples(followers, entrants)
+  for at, own in entrants {
+    if own.issued is not none or outcomes[at] is :flagged(_) { continue }
+
+    // Everyone whom this entrant could ever meet is drawn into one final with them.
+    var finalists = List<Entrant>()
+    for position, other in entrants {
+      may_meet = position == at or followers[at].0.is_unplaced() or other.events.has_any(own.events)
+      heats = if may_meet { other.heats.union(Set.of(["last"])) } else { other.heats }
+      finalists.push(Entrant {
+        ..other,
+        heats,
+        issued: other.issued else outcomes[position].label(),
+      })
+    }
+
+    expect outcomes[at] is :labeled(_) and choose_labels(board(), finalists)[at] == outcomes[at]
+  }
+}
