@@ -31,7 +31,19 @@ fn entrant(athlete: Athlete, layout: Layout, speller: Speller, record: Issued) -
   }
 }
 
-fn label_display(athletes: [Athlete], layout: Layout, speller: Speller, record: Issued) -> Column {
+// Returns what's printed for each athlete on the display that this one follows, if there is one.
+fn followed_labels(layout: Layout, earlier: [Column]) -> List<Text?>? {
+  earlier[try layout.follows].outcomes.map(outcome => outcome.label())
+}
+
+fn label_display(
+  athletes: [Athlete],
+  layout: Layout,
+  followed: List<Text?>?,
+  speller: Speller,
+  record: Issued,
+) -> Column {
+  proved require if followed is some(labels) { labels.size == athletes.size }
   claim identical(result.display, layout.display)
   claim tells_rivals_apart(result, athletes), always_fits(result)
   claim is_ready_for_any_draw(result, athletes, record)
@@ -41,7 +53,12 @@ fn label_display(athletes: [Athlete], layout: Layout, speller: Speller, record: 
 
   display = layout.display
   entrants = athletes.map(athlete => entrant(athlete, layout, speller, record))
-  outcomes = choosing.choose_labels(display, entrants)
+  outcomes = if followed is some(labels) {
+    choosing.follow_labels(display, entrants, labels)
+  } else {
+    choosing.choose_labels(display, entrants)
+  }
+
   prove every a in 0..athletes.size, b in 0..athletes.size {
     if a != b and share_a_heat(athletes[a].heats, athletes[b].heats) {
       not are_alike(outcomes[a].label(), outcomes[b].label())
@@ -109,7 +126,13 @@ pub fn label_meet(meet: Meet, speller: Speller, record: Issued) -> List<Column> 
     follows_the_steps(column, meet.athletes, meet.layouts[at], speller, record)
   }
 
-  meet.layouts.map(layout => label_display(meet.athletes, layout, speller, record))
+  var columns = List<Column>()
+  for layout in meet.layouts {
+    followed = followed_labels(layout, columns)
+    columns.push(label_display(meet.athletes, layout, followed, speller, record))
+  }
+
+  columns
 }
 
 // Returns the labels that the record doesn't have yet.
