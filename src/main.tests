@@ -960,9 +960,16 @@ test "a damaged file gives an error or a report, and the next run agrees" (
   })
 }
 
-// A slow model of a whole meet on one display, written from the README. Each person's labels are
-// worked out by hand, in the order of the forms, with a * for each cut.
-const model_display = `bib,8,A-Z -,all_names,{family}|{initials} {family}|{family:6}`
+// A slow model of a whole meet on two displays, written from the README. Each person's labels are
+// worked out by hand, in the order of the bib's forms, with a * for each cut. The board is
+// narrower, and lacks the first form.
+table Screen | width: Int | first_form: Int {
+  bib        | 8          | 0
+  board      | 7          | 1
+}
+
+const model_bib = `bib,8,A-Z -,all_names,{family}|{initials} {family}|{family:6},`
+const model_board = `board,7,A-Z -,all_names,{initials} {family}|{family:6},`
 
 table Person | entry: Str                    | labels: Str {
   john       | "John [Smith],"               | "SMITH|J SMITH*|SMITH"
@@ -988,6 +995,7 @@ type Step =
   | draw(Person, HeatCell)
   | sign_up(Person, HeatCell)
   | knock_out(Person)
+  | follow(Bool)
   | run
   | dry_run
 
@@ -996,11 +1004,18 @@ type Steps = List<Step> where it.size <= 18
 data Model {
   heats: Map<Person, Set<Int>> = Map(),
   events: List<(Person, HeatCell)> = [],
-  record: Map<Person, Text> = Map(),
+  is_following: Bool = true,
+  record: Map<(Screen, Person), Text> = Map(),
 }
 
-fn Person.options(self) -> List<(Text, Int)> {
-  @labels.split('|').map(label => (copy label.trim_chars("*"), label.count("*")))
+fn Person.options(self, screen: Screen) -> List<(Text, Int)> {
+  labels = @labels.split('|').list()
+  labels[screen.first_form..].map(label => (copy label.trim_chars("*"), label.count("*")))
+}
+
+fn Model.could_mean(self, screen: Screen, label: Str, cuts: Int, other: Person) -> Bool {
+  @record.get((screen, other)) == label
+    or other.options(screen).any(((theirs, n)) => theirs == label and n <= cuts)
 }
 
 fn Model.events_of(self, person: Person) -> Set<Int> {
@@ -1015,24 +1030,24 @@ fn Model.is_unplaced(self, person: Person) -> Bool {
   @heats[person].is_empty() and @events_of(person).is_empty()
 }
 
-fn Model.label(self, own: Person) -> Text? {
+// The label that's issued, or else that the display's own forms give.
+fn Model.label(self, screen: Screen, own: Person) -> Text? {
   others = @heats.keys().filter(other => other != own)
   rivals = others.filter(other => @heats[other].has_any(@heats[own]))
-  if @record.get(own) is some(label) {
-    return if rivals.any(rival => @record.get(rival) == label) { none } else { label }
+  if @record.get((screen, own)) is some(label) {
+    return if rivals.any(rival => @record.get((screen, rival)) == label) { none } else { label }
   }
 
   if own == :lukasz { return none }
   is_undrawn = @is_unplaced(own)
   for among in [others, rivals + @in_same_event(own)] {
-    for (label, cuts) in own.options() {
+    for (label, cuts) in own.options(screen) {
       is_taken = among.any(other => {
-        @record.get(other) == label
-          or (is_undrawn and not @is_unplaced(other) and @label(other) == label)
-          or other.options().any(((theirs, n)) => theirs == label and n <= cuts)
+        @could_mean(screen, label, cuts, other)
+          or (is_undrawn and not @is_unplaced(other) and @label(screen, other) == label)
       })
 
-      if label.size <= 8 and not is_taken { return label }
+      if label.size <= screen.width and not is_taken { return label }
     }
 
     if is_undrawn { break }
@@ -1041,9 +1056,44 @@ fn Model.label(self, own: Person) -> Text? {
   none
 }
 
-fn Model.has_problem(self, own: Person) -> Bool {
-  label = @label(own) else return true
-  @in_same_event(own).any(other => @record.get(other) == label)
+fn Model.copy_for(self, own: Person) -> Text? {
+  label = try @label(:bib, own)
+  if not @is_following or @record.has((:board, own)) or label.size > Screen.board.width {
+    return none
+  }
+
+  cuts = own.options(:board).filter(form => form.0 == label).map(form => form.1).min() else 9
+  for other in @heats.keys().filter(other => other != own) {
+    if @heats[other].has_any(@heats[own]) and @record.get((:board, other)) == label { return none }
+    if (@is_unplaced(own) or @in_same_event(own).has(other))
+        and (@could_mean(:board, label, cuts, other) or @label(:bib, other) == label) {
+      return none
+    }
+
+    if @is_unplaced(own) and @label(:board, other) == label { return none }
+  }
+
+  label
+}
+
+// Issues the copies one at a time, beginning with those for people in heats or events.
+fn Model.with_copies(self) -> Model {
+  var model = self
+  for person in @heats.keys().sorted_by(person => @is_unplaced(person)) {
+    if model.copy_for(person) is some(label) { model.record[(:board, person)] = label }
+  }
+
+  model
+}
+
+fn Model.has_problem(self, screen: Screen, own: Person) -> Bool {
+  label = @label(screen, own) else return true
+  @in_same_event(own).any(other => @record.get((screen, other)) == label)
+}
+
+fn Model.follow(edit self, is_following: Bool) {
+  @is_following = is_following
+  write_displays([model_bib, model_board + if is_following { "bib" } else { "" }])
 }
 
 fn Model.write_events(self) {
@@ -1057,18 +1107,24 @@ fn Model.enter(edit self, person: Person) {
 }
 
 fn Model.check_run(edit self, is_dry: Bool) {
-  expected = @heats.keys().map(person => (person, @label(person)))
-  ran = run_command(if is_dry { "--dry-run meet" } else { "meet" })
-  expect ran.exit_code == if expected.any(((person, _)) => @has_problem(person)) { 1 } else { 0 }
-  expect csv.rows(ran.stdout, ',')[1..].map(row => "{row[0]},{row[1]},{row[3]},{row[4].is_empty()}")
-    == expected.map(((person, label)) => "bib,{person},{label else ""},{not @has_problem(person)}")
+  copied = @with_copies()
+  expected = Screen.all.flat_map(screen => {
+    @heats.keys().map(person => {
+      (screen, person, copied.label(screen, person), copied.has_problem(screen, person))
+    })
+  })
 
-  for (person, label) in expected {
-    if not is_dry and label is some(given) { @record[person] = given }
+  ran = run_command(if is_dry { "--dry-run meet" } else { "meet" })
+  expect ran.exit_code == if expected.any(row => row.3) { 1 } else { 0 }
+  expect csv.rows(ran.stdout, ',')[1..].map(row => "{row[0]},{row[1]},{row[3]},{row[4].is_empty()}")
+    == expected.map(row => "{row.0},{row.1},{row.2 else ""},{not row.3}")
+
+  for (screen, person, label, _) in expected {
+    if not is_dry and label is some(given) { @record[(screen, person)] = given }
   }
 
   expect (read_file("meet/issued.csv") else issued.empty)
-    == "display,athlete,label\n" + @record.map((person, label) => "bib,{person},{label}\n").join("")
+    == "display,athlete,label\n" + @record.map((key, label) => "{key.0},{key.1},{label}\n").join("")
 }
 
 test "run after run, the report and the record match a slow model" (steps: Steps) with scenarios {
@@ -1076,8 +1132,8 @@ test "run after run, the report and the record match a slow model" (steps: Steps
     remove_file("meet/events.csv")
     write_file("meet/entries.csv", "athlete,name,preferred\n")
     write_file("meet/heats.csv", "heat,athlete\n")
-    write_file("meet/displays.csv", "display,width,characters,capitals,forms\n{model_display}")
     var model = Model {}
+    model.follow(true)
     for step in steps + [:run, :run] {
       match step {
         :enter(person) => model.enter(person)
@@ -1095,6 +1151,7 @@ test "run after run, the report and the record match a slow model" (steps: Steps
           model.events.retain(row => row.0 != person)
           model.write_events()
         }
+        :follow(is_following) => model.follow(is_following)
         :run => model.check_run(is_dry: false)
         :dry_run => model.check_run(is_dry: true)
       }
