@@ -3,7 +3,7 @@
 
 Nearly a third share one marathon, and family names repeat heavily. Each day adds entries, and
 heats that are drawn at random. A tenth of the entries come with no heat. Heats' names are typed with
-slips in their capitals, spacing, apostrophes and dashes.
+slips in their capitals, spacing, apostrophes and dashes. The sign follows the bib, but is narrower.
 """
 import collections
 import csv
@@ -22,7 +22,9 @@ DISPLAYS = {
     "bib": (8, CAPITALS + " ", "all_names", "{family}|{given:1} {family}|{family:8}"),
     "board": (12, CAPITALS + string.digits + " .", "all_names", "{name}|{initials}. {family}|{family:6} {id}"),
     "caption": (24, string.ascii_letters + " '.çÇéÉöÖøØ", "family_name", "{name}|{first:1}. {family}"),
+    "sign": (7, CAPITALS + string.digits + " ", "all_names", "{family}|{family:7}|{first:1} {id}"),
 }
+FOLLOWS = {"sign": "bib"}
 rng = random.Random(1)
 
 
@@ -54,6 +56,7 @@ def check(rows, entries, heats, issued):
     for heat, athlete in heats:
         heats_of[athlete].add(heat)
 
+    earlier = set(issued)
     holders = collections.Counter((row["display"], row["label"].casefold()) for row in rows)
     for row in rows:
         width, characters, _, _ = DISPLAYS[row["display"]]
@@ -78,9 +81,17 @@ def check(rows, entries, heats, issued):
         assert len(shown) == len(set(shown)), display
     assert len(labels) > 0.8 * len(rows)
 
+    # An athlete in a heat gets the bib's label if it fits, unless a heat-mate was issued it for the sign.
+    held = {(heat, issued["sign", who]) for heat, who in heats if ("sign", who) in earlier}
+    for who, own_heats in heats_of.items():
+        bib = labels.get(("bib", who))
+        if own_heats and bib and len(bib) <= DISPLAYS["sign"][0] and ("sign", who) not in earlier:
+            assert (labels.get(("sign", who)) == bib) == all((heat, bib) not in held for heat in own_heats), who
+
 
 os.mkdir("meet")
-write("displays.csv", "display width characters capitals forms", [[name, *rest] for name, rest in DISPLAYS.items()])
+displays = [[name, *rest, FOLLOWS.get(name, "")] for name, rest in DISPLAYS.items()]
+write("displays.csv", "display width characters capitals forms follows", displays)
 write("substitutes.csv", "letter substitute", [["ø", "o"], ["'", ""]])
 entries, heats, issued = [], [], {}
 for day, size in enumerate([58_000, 59_000, 60_000]):
