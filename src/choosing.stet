@@ -4,7 +4,7 @@
 // neither is J SMITH or SMITH, and the order of the entries makes no difference. The same goes if
 // they share an event. Someone who's in no heat and no event could be drawn against anyone, so
 // their label mustn't mean anyone else at the meet.
-part choosing_rules, following
+part choosing_rules, following, following_rules
 
 import ./displays { Display }
 import ./forms { Candidate }
@@ -389,6 +389,9 @@ pub fn choose_labels(display: Display, entrants: [Entrant]) -> List<Outcome> {
     if outcome is :flagged(problem) { is_true_reason(problem, display, entrants, at) }
   }
 
+  claim keeps_all_apart(result, entrants)
+  claim every at, outcome in result { is_allowed(outcome, display, entrants[at], none) }
+
   bids = collect_bids(entrants)
   var settled = List<Outcome?>()
   for at in 0..entrants.size {
@@ -406,6 +409,18 @@ pub fn choose_labels(display: Display, entrants: [Entrant]) -> List<Outcome> {
       and every done, own in outcomes { is_explained(own, display, entrants, done) }
 
     outcomes.push(outcome else choose_before_draw(display, entrants, bids, settled, at))
+  }
+
+  prove every a in 0..entrants.size, b in 0..entrants.size {
+    if a != b {
+      are_kept_apart(entrants[a], outcomes[a], entrants[b], outcomes[b])
+    }
+  } by {
+    chosen_are_kept_apart(outcomes, display, entrants, a, b)
+  }
+
+  prove every at in 0..entrants.size { is_allowed(outcomes[at], display, entrants[at], none) } by {
+    label_is_approved(display, entrants, at)
   }
 
   outcomes

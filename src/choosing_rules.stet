@@ -311,6 +311,7 @@ proof fn label_was_won(display: Display, entrants: [Entrant], at: Size) {
       and bid.label == label
       and is_made(bid, entrants)
       and not is_contested(bid, entrants, :own_heats)
+      and if entrants[at].issued is none { not is_contested(bid, entrants, :own_events) }
   }
 }
 
@@ -405,4 +406,145 @@ pub proof fn undrawn_label_is_unique(display: Display, entrants: [Entrant], a: S
         }
     }
   }
+}
+
+// A label that's chosen for an entrant will do through every round of their events.
+pub proof fn event_label_is_unique(display: Display, entrants: [Entrant], a: Size, b: Size) {
+  claim if are_in_one_event(entrants, a, b) and entrants[a].issued is none {
+    if right_label(display, entrants, a) is some(label) {
+      not are_alike(label, right_label(display, entrants, b))
+        and any wanted in entrants[a].candidates {
+          wanted.label == label and not could_mean(wanted, entrants[b])
+        }
+    }
+  }
+
+  if not are_in_one_event(entrants, a, b) or entrants[a].issued is not none { return }
+  label_was_won(display, entrants, a)
+  label_was_won(display, entrants, b)
+  wanted = (first_choice(display, entrants, a, :whole_meet)
+      else first_choice(display, entrants, a, :own_heats_and_events))
+    else return
+  rival_made_a_bid(entrants, a, wanted, b)
+  prove not could_mean(wanted, entrants[b])
+  if winning_bid(display, entrants, b) is some(second) {
+    prove if are_alike(right_label(display, entrants, a), right_label(display, entrants, b)) {
+      challenges(candidate_bid(a, wanted), second, entrants, :own_events)
+        or challenges(second, candidate_bid(a, wanted), entrants, :own_events)
+    }
+  }
+}
+
+proof fn shared_label_was_issued(display: Display, entrants: [Entrant], a: Size, b: Size) {
+  claim if are_in_one_event(entrants, a, b)
+      and are_alike(right_label(display, entrants, a), right_label(display, entrants, b)) {
+    hold_one_label(entrants, a, b)
+  }
+
+  if not are_in_one_event(entrants, a, b) { return }
+  event_label_is_unique(display, entrants, a, b)
+  event_label_is_unique(display, entrants, b, a)
+  label_is_approved(display, entrants, a)
+  label_is_approved(display, entrants, b)
+}
+
+// Events have no say in whether an issued label is shown.
+pub proof fn issued_label_is_shown(display: Display, entrants: [Entrant], at: Size) {
+  require at < entrants.size
+  claim if entrants[at].issued is some(label) {
+    is_unopposed = every other in 0..entrants.size {
+      if are_rivals(entrants, at, other) { not are_alike(entrants[other].issued, label) }
+    }
+
+    if display.fits(label) and is_unopposed {
+      right_label(display, entrants, at) == label
+    } else {
+      right_label(display, entrants, at) is none
+    }
+  }
+
+  label = entrants[at].issued else return
+  prove every other in 0..entrants.size {
+    if are_rivals(entrants, at, other)
+        and entrants[other].issued is some(theirs)
+        and are_alike(theirs, label) {
+      challenges(issued_bid(other, theirs), issued_bid(at, label), entrants, :own_heats)
+    }
+  }
+}
+
+// The label was issued to the other entrant, or one of their forms gives it with no more cuts than
+// any of this entrant's own does.
+spec fn label_could_mean(label: Str, own: Entrant, other: Entrant) -> Bool {
+  are_alike(other.issued, label) or any theirs in other.candidates {
+    are_alike(theirs.label, label) and every mine in own.candidates {
+      if are_alike(mine.label, label) { theirs.cuts <= mine.cuts }
+    }
+  }
+}
+
+// The entrant's new label mustn't even be mistaken for the other's.
+spec fn must_stand_apart(own: Entrant, other: Entrant) -> Bool {
+  is_unplaced(own) or share_an_event(own.events, other.events)
+}
+
+// A label fits. It's the one that was issued, or else the followed display's, or else a form of a
+// name that has all of its letters.
+pub spec fn is_allowed(outcome: Outcome, display: Display, own: Entrant, followed: Text?) -> Bool {
+  if outcome.label() is some(label) {
+    display.fits(label)
+      and if own.issued is some(earlier) {
+        label == earlier
+      } else {
+        followed == label
+          or (own.missing.is_empty()
+            and any candidate in own.candidates { candidate.label == label })
+      }
+  }
+}
+
+// Heat-mates' labels differ. A new label couldn't mean anyone in the same event, or anyone at all
+// before the draw. Two in one event show one label only with a warning.
+pub spec fn are_kept_apart(
+  own: Entrant,
+  outcome: Outcome,
+  other: Entrant,
+  theirs: Outcome,
+) -> Bool {
+  are_same = are_alike(outcome.label(), theirs.label())
+  (if share_a_heat(own.heats, other.heats) { not are_same })
+    and (if share_an_event(own.events, other.events) and are_same { outcome is :warned(_, _) })
+    and if own.issued is none and must_stand_apart(own, other) and outcome.label() is some(label) {
+      not are_same and not label_could_mean(label, own, other)
+    }
+}
+
+pub spec fn keeps_all_apart(outcomes: [Outcome], entrants: [Entrant]) -> Bool {
+  opaque
+  outcomes.size == entrants.size and every a in 0..entrants.size, b in 0..entrants.size {
+    if a != b {
+      are_kept_apart(entrants[a], outcomes[a], entrants[b], outcomes[b])
+    }
+  }
+}
+
+proof fn chosen_are_kept_apart(
+  outcomes: [Outcome],
+  display: Display,
+  entrants: [Entrant],
+  a: Size,
+  b: Size,
+) {
+  require outcomes.size == entrants.size and a < entrants.size and b < entrants.size
+  require outcomes[a].label() == right_label(display, entrants, a)
+  require outcomes[b].label() == right_label(display, entrants, b)
+  require has_right_warning(outcomes[a], entrants, a)
+  claim if a != b {
+    are_kept_apart(entrants[a], outcomes[a], entrants[b], outcomes[b])
+  }
+
+  rivals_differ(display, entrants, a, b)
+  undrawn_label_is_unique(display, entrants, a, b)
+  event_label_is_unique(display, entrants, a, b)
+  shared_label_was_issued(display, entrants, a, b)
 }

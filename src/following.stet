@@ -8,6 +8,9 @@ part of choosing
 // A copy is as cut as the entrant's own form that gives it. If there's no such form, any form of
 // someone else's that gives it has a better right.
 fn copy_bid(at: Size, entrant: Entrant, label: Str) -> Bid {
+  claim result.label == label and result.entrant == at and result.cuts >= 0
+  claim has_fewest_cuts(result, entrant)
+
   label_key = comparable(label)
   var cuts = Int.max_value()
   for own in entrant.candidates {
@@ -20,9 +23,22 @@ fn copy_bid(at: Size, entrant: Entrant, label: Str) -> Bid {
 // Returns false if the label is a heat-mate's, or could mean someone whom it mustn't.
 fn is_clear(entrants: [Entrant], bids: Bids, at: Size, label: Str) -> Bool {
   proved require at < entrants.size and is_index(bids, entrants)
+  claim result == every position, other in entrants {
+    position == at or not is_in_the_way(label, entrants[at], other)
+  }
 
   among: Among = if entrants[at].is_unplaced() { :whole_meet } else { :own_events }
-  find_rival(entrants, bids, copy_bid(at, entrants[at], label), among) is none
+  bid = copy_bid(at, entrants[at], label)
+  prove every other in 0..entrants.size {
+    if other != at and is_in_the_way(label, entrants[at], entrants[other]) {
+      is_contested(bid, entrants, among)
+        or is_contested(issued_bid(at, label), entrants, :own_heats)
+    }
+  } by {
+    blocker_made_a_bid(entrants, bid, among, other)
+  }
+
+  find_rival(entrants, bids, bid, among) is none
     and find_rival(entrants, bids, issued_bid(at, label), :own_heats) is none
 }
 
@@ -43,6 +59,8 @@ fn as_followed(entrants: [Entrant], followed: [Text?]) -> List<Entrant> {
 // on both displays. So neither of two in one event gets a label that both have on the other.
 fn find_offers(display: Display, entrants: [Entrant], followed: [Text?]) -> List<Text?> {
   proved require followed.size == entrants.size
+  claim result.size == entrants.size
+  claim every at, offer in result { offer == right_offer(display, entrants, followed, at) }
 
   bids = collect_bids(entrants)
   shown = as_followed(entrants, followed)
@@ -57,38 +75,85 @@ fn find_offers(display: Display, entrants: [Entrant], followed: [Text?]) -> List
   })
 }
 
-// Like `choose_labels`, but prefers the labels in `followed`, which has one place for each entrant.
-pub fn follow_labels(display: Display, entrants: [Entrant], followed: [Text?]) -> List<Outcome> {
-  proved require followed.size == entrants.size
+// A copy for someone in a heat or an event counts as issued while the others' forms are tried.
+fn Entrant.holding(self, offer: Text?) -> Entrant {
+  if @is_unplaced() { self } else { Entrant { ..self, issued: @issued else offer } }
+}
 
-  // A copy for someone in a heat or an event counts as issued while the others' forms are tried.
-  offers = find_offers(display, entrants, followed)
-  holders = List.filled_by(entrants.size, at => {
-    entrant = entrants[at]
-    if entrant.is_unplaced() {
-      entrant
-    } else {
-      Entrant { ..entrant, issued: entrant.issued else offers[at] }
-    }
-  })
+// Returns the keys of the labels that athletes in heats or events have.
+fn placed_labels(entrants: [Entrant], outcomes: [Outcome]) -> Set<Text> {
+  proved require outcomes.size == entrants.size
+  claim every key: Text {
+    result.has(key) == is_placed_label(key, entrants, outcomes, outcomes.size)
+  }
 
-  outcomes = choose_labels(display, holders)
-
-  // Anyone else's comes last, since it has to make way for what this run gives to those.
-  var given = Set<Text>()
+  var keys = Set<Text>()
   for at, outcome in outcomes {
+    invariant every key: Text {
+      keys.has(key) == is_placed_label(key, entrants, outcomes, at)
+    }
+
     if not entrants[at].is_unplaced() and outcome.label() is some(label) {
-      given.add(comparable(label))
+      keys.add(comparable(label))
     }
   }
 
-  List.filled_by(entrants.size, at => {
+  keys
+}
+
+// Like `choose_labels`, but prefers the labels in `followed`, which has one place for each entrant.
+pub fn follow_labels(display: Display, entrants: [Entrant], followed: [Text?]) -> List<Outcome> {
+  proved require followed.size == entrants.size
+  claim result.size == entrants.size
+  claim follows_rightly(result, display, entrants, followed)
+
+  // Copies break none of the rules, and make no difference to an issued label or its warning.
+  claim keeps_all_apart(result, entrants)
+  claim every at, outcome in result { is_harmless(outcome, display, entrants, followed, at) }
+
+  offers = find_offers(display, entrants, followed)
+  holders = List.filled_by(entrants.size, at => entrants[at].holding(offers[at]))
+  prove are_holders(holders, display, entrants, followed)
+  chosen = choose_labels(display, holders)
+
+  // A copy for anyone else comes last, since it has to make way for what this run gives to those.
+  taken = placed_labels(holders, chosen)
+  var outcomes = List<Outcome>()
+  for at, outcome in chosen {
+    invariant outcomes.size == at and every done, own in outcomes {
+      is_copied_or_chosen(own, display, entrants, followed, holders, done)
+    }
+
     if entrants[at].is_unplaced()
         and offers[at] is some(label)
-        and not given.has(comparable(label)) {
-      :labeled(label)
+        and not taken.has(comparable(label)) {
+      prove not is_given_out(label, display, holders)
+      prove is_copied_or_chosen(:labeled(label), display, entrants, followed, holders, at)
+      outcomes.push(:labeled(label))
     } else {
-      outcomes[at]
+      prove if is_unplaced(entrants[at]) and offers[at] is some(label) {
+        is_given_out(label, display, holders)
+      }
+
+      proof held_copy_is_shown(display, entrants, followed, holders, at)
+      prove is_copied_or_chosen(outcome, display, entrants, followed, holders, at)
+      outcomes.push(outcome)
     }
-  })
+  }
+
+  prove every a in 0..entrants.size, b in 0..entrants.size {
+    if a != b {
+      are_kept_apart(entrants[a], outcomes[a], entrants[b], outcomes[b])
+    }
+  } by {
+    followed_are_kept_apart(outcomes, display, entrants, followed, holders, a, b)
+  }
+
+  prove every at in 0..entrants.size {
+    is_harmless(outcomes[at], display, entrants, followed, at)
+  } by {
+    followed_is_harmless(outcomes[at], display, entrants, followed, holders, at)
+  }
+
+  outcomes
 }

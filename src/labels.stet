@@ -33,6 +33,8 @@ fn entrant(athlete: Athlete, layout: Layout, speller: Speller, record: Issued) -
 
 // Returns what's printed for each athlete on the display that this one follows, if there is one.
 fn followed_labels(layout: Layout, earlier: [Column]) -> List<Text?>? {
+  claim is_followed(result, layout, earlier)
+
   earlier[try layout.follows].outcomes.map(outcome => outcome.label())
 }
 
@@ -46,10 +48,10 @@ fn label_display(
   proved require if followed is some(labels) { labels.size == athletes.size }
   claim identical(result.display, layout.display)
   claim tells_rivals_apart(result, athletes), always_fits(result)
-  claim is_ready_for_any_draw(result, athletes, record)
+  claim is_ready_for_any_draw(result, athletes, record), warns_of_shared_labels(result, athletes)
   claim keeps_issued_labels(result, athletes, record)
-  claim follows_the_steps(result, athletes, layout, speller, record)
-  claim invents_no_label(result, athletes, layout, speller, record)
+  claim follows_the_steps(result, athletes, layout, followed, speller, record)
+  claim invents_no_label(result, athletes, layout, followed, speller, record)
 
   display = layout.display
   entrants = athletes.map(athlete => entrant(athlete, layout, speller, record))
@@ -59,37 +61,8 @@ fn label_display(
     choosing.choose_labels(display, entrants)
   }
 
-  prove every a in 0..athletes.size, b in 0..athletes.size {
-    if a != b and share_a_heat(athletes[a].heats, athletes[b].heats) {
-      not are_alike(outcomes[a].label(), outcomes[b].label())
-    }
-  } by {
-    choosing.rivals_differ(display, entrants, a, b)
-  }
-
-  prove every a in 0..athletes.size, b in 0..athletes.size {
-    if a != b
-        and athletes[a].heats.is_empty()
-        and athletes[a].events.is_empty()
-        and entrants[a].issued is none {
-      not are_alike(outcomes[a].label(), outcomes[b].label())
-        and not are_alike(outcomes[a].label(), entrants[b].issued)
-    }
-  } by {
-    choosing.undrawn_label_is_unique(display, entrants, a, b)
-  }
-
   prove every at in 0..athletes.size {
-    if outcomes[at].label() is some(label) {
-      display.fits(label)
-        and if entrants[at].issued is some(earlier) {
-          label == earlier
-        } else {
-          is_own_name(label, athletes[at], layout, speller)
-        }
-    }
-  } by {
-    choosing.label_is_approved(display, entrants, at)
+    choosing.is_allowed(outcomes[at], display, entrants[at], copy_for(followed, at))
   }
 
   Column { display, outcomes }
@@ -109,21 +82,31 @@ pub fn label_meet(meet: Meet, speller: Speller, record: Issued) -> List<Column> 
   // An athlete who's in no heat and no event is never given a label that someone else has.
   claim every column in result { is_ready_for_any_draw(column, meet.athletes, record) }
 
+  // Two athletes who share an event never show the same label without a warning on both rows.
+  claim every column in result { warns_of_shared_labels(column, meet.athletes) }
+
   // A label always fits.
   claim every column in result { always_fits(column) }
 
   // An athlete who has been issued a label never gets another.
   claim every column in result { keeps_issued_labels(column, meet.athletes, record) }
 
-  // A new label is an approved form of the athlete's own name, and no letter of that was deleted.
+  // A new label is exactly the athlete's label on the followed display. Or else it's an approved
+  // form of their own name, and no letter of that was deleted.
   claim every at, column in result {
-    invents_no_label(column, meet.athletes, meet.layouts[at], speller, record)
+    any followed: List<Text?>? {
+      is_followed(followed, meet.layouts[at], result[..at])
+        and invents_no_label(column, meet.athletes, meet.layouts[at], followed, speller, record)
+    }
   }
 
-  // The forms are tried in order, and nobody is flagged or warned without need, or for a false
-  // reason.
+  // A copy comes first, then the forms are tried in order, and nobody is flagged or warned without
+  // need, or for a false reason.
   claim every at, column in result {
-    follows_the_steps(column, meet.athletes, meet.layouts[at], speller, record)
+    any followed: List<Text?>? {
+      is_followed(followed, meet.layouts[at], result[..at])
+        and follows_the_steps(column, meet.athletes, meet.layouts[at], followed, speller, record)
+    }
   }
 
   var columns = List<Column>()

@@ -26,6 +26,16 @@ spec fn is_ready_for_any_draw(column: Column, athletes: [Athlete], record: Issue
   }
 }
 
+spec fn warns_of_shared_labels(column: Column, athletes: [Athlete]) -> Bool {
+  column.outcomes.size == athletes.size and every a in 0..athletes.size, b in 0..athletes.size {
+    if a != b
+        and choosing.share_an_event(athletes[a].events, athletes[b].events)
+        and are_alike(column.outcomes[a].label(), column.outcomes[b].label()) {
+      column.outcomes[a] is :warned(_, _)
+    }
+  }
+}
+
 spec fn always_fits(column: Column) -> Bool {
   every outcome in column.outcomes {
     if outcome.label() is some(label) { column.display.fits(label) }
@@ -63,25 +73,45 @@ spec fn stands_for(
     }
 }
 
+// These are the labels of the column that the layout follows, or none if it follows none.
+spec fn is_followed(followed: List<Text?>?, layout: Layout, earlier: [Column]) -> Bool {
+  position = layout.follows else return followed is none
+  earlier.get(position) is some(column)
+    and followed is some(labels)
+    and labels.size == column.outcomes.size
+    and every at, outcome in column.outcomes { labels[at] == outcome.label() }
+}
+
+spec fn copy_for(followed: List<Text?>?, at: Size) -> Text? { try (try followed).get(at) }
+
 // Each athlete has exactly the label that the README's steps give, or else a reason that's true.
 spec fn follows_the_steps(
   column: Column,
   athletes: [Athlete],
   layout: Layout,
+  followed: List<Text?>?,
   speller: Speller,
   record: Issued,
 ) -> Bool {
   opaque
   column.outcomes.size == athletes.size and any entrants: List<Entrant> {
-    entrants.size == athletes.size and every at, outcome in column.outcomes {
-      stands_for(entrants[at], athletes[at], layout, speller, record)
-        and outcome.label() == choosing.right_label(layout.display, entrants, at)
-        and choosing.flags_missing_letters(entrants[at], outcome)
-        and choosing.has_right_warning(outcome, entrants, at)
-        and if outcome is :flagged(problem) {
-          choosing.is_true_reason(problem, layout.display, entrants, at)
+    entrants.size == athletes.size
+      and (every at, athlete in athletes {
+        stands_for(entrants[at], athlete, layout, speller, record)
+      })
+      and choosing.keeps_all_apart(column.outcomes, entrants)
+      and if followed is some(labels) {
+        choosing.follows_rightly(column.outcomes, layout.display, entrants, labels)
+      } else {
+        every at, outcome in column.outcomes {
+          outcome.label() == choosing.right_label(layout.display, entrants, at)
+            and choosing.flags_missing_letters(entrants[at], outcome)
+            and choosing.has_right_warning(outcome, entrants, at)
+            and if outcome is :flagged(problem) {
+              choosing.is_true_reason(problem, layout.display, entrants, at)
+            }
         }
-    }
+      }
   }
 }
 
@@ -101,13 +131,14 @@ spec fn invents_no_label(
   column: Column,
   athletes: [Athlete],
   layout: Layout,
+  followed: List<Text?>?,
   speller: Speller,
   record: Issued,
 ) -> Bool {
   column.outcomes.size == athletes.size and every at, athlete in athletes {
     if column.outcomes[at].label() is some(label)
         and not record.has((layout.display.name, athlete.id)) {
-      is_own_name(label, athlete, layout, speller)
+      copy_for(followed, at) == label or is_own_name(label, athlete, layout, speller)
     }
   }
 }

@@ -1,0 +1,294 @@
+// Says exactly who gets a copy, and what a copy mustn't harm.
+part of choosing
+
+spec fn is_in_the_way(label: Str, own: Entrant, other: Entrant) -> Bool {
+  (share_a_heat(own.heats, other.heats) and are_alike(other.issued, label))
+    or (must_stand_apart(own, other) and label_could_mean(label, own, other))
+}
+
+// The bid has the fewest cuts of any form that gives its label, or else more than any form can
+// have.
+spec fn has_fewest_cuts(bid: Bid, entrant: Entrant) -> Bool {
+  (every own in entrant.candidates {
+    if are_alike(own.label, bid.label) { bid.cuts <= own.cuts }
+  })
+    and (bid.cuts == Int.max_value()
+      or any own in entrant.candidates { are_alike(own.label, bid.label) and own.cuts == bid.cuts })
+}
+
+// So it's enough to look in the index for someone who's in a copy's way.
+proof fn blocker_made_a_bid(entrants: [Entrant], bid: Bid, among: Among, other: Size) {
+  require bid.entrant < entrants.size and other < entrants.size
+  require has_fewest_cuts(bid, entrants[bid.entrant])
+  require among == if is_unplaced(entrants[bid.entrant]) { :whole_meet } else { :own_events }
+  claim if other != bid.entrant
+      and is_in_the_way(bid.label, entrants[bid.entrant], entrants[other]) {
+    is_contested(bid, entrants, among)
+      or is_contested(issued_bid(bid.entrant, bid.label), entrants, :own_heats)
+  }
+
+  if other == bid.entrant { return }
+  own = entrants[bid.entrant]
+  if entrants[other].issued is some(label) and are_alike(label, bid.label) {
+    prove if share_a_heat(own.heats, entrants[other].heats) {
+      challenges(issued_bid(other, label), issued_bid(bid.entrant, bid.label), entrants, :own_heats)
+    }
+
+    prove if must_stand_apart(own, entrants[other]) {
+      challenges(issued_bid(other, label), bid, entrants, among)
+    }
+  }
+
+  prove every theirs in entrants[other].candidates {
+    if must_stand_apart(own, entrants[other])
+        and are_alike(theirs.label, bid.label)
+        and theirs.cuts <= bid.cuts {
+      challenges(candidate_bid(other, theirs), bid, entrants, among)
+    }
+  }
+}
+
+// The entrant needs a label, and theirs on the followed display fits. Nobody's in its way here, and
+// nobody whom they could meet has it there too.
+spec fn right_offer(display: Display, entrants: [Entrant], followed: [Text?], at: Size) -> Text? {
+  opaque
+  own = try entrants.get(at)
+  if followed.size != entrants.size { return none }
+  label = try followed[at]
+  is_unopposed = every position, other in entrants {
+    if position != at {
+      not is_in_the_way(label, own, other)
+        and if share_a_heat(own.heats, other.heats) or must_stand_apart(own, other) {
+          not are_alike(followed[position], label)
+        }
+    }
+  }
+
+  if own.issued is none and display.fits(label) and is_unopposed { label } else { none }
+}
+
+// The holders are the entrants, except that those in heats or events have been issued their copies.
+spec fn are_holders(
+  holders: [Entrant],
+  display: Display,
+  entrants: [Entrant],
+  followed: [Text?],
+) -> Bool {
+  holders.size == entrants.size and every at, own in entrants {
+    identical(holders[at], Entrant { ..own, issued: holders[at].issued })
+      and if not is_unplaced(own) and right_offer(display, entrants, followed, at) is some(label) {
+        holders[at].issued == label
+      } else {
+        holders[at].issued == own.issued
+      }
+  }
+}
+
+spec fn is_placed_label(key: Str, entrants: [Entrant], outcomes: [Outcome], count: Int) -> Bool {
+  any at, outcome in outcomes {
+    at < count
+      and entrants.get(at) is some(entrant)
+      and not is_unplaced(entrant)
+      and outcome.label() is some(label)
+      and key == folded(label)
+  }
+}
+
+// Someone in a heat or an event gets the label in this run.
+spec fn is_given_out(label: Str, display: Display, holders: [Entrant]) -> Bool {
+  any at, holder in holders {
+    not is_unplaced(holder) and are_alike(right_label(display, holders, at), label)
+  }
+}
+
+// The entrant has their copy, if one is due. Otherwise the display's own forms decide.
+spec fn is_copied_or_chosen(
+  outcome: Outcome,
+  display: Display,
+  entrants: [Entrant],
+  followed: [Text?],
+  holders: [Entrant],
+  at: Size,
+) -> Bool {
+  own = entrants.get(at) else return false
+  if right_offer(display, entrants, followed, at) is some(label)
+      and not (is_unplaced(own) and is_given_out(label, display, holders)) {
+    outcome is :labeled(text) and text == label
+  } else {
+    outcome.label() == right_label(display, holders, at)
+      and is_explained(outcome, display, holders, at)
+  }
+}
+
+pub spec fn follows_rightly(
+  outcomes: [Outcome],
+  display: Display,
+  entrants: [Entrant],
+  followed: [Text?],
+) -> Bool {
+  opaque
+  outcomes.size == entrants.size and any holders: List<Entrant> {
+    are_holders(holders, display, entrants, followed) and every at, outcome in outcomes {
+      is_copied_or_chosen(outcome, display, entrants, followed, holders, at)
+    }
+  }
+}
+
+// A copy that counts as issued is like no issued label, or other copy, in its heats and events.
+proof fn copy_is_held_alone(
+  display: Display,
+  entrants: [Entrant],
+  followed: [Text?],
+  holders: [Entrant],
+  a: Size,
+  b: Size,
+) {
+  require are_holders(holders, display, entrants, followed)
+  claim if are_rivals(entrants, a, b) or are_in_one_event(entrants, a, b) {
+    are_alike(holders[a].issued, holders[b].issued)
+      == are_alike(entrants[a].issued, entrants[b].issued)
+  }
+}
+
+// So it's shown, and with no warning.
+proof fn held_copy_is_shown(
+  display: Display,
+  entrants: [Entrant],
+  followed: [Text?],
+  holders: [Entrant],
+  at: Size,
+) {
+  require are_holders(holders, display, entrants, followed) and at < entrants.size
+  claim if not is_unplaced(entrants[at])
+      and right_offer(display, entrants, followed, at) is some(label) {
+    right_label(display, holders, at) == label
+      and every other in 0..entrants.size { not hold_one_label(holders, at, other) }
+  }
+
+  if is_unplaced(entrants[at]) { return }
+  label = right_offer(display, entrants, followed, at) else return
+  prove every other in 0..entrants.size {
+    if are_rivals(holders, at, other) or are_in_one_event(holders, at, other) {
+      not are_alike(label, holders[other].issued)
+    }
+  } by {
+    copy_is_held_alone(display, entrants, followed, holders, at, other)
+  }
+
+  prove not is_contested(issued_bid(at, label), holders, :own_heats)
+}
+
+// A copy for someone in no heat and no event is like no label that's issued, copied or chosen.
+proof fn undrawn_copy_is_unique(
+  display: Display,
+  entrants: [Entrant],
+  followed: [Text?],
+  holders: [Entrant],
+  a: Size,
+  b: Size,
+) {
+  require are_holders(holders, display, entrants, followed)
+  require a < entrants.size and b < entrants.size
+  claim if a != b
+      and is_unplaced(entrants[a])
+      and right_offer(display, entrants, followed, a) is some(label)
+      and not is_given_out(label, display, holders) {
+    not are_alike(label, right_offer(display, entrants, followed, b))
+      and not are_alike(label, right_label(display, holders, b))
+  }
+
+  // If the other's own form gave it, that would have fewer cuts, and would be in the copy's way.
+  label_is_approved(display, holders, b)
+  undrawn_label_is_unique(display, holders, b, a)
+}
+
+proof fn followed_are_kept_apart(
+  outcomes: [Outcome],
+  display: Display,
+  entrants: [Entrant],
+  followed: [Text?],
+  holders: [Entrant],
+  a: Size,
+  b: Size,
+) {
+  require are_holders(holders, display, entrants, followed) and outcomes.size == entrants.size
+  require a < entrants.size and b < entrants.size
+  require is_copied_or_chosen(outcomes[a], display, entrants, followed, holders, a)
+  require is_copied_or_chosen(outcomes[b], display, entrants, followed, holders, b)
+  claim if a != b {
+    are_kept_apart(entrants[a], outcomes[a], entrants[b], outcomes[b])
+  }
+
+  if a == b { return }
+  held_copy_is_shown(display, entrants, followed, holders, a)
+  held_copy_is_shown(display, entrants, followed, holders, b)
+  prove if share_a_heat(entrants[a].heats, entrants[b].heats) {
+    not are_alike(outcomes[a].label(), outcomes[b].label())
+  } by {
+    rivals_differ(display, holders, a, b)
+  }
+
+  prove if share_an_event(entrants[a].events, entrants[b].events)
+      and are_alike(outcomes[a].label(), outcomes[b].label()) {
+    hold_one_label(entrants, a, b) and outcomes[a] is :warned(_, _)
+  } by {
+    shared_label_was_issued(display, holders, a, b)
+    copy_is_held_alone(display, entrants, followed, holders, a, b)
+  }
+
+  if entrants[a].issued is not none or not must_stand_apart(entrants[a], entrants[b]) { return }
+  label = outcomes[a].label() else return
+  prove not label_could_mean(label, entrants[a], entrants[b]) by {
+    undrawn_label_is_unique(display, holders, a, b)
+    event_label_is_unique(display, holders, a, b)
+  }
+
+  prove not are_alike(label, outcomes[b].label()) by {
+    undrawn_label_is_unique(display, holders, a, b)
+    undrawn_copy_is_unique(display, entrants, followed, holders, a, b)
+    undrawn_copy_is_unique(display, entrants, followed, holders, b, a)
+  }
+}
+
+// The label is allowed, and copies make no difference to an issued label or to a warning.
+pub spec fn is_harmless(
+  outcome: Outcome,
+  display: Display,
+  entrants: [Entrant],
+  followed: [Text?],
+  at: Size,
+) -> Bool {
+  at < entrants.size
+    and at < followed.size
+    and is_allowed(outcome, display, entrants[at], followed[at])
+    and has_right_warning(outcome, entrants, at)
+    and if entrants[at].issued is not none { outcome.label() == right_label(display, entrants, at) }
+}
+
+proof fn followed_is_harmless(
+  outcome: Outcome,
+  display: Display,
+  entrants: [Entrant],
+  followed: [Text?],
+  holders: [Entrant],
+  at: Size,
+) {
+  require are_holders(holders, display, entrants, followed)
+  require at < entrants.size and followed.size == entrants.size
+  require is_copied_or_chosen(outcome, display, entrants, followed, holders, at)
+  claim is_harmless(outcome, display, entrants, followed, at)
+
+  label_is_approved(display, holders, at)
+  prove every other in 0..entrants.size {
+    hold_one_label(holders, at, other) == hold_one_label(entrants, at, other)
+      and if are_rivals(entrants, at, other) {
+        are_alike(holders[at].issued, holders[other].issued)
+          == are_alike(entrants[at].issued, entrants[other].issued)
+      }
+  } by {
+    copy_is_held_alone(display, entrants, followed, holders, at, other)
+  }
+
+  issued_label_is_shown(display, holders, at)
+  issued_label_is_shown(display, entrants, at)
+}
