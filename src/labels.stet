@@ -109,6 +109,9 @@ pub fn label_meet(meet: Meet, speller: Speller, record: Issued) -> List<Column> 
     }
   }
 
+  // No display's labels or problems depend on a display that follows it.
+  claim every at in 0..result.size { is_column_for(result, meet, speller, record, at) }
+
   var columns = List<Column>()
   for layout in meet.layouts {
     followed = followed_labels(layout, columns)

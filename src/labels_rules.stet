@@ -218,3 +218,47 @@ spec fn starts_report(table: [List<Text>], athletes: [Athlete], columns: [Column
       }
     }
 }
+
+// A column depends on its own layout and on the column that it follows, and on no other.
+spec fn is_column_for(
+  columns: [Column],
+  meet: Meet,
+  speller: Speller,
+  record: Issued,
+  at: Size,
+) -> Bool {
+  at < columns.size and at < meet.layouts.size and any followed: List<Text?>? {
+    is_followed(followed, meet.layouts[at], columns[..at])
+      and (if followed is some(labels) { labels.size == meet.athletes.size })
+      and label_display(meet.athletes, meet.layouts[at], followed, speller, record) returns _
+      and identical(
+        columns[at],
+        label_display(meet.athletes, meet.layouts[at], followed, speller, record),
+      )
+  }
+}
+
+// So following a display never changes that display's own labels or problems. Two meets that differ
+// only below it give it the same column.
+pub proof fn later_displays_change_nothing(
+  one: Meet,
+  other: Meet,
+  columns: [Column],
+  others: [Column],
+  speller: Speller,
+  record: Issued,
+  count: Size,
+) {
+  require identical(one.athletes, other.athletes)
+  require every at in 0..count {
+    is_column_for(columns, one, speller, record, at)
+      and is_column_for(others, other, speller, record, at)
+      and identical(one.layouts[at], other.layouts[at])
+  }
+
+  claim every at in 0..count { identical(columns[at], others[at]) }
+
+  if count > 0 {
+    later_displays_change_nothing(one, other, columns, others, speller, record, count - 1)
+  }
+}

@@ -175,6 +175,14 @@ fn read_form(template: Str, display: Display) -> Form {
 }
 
 fn read_follows(cell: Str, above: [Layout]) -> Size? {
+  claim if succeeds {
+    if result is some(at) {
+      at < above.size and above[at].display.name == names.tidy(cell)
+    } else {
+      names.tidy(cell).is_empty()
+    }
+  }
+
   name = names.tidy(cell)
   if name.is_empty() { return none }
   above.find_where(layout => layout.display.name == name)
