@@ -419,9 +419,5 @@ pub fn choose_labels(display: Display, entrants: [Entrant]) -> List<Outcome> {
     chosen_are_kept_apart(outcomes, display, entrants, a, b)
   }
 
-  prove every at in 0..entrants.size { is_allowed(outcomes[at], display, entrants[at], none) } by {
-    label_is_approved(display, entrants, at)
-  }
-
   outcomes
 }

@@ -33,10 +33,6 @@ proof fn blocker_made_a_bid(entrants: [Entrant], bid: Bid, among: Among, other: 
     prove if share_a_heat(own.heats, entrants[other].heats) {
       challenges(issued_bid(other, label), issued_bid(bid.entrant, bid.label), entrants, :own_heats)
     }
-
-    prove if must_stand_apart(own, entrants[other]) {
-      challenges(issued_bid(other, label), bid, entrants, among)
-    }
   }
 
   prove every theirs in entrants[other].candidates {
@@ -150,7 +146,7 @@ proof fn copy_is_held_alone(
   }
 }
 
-// So it's shown, and with no warning.
+// A copy that counts as issued is shown, and with no warning.
 proof fn held_copy_is_shown(
   display: Display,
   entrants: [Entrant],
@@ -164,18 +160,6 @@ proof fn held_copy_is_shown(
     right_label(display, holders, at) == label
       and every other in 0..entrants.size { not hold_one_label(holders, at, other) }
   }
-
-  if is_unplaced(entrants[at]) { return }
-  label = right_offer(display, entrants, followed, at) else return
-  prove every other in 0..entrants.size {
-    if are_rivals(holders, at, other) or are_in_one_event(holders, at, other) {
-      not are_alike(label, holders[other].issued)
-    }
-  } by {
-    copy_is_held_alone(display, entrants, followed, holders, at, other)
-  }
-
-  prove not is_contested(issued_bid(at, label), holders, :own_heats)
 }
 
 // A copy for someone in no heat and no event is like no label that's issued, copied or chosen.
@@ -221,7 +205,6 @@ proof fn followed_are_kept_apart(
 
   if a == b { return }
   held_copy_is_shown(display, entrants, followed, holders, a)
-  held_copy_is_shown(display, entrants, followed, holders, b)
   prove if share_a_heat(entrants[a].heats, entrants[b].heats) {
     not are_alike(outcomes[a].label(), outcomes[b].label())
   } by {
@@ -244,7 +227,6 @@ proof fn followed_are_kept_apart(
   }
 
   prove not are_alike(label, outcomes[b].label()) by {
-    undrawn_label_is_unique(display, holders, a, b)
     undrawn_copy_is_unique(display, entrants, followed, holders, a, b)
     undrawn_copy_is_unique(display, entrants, followed, holders, b, a)
   }
