@@ -41,7 +41,7 @@ Each file is CSV in UTF-8, with a header row. Other columns are ignored. See [ex
 | entries.csv | athlete, name, preferred | `athlete` is an id, such as a bib number. Brackets mark the family name: `Femke [Bol]`, `[Su] Bingtian`. `preferred` is blank, or has spellings to use instead, marked the same way, with `\|` between them. |
 | heats.csv | heat, athlete | A row for each athlete in each heat. |
 | events.csv | event, athlete | A row for each athlete in each event. The file may be left out. See [Events](#events). |
-| displays.csv | display, width, characters, capitals, forms | `characters` is a list such as `A-Z0-9 .-'`, in which a space counts. `capitals` is `all_names`, `family_name` or `as_entered`. `forms` has the approved forms in order, with `\|` between them. |
+| displays.csv | display, width, characters, capitals, forms, follows | `characters` is a list such as `A-Z0-9 .-'`, in which a space counts. `capitals` is `all_names`, `family_name` or `as_entered`. `forms` has the approved forms in order, with `\|` between them. `follows` may be blank or left out. See [Following another display](#following-another-display). |
 | substitutes.csv | letter, substitute | Such as `ø,o`. A row serves both cases of its letter. A letter can't become nothing, or just punctuation. |
 | issued.csv | display, athlete, label | Written by the command, and by you. |
 
@@ -52,7 +52,8 @@ accents or other marks.
 
 ## How a label is chosen
 
-1. An issued label stays.
+1. An issued label stays. Failing that, a display that [follows another](#following-another-display)
+   copies that one's label if it can.
 2. Each letter that the display lacks is replaced from the table, or else decomposed by Python's
    `unicodedata` and written without its accents. If neither works, the athlete is flagged. Of several
    preferred spellings, the one that needs the fewest replacements is used, or the first of those.
@@ -98,6 +99,37 @@ That names the first athlete in `entries.csv` who shares an event and was issued
 athlete's own is withheld. No other row has both a label and a problem. It counts as a case that needs
 a decision, until you change a label or take one of the two out of the event, as after a knockout.
 
+## Following another display
+
+To show the same name on the board as on the bib, name the bib in the board's `follows` cell:
+
+    display,width,characters,capitals,forms,follows
+    bib,8,A-Z -,all_names,{family}|{given:1} {family},
+    board,14,A-Z .-,all_names,{given:1}. {family},bib
+
+It has to be a display that's listed above, and its name is matched as in `issued.csv`. Any other name
+stops the run. A display may follow one that itself follows another.
+
+An athlete with no issued label on the board then gets the label that this run prints for their bib,
+so Femke Bol is `BOL` on both. It's copied letter for letter, whatever the board's `capitals` says.
+That includes a label that a person wrote, even for a name that has a letter with no substitute, so
+settling a bib usually settles the board too. A copy is issued like any other label, and stays even if
+the bib's is changed. The bib's own labels and problems never depend on the board.
+
+A copy has to keep the rules for any new label, so it isn't made if:
+
+- it doesn't fit the board;
+- someone in the same heat was issued it for the board;
+- someone in the same event has it for their bib too, or it could mean them on the board;
+- the athlete is in no heat and no event, and that's so of anyone else at the meet, or this run gives
+  it to someone else for the board.
+
+A copy counts as cut short just as much as the athlete's own form that gives it on the board. If none
+does, it could mean anyone whose forms give it at all.
+
+An athlete who gets no copy is labeled by the board's own forms, or flagged. The copies that this run
+gives to athletes in heats or events count as issued then.
+
 ## When labels, heats or events are the same
 
 Labels and heats' names are compared without regard to capitals or invisible characters, and heats'
@@ -122,13 +154,15 @@ hold for every meet.
 |-|-|
 | Each athlete is in just the heats and events that the rows of heats.csv and events.csv list. Spaces in their names make no difference. | That their capitals, invisible characters and kinds of apostrophe or dash make none, and that different names stay apart. Telling a missing events.csv from one that can't be read. |
 | Two athletes who share a heat never get the same label, even if a person wrote it. Labels are compared in capitals, by Unicode's rules, and then with each apostrophe and dash above made plain. | That this overlooks every difference in capitals or in the kind of apostrophe or dash, and that it leaves out just the invisible characters. |
-| A label that's chosen for an athlete in no heat and no event couldn't mean anyone else who's entered, and nobody else gets it in that run. | |
-| A label that's chosen for an athlete couldn't mean anyone who shares an event with them, and none of those gets it in that run. | |
+| A label that's chosen or copied for an athlete in no heat and no event couldn't mean anyone else who's entered, and nobody else gets it in that run. | |
+| A label that's chosen or copied for an athlete couldn't mean anyone who shares an event with them, and none of those gets it in that run. | |
 | Two athletes who share an event never show the same label without a warning on both rows. A label has a warning just if someone in the same event was issued it too, and the warning is about the first of them. | Putting the warning into words, including the other athlete's id. |
 | An issued label is shown just if it fits and no heat-mate was issued it too, whatever the events are. | |
 | Every label fits: it isn't blank or too long, and the display has all of its characters. | |
 | An athlete with a label in the record never gets a different one. | That the next run reads back what was saved, even after a crash or with two runs at once. |
-| Every label that the command chooses is one of the display's forms, applied to one of the athlete's spellings. That spelling has each letter of the name in order, as itself, a row of the table or its decomposition. Only punctuation can become blank, and a letter or a digit stays a letter or a digit, except that the signs in NOTES.md may become apostrophes. A row of the table is accepted just if it keeps that rule, and is for one letter. If no spelling can be written so, an athlete with no issued label is flagged with the missing letters. | Which characters count as letters, accents and punctuation, capitalizing them, finding a letter's rows in either case, and which of them is used. |
+| A copy is exactly the label that the same run prints for that athlete on the followed display. It's made just if the athlete has no issued label, and nothing listed above rules it out. | Reading the `follows` column, and refusing a name that isn't listed above. |
+| Given the same record, a display's labels and problems are the same whatever displays are listed below it, so following it never changes them. | That the lines saved for a display that follows it change nothing in later runs. |
+| Every label that the command chooses, other than a copy, is one of the display's forms, applied to one of the athlete's spellings. That spelling has each letter of the name in order, as itself, a row of the table or its decomposition. Only punctuation can become blank, and a letter or a digit stays a letter or a digit, except that the signs in NOTES.md may become apostrophes. A row of the table is accepted just if it keeps that rule, and is for one letter. If no spelling can be written so, an athlete with no issued or copied label is flagged with the missing letters. | Which characters count as letters, accents and punctuation, capitalizing them, finding a letter's rows in either case, and which of them is used. |
 | A form writes each of its pieces in order, and is skipped just if a field would be empty. | What each field holds, such as where given names are split, the spaces between a name's parts, and that initials and cuts keep the letters that they should. Counting cuts, and that tidying spaces and accents loses no letter. |
 | The spelling and the label are exactly those that steps 1 to 4 give, with the forms in their order. So nobody is flagged who could have had a label by those steps. | Taking the preferred spellings in place of the name. |
 | The reason for a flag is true: which letters are missing, that the forms are too long or give nothing, which characters the display lacks, which heat-mate the label could mean or was issued to, or which form and athlete come first in a flag about an event or in step 4. | Putting the reason into words, including the other athlete's id. |
@@ -140,5 +174,5 @@ id or a display that's listed twice. So are Python's decompositions. That Python
 each letter, and that the record has its three columns, are checked on every run.
 
 The tests also compare several days of runs with a slow model. A test meet of 60,000 athletes and
-three displays takes three to six seconds, depending on the machine. Another test checks that one event
-of 20,000 namesakes takes about as long as one heat of them.
+four displays, one of which follows another, takes four to eight seconds, depending on the machine.
+Another test checks that one event of 20,000 namesakes takes about as long as one heat of them.
