@@ -147,31 +147,41 @@ There are two limits:
 
 ## What's proved
 
-The proofs start from the rows that were read from the files, and from Python's decompositions. They
-hold for every meet.
+The proofs hold for every meet. They start from the rows that were read from the files, and from
+Python's decompositions. These gaps apply to all of them:
+
+- Reading the files is only tested. That includes names, forms, lists of characters and issued labels,
+  and refusing an id or a display that's listed twice. So are Python's decompositions.
+- What a form's fields hold is only tested: where given names are split, the spaces between a name's
+  parts, which letters an initial or a cut keeps, and how many fields count as cut short. So it's proved
+  that no letter is deleted in spelling a name, but only tested that none is lost from there to the label.
+- *Could mean* has just the sense given [above](#how-a-label-is-chosen). It looks at a rival's issued
+  label and forms on that display, in the one spelling that's used there. A letter with no substitute is
+  compared as it is, so Anna Walesa may be `WALESA` in the same event as Lech Wałęsa. Punctuation counts,
+  so a copied `J SMITH` may stand beside a rival's `J. SMITH`.
+- That a run never crashes is only tested. That Python gives an answer for each letter, and that the
+  record has its three columns, are checked on every run.
 
 | Proved | Only tested |
 |-|-|
-| Each athlete is in just the heats and events that the rows of heats.csv and events.csv list. Spaces in their names make no difference. | That their capitals, invisible characters and kinds of apostrophe or dash make none, and that different names stay apart. Telling a missing events.csv from one that can't be read. |
-| Two athletes who share a heat never get the same label, even if a person wrote it. Labels are compared in capitals, by Unicode's rules, and then with each apostrophe and dash above made plain. | That this overlooks every difference in capitals or in the kind of apostrophe or dash, and that it leaves out just the invisible characters. |
+| Each athlete is in just the heats and events that heats.csv and events.csv list. Spaces in a heat's or an event's name make no difference. | That capitals, invisible characters and kinds of apostrophe or dash make none, and that different names stay apart. Telling a missing events.csv from one that can't be read. |
+| Two athletes who share a heat never get the same label, even if a person wrote it. Labels are compared in capitals, with the apostrophes and dashes above made plain. | That this overlooks every difference in capitals or in the kind of apostrophe or dash, and that it leaves out just the invisible characters. |
 | A label that's chosen or copied for an athlete in no heat and no event couldn't mean anyone else who's entered, and nobody else gets it in that run. | |
 | A label that's chosen or copied for an athlete couldn't mean anyone who shares an event with them, and none of those gets it in that run. | |
 | Two athletes who share an event never show the same label without a warning on both rows. A label has a warning just if someone in the same event was issued it too, and the warning is about the first of them. | Putting the warning into words, including the other athlete's id. |
 | An issued label is shown just if it fits and no heat-mate was issued it too, whatever the events are. | |
 | Every label fits: it isn't blank or too long, and the display has all of its characters. | |
 | An athlete with a label in the record never gets a different one. | That the next run reads back what was saved, even after a crash or with two runs at once. |
-| A copy is exactly the label that the same run prints for that athlete on the followed display. It's made just if the athlete has no issued label, and nothing listed above rules it out. | Reading the `follows` column, and refusing a name that isn't listed above. |
-| Given the same record, a display's labels and problems are the same whatever displays are listed below it, so following it never changes them. | That the lines saved for a display that follows it change nothing in later runs. |
-| Every label that the command chooses, other than a copy, is one of the display's forms, applied to one of the athlete's spellings. That spelling has each letter of the name in order, as itself, a row of the table or its decomposition. Only punctuation can become blank, and a letter or a digit stays a letter or a digit, except that the signs in NOTES.md may become apostrophes. A row of the table is accepted just if it keeps that rule, and is for one letter. If no spelling can be written so, an athlete with no issued or copied label is flagged with the missing letters. | Which characters count as letters, accents and punctuation, capitalizing them, finding a letter's rows in either case, and which of them is used. |
-| A form writes each of its pieces in order, and is skipped just if a field would be empty. | What each field holds, such as where given names are split, the spaces between a name's parts, and that initials and cuts keep the letters that they should. Counting cuts, and that tidying spaces and accents loses no letter. |
-| The spelling and the label are exactly those that steps 1 to 4 give, with the forms in their order. So nobody is flagged who could have had a label by those steps. | Taking the preferred spellings in place of the name. |
-| The reason for a flag is true: which letters are missing, that the forms are too long or give nothing, which characters the display lacks, which heat-mate the label could mean or was issued to, or which form and athlete come first in a flag about an event or in step 4. | Putting the reason into words, including the other athlete's id. |
+| A copy is exactly the label that the same run prints for that athlete on the followed display. It's made just if the athlete has no issued label, and nothing under [Following another display](#following-another-display) rules it out. | Reading the `follows` column, and refusing a name that isn't an earlier display's. |
+| Given the same record, a display's labels and problems don't depend on the displays listed below it, so following it never changes them. | That the lines saved for a display that follows it change nothing in later runs. |
+| Every new label that isn't a copy is one of the display's forms, applied to one of the athlete's spellings. | Taking the preferred spellings in place of the name. |
+| Spelling a name deletes no letter. Each one stays, in order, as itself, a substitute or its decomposition without accents. If that can't be done, an athlete with no issued or copied label is flagged with the missing letters. | Which characters count as letters, accents and punctuation. Capitals, including a substitute's. Finding a letter's rows in either case, and which of them is used. |
+| A row of the table is accepted just if it's for one letter, and doesn't delete it. Only punctuation can become blank. A letter or a digit stays a letter or a digit, except that signs such as `ь` and `ʻ` may become apostrophes. | |
+| A form writes its text and its fields in order, and gives nothing just if a field would be empty. | That tidying spaces and accents loses no letter. |
+| The spelling and the label are exactly those that steps 1 to 4 give, with the forms in their order. So nobody is flagged who could have had a label by those steps. | |
+| The reason for a flag is true: the letters are missing, the forms are too long or give nothing, the display lacks the characters, or the label could mean the other athlete or was issued to them. A flag about an event, or from step 4, names the first such athlete. | Putting the reason into words, including the other athlete's id. |
 | What's printed is CSV with one row for each athlete on each display, which has their label, a reason, or their label and its warning. | The exit code. |
 | A run saves the earlier record as it was, and then a line for each new label that it prints, and no other. It prints only after saving. A dry run saves nothing. | That the file is the folder's issued.csv, and that a dry run obeys it. |
-
-Reading the files is only tested. That includes names, forms and lists of characters, and refusing an
-id or a display that's listed twice. So are Python's decompositions. That Python gives an answer for
-each letter, and that the record has its three columns, are checked on every run.
 
 The tests also compare several days of runs with a slow model. A test meet of 60,000 athletes and
 four displays, one of which follows another, takes four to eight seconds, depending on the machine.
