@@ -86,3 +86,69 @@ I saw each of these. They look deliberate, but could hurt a user.
   heat gets both `KOT` and `КОТ`.
 - **issued.csv can't be a link.** A real run exits with 2. But a dry run takes a link to a missing file in
   the folder for an empty record, and prints fresh labels with exit code 0.
+
+## 2027-01-07, a second look, of commit 7b9093a
+
+The code is as it was for the review above, so its four bugs are still open. I looked elsewhere, and ran
+the built program on:
+
+- 144,680 characters, each inside a name, and compared the labels with Python's decompositions;
+- tables for Indian scripts, Thai and pinyin, and 300 random meets of odd letters and marks, each run twice;
+- CSV with ragged rows, stray quotes, lone CRs, repeated columns, blank-looking cells and huge numbers;
+- a line added to issued.csv during a run, runs killed partway, and the output fed back as the record;
+- odd folder names, links, and a Python environment that's set wrongly;
+- a chain of 200 displays (7 s), 100 heats for each athlete, and a table of 20,000 rows.
+
+I found no panic, no damaged record and no slow case. There are two more bugs, and the first is the one
+that matters.
+
+### Bugs
+
+**5. The table's row for a vowel such as Bengali `ো` is ignored, and a wrong name is issued.**
+
+    entries.csv      1,[বোস],
+    displays.csv     bib,8,A-Z,all_names,{family}
+    substitutes.csv  ব,b
+                     স,s
+                     ো,o      (U+09CB)
+                     ে,e      (U+09C7)
+                     া,a      (U+09BE)
+
+The label should be `BOS`. NOTES.md says that such a mark needs a row, and that "a row of the table is
+obeyed even for a letter that decomposes". The program issued `BEAS` and exited with 0, so mending the
+table afterward changes nothing. The last two rows are ordinary ones, which give `SEN` for `সেন` and `DAS`
+for `দাস`. With tables like it, Ghosh (`ঘোষ`) is `GHEASH`, and Gopi is `GEAPI` in Tamil (`கோபி`) and in
+Malayalam (`ഗോപി`). Hindi's `जोशी` is rightly `JOSHI`.
+
+Without those two rows, he's flagged with "no approved substitute for বো", although `ব` and `ো` each have
+one. So is Thai `คำดี` with the rows `ค,kh`, `ำ,am`, `ด,d` and `ี,i`, which should give `KHAMDI`. A row for
+the whole syllable, such as `বো,bo`, does work.
+
+**6. Two columns that the program doesn't read stop the run, if they have one name.**
+
+    entries.csv      athlete,name,preferred,PB,date,SB,date
+                     1,Femke [Bol],,50.95,2024-07-14,51.30,2026-07-20
+
+With the display above, the label should be `BOL`, since README.md says that other columns are ignored.
+The program exited with 2, saying "two columns have the same name". This one is slight, as renaming a
+column settles it.
+
+### For the owner to decide
+
+- **A stray space in a substitute is kept.** The row `ł, l` issues `WA LESA` for Wałęsa, with exit code 0,
+  though stray spaces in a name, an id or a width do no harm. If the display has no space, the row is
+  passed over without a word, so `ü,ue` with a space after it issues `MULLER`.
+- **Ditto marks in a column that's ignored can hide a row.** CSV takes all that's between two `"` for one
+  cell. So if heats.csv has a `time` column, and the rows `A,1,10:00`, `A,3,"`, `A,2,"` and `B,2,11:00`,
+  athlete 2 isn't in heat A. John and Jane Smith, who are 1 and 2, were both issued `SMITH`, with exit
+  code 0. In issued.csv, the same slip hid a person's label, and another was issued.
+- **A file named `Events.csv` is taken for no events,** where file names depend on case. Two Smiths in one
+  event and different heats were both issued `SMITH`, with no warning.
+- **One more accent loses a letter's row.** With `ü,yu`, `Lü` is `LYU`, but `Lǚ`, the same name with its
+  tone, is `LU`. With `ї,yi`, `Київ` becomes `KYIV` if its `ї` has a stress mark, and not `KYYIV`.
+- **An initial may be a suffix or a sign.** With `{initials} {family}`, `Marvin [Bracy] Jr.` is
+  `MJ BRACY`. On a display that has the ʻokina, `ʻAna [Fifita]` is `ʻ FIFITA`.
+- **Half-width katakana works only if it's unvoiced.** On a display with `ァ-ヶ`, `ｻﾄｳ` is `サトウ`, but
+  `ｺﾞﾄｳ` is flagged, although the display has `ゴ`.
+- **No file can be a link to another folder,** so meets can't share one substitutes.csv that way. The run
+  exits with 2, and tells the organizer to edit package.stet. README.md doesn't mention it.
