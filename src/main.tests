@@ -103,6 +103,47 @@ test "a mistake in a file stops the command, and says where it is" with scenario
   })
 }
 
+const short_bib = `bib,8,A-Z,all_names,{family}`
+
+fn stopped(message: Str) -> CommandResult {
+  CommandResult { exit_code: 2, stderr: "scoreboard-names: {message}\n" }
+}
+
+test "ditto marks that would hide a row stop the run, and nothing is saved" with scenarios {
+  (file, text) = each(
+    ("heats.csv", "heat,athlete,time\nA,1,10:00\nA,3,\"\nA,2,\"\nB,2,11:00\n"),
+    ("entries.csv", "athlete,name,preferred,club\n1,[Bol],,Altis\n2,[Klaver],,\"\n3,[Day],,\"\n"),
+  )
+
+  with_example(() => {
+    write_meet(["John [Smith]", "Jane [Smith]", "Femke [Bol]"], short_bib)
+    write_file("meet/{file}", text)
+    expect run_command("meet")
+      == stopped("{file}, line 3: a cell has a line break, or a \" was used as a ditto mark")
+
+    expect read_file("meet/issued.csv") is none
+  })
+}
+
+test "quoted cells on one line hide nothing" with scenarios {
+  with_example(() => {
+    write_meet(["John [Smith]", "Jane [Smith]", "Femke [Bol]"], short_bib)
+    rows = [`A,1,"10:00, Monday"`, `A,3,""""`, `A,2,""""`, "B,2,11:00"]
+    write_file("meet/heats.csv", "heat,athlete,time\n" + rows.join("\n"))
+    expect run_command("meet") == CommandResult {
+      exit_code: 1,
+      stdout: """
+        display,athlete,name,label,problem
+        bib,1,John Smith,,SMITH could also mean 2 in the same heat
+        bib,2,Jane Smith,,SMITH could also mean 1 in the same heat
+        bib,3,Femke Bol,BOL,
+
+        """,
+      stderr: "scoreboard-names: 2 cases need a human decision\n",
+    }
+  })
+}
+
 test "a row that would drop a letter from the initials is refused" with scenarios {
   with_example(() => {
     add_rows("entries.csv", "109,Łukasz [Nowak],\n")
