@@ -982,6 +982,22 @@ test "a label with a comma or a quote reads back from the record" with scenarios
 
 type MeetFile = entries | heats | events | displays | substitutes | issued
 
+test "no file may have a line break in a column that's ignored" with scenarios {
+  file = "{each(MeetFile.all)}.csv"
+  command = each("meet", "--dry-run meet")
+  with_example(() => {
+    decide_cases()
+    lines =
+      (read_file("meet/{file}") else panic("the file is there")).lines().map(line => copy line)
+    write_file("meet/{file}", "{lines[0]},note\n{lines[1]},\"\n{lines[2]},\"\n")
+    record = read_file("meet/issued.csv")
+    expect run_command(command)
+      == stopped("{file}, line 2: a cell has a line break, or a \" was used as a ditto mark")
+
+    expect read_file("meet/issued.csv") == record
+  })
+}
+
 test "a damaged file gives an error or a report, and the next run agrees" (
   file: MeetFile,
   position: u16,

@@ -1,0 +1,54 @@
+data NumberRow { number: Int }
+NumberRow is csv.Csv
+
+fn numbers_in(text: Str) -> List<Int> {
+  var numbers = List<Int>()
+  Sheet { file: "sheet", text }.each_row<NumberRow>(row => numbers.push(row.number))
+  numbers
+}
+
+table Note     | text: Str | is_whole: Bool {
+  blank        | ""        | true
+  plain        | "a"       | true
+  tabbed       | "a\tb"    | true
+  quoted       | `"a, b"`  | true
+  quoted_ditto | `""""`    | true
+  ditto        | `"`       | false
+  opened       | `"a`      | false
+  closed       | `a"`      | false
+}
+
+type Notes = List<Note> where 1 <= it.size <= 5
+
+test "every line is read as a row of its own, or else the file is refused" (notes: Notes) {
+  is_note_first = each(true, false)
+  lines = List.filled_by(notes.size, at => {
+    number = if at == 0 { "number" } else { "{at}" }
+    if is_note_first { "{notes[at].text},{number}" } else { "{number},{notes[at].text}" }
+  })
+
+  text = lines.join(each("\n", "\r\n"))
+  if notes.all(note => note.is_whole) {
+    expect numbers_in(text) == List.filled_by(notes.size - 1, at => at + 1)
+  } else {
+    expect numbers_in(text) fails Mistake { .. }
+  }
+}
+
+test "any kind of line break is refused, at the line where its cell starts" {
+  (template, line) = each(
+    ("number,@\n1,\n", 1),
+    ("\n\n@,number\n", 3),
+    ("number,note\n1,@", 2),
+    ("number,\n1,\n\n2,@\n3,@\n", 4),
+    ("number,note\n,@\n", 2),
+  )
+
+  cell = "\"{each("", "a")}{each("\n", "\r\n", "\r")}\""
+  _ = numbers_in(template.replace("@", cell)) catch e {
+    expect e.line == line and e.message.contains("line break")
+    return
+  }
+
+  panic("it was accepted")
+}
