@@ -27,6 +27,8 @@
 10. Adding or changing events never changes or withholds an issued label.
 11. A copied label is exactly what the same run prints for that athlete on the followed display.
 12. Following a display never changes that display's own labels or problems.
+13. No row of a file is swallowed by another: each is read, or the run stops, printing no labels and
+    saving nothing.
 
 A copy counts as a chosen label, and isn't made if it would break rule 1, 2, 7, 8 or 9.
 
@@ -46,6 +48,7 @@ A copy counts as a chosen label, and isn't made if it would break rule 1, 2, 7, 
 - An athlete in no heat keeps an issued label, even if someone else holds it too.
 - A case that needs a decision has a blank label meanwhile, and never a stand-in. Only an issued label
   that someone in the same event holds too is printed, with its warning. Each such row counts as a case.
+- A line break is an LF or a CR. A column that's ignored may have any other character, such as a tab.
 - An events.csv that's empty, with no header, stops the run. So does a link of that name to a file
   that's missing.
 - An athlete with a preferred spelling never falls back to the name as it was entered. Just one

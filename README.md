@@ -36,6 +36,10 @@ nothing.
 
 Each file is CSV in UTF-8, with a header row. Other columns are ignored. See [example/](example).
 
+No cell may have a line break, even in a header or a column that's ignored. A note of several lines can't
+be told from a pair of ditto marks (`"`), which would hide a row, so both stop the run. A quoted cell on
+one line is fine.
+
 | File | Columns | |
 |-|-|-|
 | entries.csv | athlete, name, preferred | `athlete` is an id, such as a bib number. Brackets mark the family name: `Femke [Bol]`, `[Su] Bingtian`. `preferred` is blank, or has spellings to use instead, marked the same way, with `\|` between them. |

@@ -7,7 +7,7 @@ table Start        | text: Str {
   fresh            | "display,athlete,label\n"
   unended          | "display,athlete,label"
   from_spreadsheet | "\u{feff}label,,by,athlete,display,\r\n,,,,,\r\n"
-  with_a_remark    | "athlete,display,label,why\n0,old,X,\"two\r\nlines\""
+  with_a_remark    | "athlete,display,label,why\n0,old,X,\"late, by hand\""
 }
 
 // Tidy text that a cell may have, or else none.

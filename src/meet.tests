@@ -111,7 +111,7 @@ test "events are read and compared as heats are, and kept apart from them" (
 }
 
 test "a spreadsheet's export is read, with its own order of columns and its blank rows" {
-  text = "\u{feff}name,team,preferred,athlete\r\nFemke [Bol],\"a\nb\",,1\r\n,,,\r\n"
+  text = "\u{feff}name,team,preferred,athlete\r\nFemke [Bol],\"a, b\",,1\r\n,,,\r\n"
   plain = with_row("", "")
   expect Meet.read(Sheets { ..plain, entries: Sheet { file: "entries", text } }).athletes
     == Meet.read(plain).athletes

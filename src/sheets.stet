@@ -22,6 +22,8 @@ pub fn Sheet.each_row<Row: csv.Csv + Owned>(
   var line = 1
   {
     var reader = csv.named_reader(@text, ',')
+    line = reader.line
+    check_one_line(reader.names)
     for column in csv.column_names<Row>() {
       if not reader.names.has(column) and not optional.has(column) {
         fail BadRow { message: "there's no column named {column}" }
@@ -38,6 +40,7 @@ pub fn Sheet.each_row<Row: csv.Csv + Owned>(
         }
       }
 
+      check_one_line(reader.row)
       handle(reader.decode<Row>(csv.RecordOptions { allow_missing: optional }))
     }
   } catch e {
@@ -50,6 +53,14 @@ pub fn Sheet.each_row<Row: csv.Csv + Owned>(
       }
       csv.RecordError(bad) => Mistake { file: @file, line, message: cell_message(bad) }
     }
+  }
+}
+
+// CSV takes all that's between two quotes for one cell, so a pair of ditto marks would swallow a
+// row. That can't be told from a note of several lines.
+fn check_one_line(cells: [Text]) {
+  if cells.any(cell => cell.has('\n') or cell.has('\r')) {
+    fail BadRow { message: `a cell has a line break, or a " was used as a ditto mark` }
   }
 }
 
