@@ -830,6 +830,14 @@ test "a row can't turn a vowel into a hyphen" with scenarios {
   })
 }
 
+test "a vowel sign's own row is used, and never those of its halves" with scenarios {
+  rows = "ব,b\nস,s\nন,n\nো,o\nে,e\nা,a\nค,kh\nำ,am\nด,d\nี,i\nঘ,g\nঘো,gho\nষ,sh\nக,g\nப,p\nி,i\nே,e\nா,a\n"
+  with_example(() => {
+    expect shown(["[বোস]", "[সেন]", "[คำดี]", "[ঘোষ]", "[கோபி]"], `A-Z,all_names,{family}`, rows)
+      == ["BOS", "SEN", "KHAMDI", "GHOSH", "no approved substitute for கோ (U+0B95 U+0BCB)"]
+  })
+}
+
 test "a name that's entered in capitals gets its substitutes in capitals" with scenarios {
   characters = each("A-Z", "A-Za-z")
   with_example(() => {
