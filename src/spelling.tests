@@ -13,9 +13,14 @@ const rows: List<(Text, Text)> = [
 ]
 
 // Spells the best of several spellings, which have a | between them.
-fn spelled(marked: Str, characters: Str = "A-Z -'", capitals: Capitals = :all_names) -> Spelling {
+fn spelled(
+  marked: Str,
+  characters: Str = "A-Z -'",
+  capitals: Capitals = :all_names,
+  table: [(Text, Text)] = rows,
+) -> Spelling {
   var approved = Substitutes()
-  for (letter, substitute) in rows { approved.add(letter, substitute) }
+  for (letter, substitute) in table { approved.add(letter, substitute) }
   spellings = marked.split('|').map(spelling => Name.read(spelling))
   display = Display {
     name: "board",
@@ -114,6 +119,49 @@ test "every letter below U+2000 is spelled or flagged" {
     expect not spelling.name.family.is_blank()
     expect spelling.missing == if is_spelled { [] } else { [unicode.nfc("{c}")] }
   }
+}
+
+// Finds what joins the letter before it, and has several parts. All of those are vowel signs, apart
+// from one accent and some Tibetan consonants.
+fn signs_with_halves() -> List<Text> {
+  var signs = List<Text>()
+  for code in 0x370..0x20000 {
+    sign = "{Char.of(u32(code)) else continue}"
+    if unicode.nfkd(sign).char_count() > 1
+        and unicode.grapheme_count("k{sign}") == 1
+        and code is not 0xf90..=0xfbc {
+      signs.push(sign)
+    }
+  }
+
+  signs
+}
+
+test "in every script, a syllable's row comes first, then its vowel sign's, and no half's" {
+  signs = signs_with_halves()
+  expect signs.size > 40 and ["\u{09cb}", "ำ", "\u{f73}"].all(sign => signs.has(sign))
+  for sign in signs {
+    var others: List<(Text, Text)> = [("\u{902}", "n")]
+    for half in unicode.nfkd(sign).chars { others.push(("{half}", "x")) }
+    own: List<(Text, Text)> = [(sign, "o")]
+    for (start, end, written) in [("k", "", "KO"), ("", "", "O"), ("k\u{301}", "\u{902}", "KON")] {
+      syllable = unicode.nfc(start + sign + end)
+      for name in ["[{syllable}a]", "[{unicode.nfd(syllable)}a]"] {
+        expect spelled(name, table: others).missing == [syllable]
+        expect spelled(name, table: others + own).name.family == written + "A"
+        expect spelled(name, table: others + [(syllable, "y")] + own).name.family == "YA"
+      }
+    }
+  }
+}
+
+test "a vowel sign that has no row is kept if the display has it, or has its Thai halves" {
+  expect spelled("[kো]", "Kো").name.family == "Kো"
+  expect spelled("[kำ]", "K\u{e4d}\u{e32}").name.family == "K\u{e4d}\u{e32}"
+  expect spelled("[kำ]", "KM\u{e4d}\u{e32}", table: [("ำ", "m")]).name.family == "KM"
+
+  // These halves would be put together again.
+  expect spelled("[kো]", "\u{9be}\u{9c7}K").missing == ["kো"]
 }
 
 test "the spelling that needs the fewest changes is used, or the first of those" {
