@@ -58,7 +58,10 @@ A copy counts as a chosen label, and isn't made if it would break rule 1, 2, 7, 
   wrote it. Until the letter has a substitute, rivals are compared with it as it is, so Lena Nowak may
   be `L NOWAK` beside Łukasz Nowak.
 - Only Latin, Greek and Cyrillic accents are dropped by decomposing. Other marks, such as Thai vowels,
-  need a row in the table.
+  need a row in the table. But a display that lacks Thai `ำ` and has both of its halves shows those, if
+  there's no row to use.
+- A row for a letter with a mark, such as `ü` or `ড়`, is passed over if it has one more, as in `ǚ` or
+  `ড়ি`. Each part is then looked up by itself, apart from a vowel sign's halves.
 - A row of the table is obeyed even for a letter that decomposes, such as `ü` to `ue`.
 - The table may turn punctuation or a space into nothing. But a row is refused unless it gives a letter
   or a digit for a letter or a digit, so `ł,-` is. That includes vowels that are written as marks, and

@@ -61,6 +61,8 @@ accents or other marks.
 2. Each letter that the display lacks is replaced from the table, or else decomposed by Python's
    `unicodedata` and written without its accents. If neither works, the athlete is flagged. Of several
    preferred spellings, the one that needs the fewest replacements is used, or the first of those.
+   A vowel sign such as Bengali `ো` needs a row for its whole syllable, or else one of its own. Rows for
+   the halves that Unicode splits it into never stand in for it.
 3. The label is the first form that fits and couldn't mean anyone else at the meet, so that it will
    still do in a final. Failing that, it's the first that couldn't mean anyone in the athlete's heats
    or events. Failing that, the athlete is flagged.

@@ -15,6 +15,49 @@ pub fn letters_of(text: Str) -> List<Text> {
   letters
 }
 
+// Unicode never composes these vowel signs, so a tidy name has each one as its two halves.
+const tibetan_vowels: List<Text> = [
+  "\u{f71}\u{f72}",
+  "\u{f71}\u{f74}",
+  "\u{f71}\u{f80}",
+  "\u{fb2}\u{f80}",
+  "\u{fb3}\u{f80}",
+]
+
+// Returns the vowel sign that tidy text starts with, if it's one that Unicode can split, as it does
+// the o of Bengali into an e and an a. No other mark in tidy text decomposes. Unicode counts the
+// signs of Thai, Lao and Kirat Rai as letters, and not as marks.
+pub fn split_vowel_at(text: Str) -> Text? {
+  claim if result is some(sign) { text.starts_with(sign) }
+
+  c = try text.chars.first()
+  is_mark =
+    unicode.category(c).label[0] == 'M' or c is '\u{e33}' | '\u{eb3}' | '\u{16d68}'..='\u{16d6a}'
+
+  if is_mark and unicode.nfkd("{c}") != "{c}" { return "{c}" }
+  tibetan_vowels.first_where(sign => text.starts_with(sign))
+}
+
+// Cuts a letter before and after each such vowel sign, so most letters are one piece.
+pub fn pieces_of(letter: Str) -> List<Text> {
+  claim result.flat_map(piece => piece.bytes) == letter
+
+  var pieces = List<Text>(), piece = "", rest = letter
+  while rest.chars.first() is some(c) {
+    if split_vowel_at(rest) is some(sign) {
+      if not piece.is_empty() { pieces.push(replace(edit piece, "")) }
+      rest = rest[sign.size..]
+      pieces.push(sign)
+    } else {
+      piece.push_char(c)
+      rest = rest[c.utf8_size()..]
+    }
+  }
+
+  if not piece.is_empty() { pieces.push(piece) }
+  pieces
+}
+
 // Only the accents of Latin, Greek and Cyrillic may be left off. Other combining marks, such as the
 // vowels of Thai or the small letters from U+0363 on, are letters in their own right.
 pub fn is_accent(c: Char) -> Bool { c is '\u{300}'..='\u{344}' | '\u{346}'..='\u{362}' }

@@ -2,7 +2,7 @@
 part spelling_rules
 
 import unicode
-import ./characters { is_accent, is_punctuation, letters_of }
+import ./characters { is_accent, is_punctuation, letters_of, pieces_of, split_vowel_at }
 import ./decomposer { Decomposer }
 import ./displays { Display }
 import ./forms { Fields }
@@ -19,11 +19,11 @@ pub type Speller { substitutes: Substitutes, decomposed: Map<Text, Text> }
 
 // The speller can only spell these names, since it asks Python for all of their letters at once.
 pub fn Speller.new(all_names: [Name], take substitutes: Substitutes) -> Speller {
-  // It uses the table that it's given, and has Python's own answer for each letter.
+  // It uses the table that it's given, and has Python's own answer for each piece of a letter.
   claim identical(result.substitutes, old substitutes)
   claim last Decomposer.decompose(sent) returned answers
-    and every letter, parts in result.decomposed {
-      any at in 0..sent.size { sent[at] == letter and answers.get(at) == parts }
+    and every piece, parts in result.decomposed {
+      any at in 0..sent.size { sent[at] == piece and answers.get(at) == parts }
     }
 
   var letters = Set<Text>()
@@ -31,7 +31,7 @@ pub fn Speller.new(all_names: [Name], take substitutes: Substitutes) -> Speller 
     for part in [name.before, name.family, name.after] { letters.extend(letters_of(part)) }
   }
 
-  asked = letters.keys()
+  asked = Set.of(letters.keys().flat_map(letter => pieces_of(letter))).keys()
   var decomposed = Map<Text, Text>()
   for at, parts in Decomposer.decompose(asked) { decomposed[asked[at]] = parts }
   Speller { substitutes, decomposed }
@@ -68,25 +68,36 @@ fn Speller.look_up(self, letter: Str, in_capitals: Bool, display: Display) -> Te
     .first_where(substitute => display.shows(substitute))
 }
 
+// Returns what's looked up for a piece of a letter: the characters that Python decomposes it to, or
+// else a vowel sign as a whole, since the rows for its halves are those of other vowels. A sign is
+// only split if it can't be looked up and its halves need no rows, as with the am of Thai.
+fn Speller.parts_of(self, piece: Str, in_capitals: Bool, display: Display) -> List<Text> {
+  claim (split_vowel_at(piece) is not none and result == [piece])
+    or (@decomposed.get(piece) is some(parts) and result == parts.char_list().map(c => "{c}"))
+
+  parts = @decomposed.get(piece) else panic("the speller was given every name")
+  is_whole = split_vowel_at(piece) is not none
+    and (@look_up(piece, in_capitals, display) is not none or not display.shows(unicode.nfc(parts)))
+
+  if is_whole { [piece] } else { parts.char_list().map(c => "{c}") }
+}
+
+fn is_left_off(part: Str) -> Bool { part.char_list() is [c] and is_accent(c) }
+
 // Spells what's left of a letter without its accents. That may need the table too: ǿ is ø with an
 // accent.
 fn Speller.decompose(self, letter: Str, in_capitals: Bool, display: Display) -> Text? {
+  spec all_parts = pieces_of(letter).flat_map(piece => @parts_of(piece, in_capitals, display))
+
   // Nothing but accents is left out.
-  claim if result is some(text) {
-    @decomposed.get(letter) is some(parts)
-      and @spells_parts(text, parts.char_list(), in_capitals, display)
-  }
+  claim if result is some(text) { @spells_parts(text, all_parts, in_capitals, display) }
 
   // It gives up only if a part can't be shown, or if nothing would be left.
-  claim if result is none {
-    @decomposed.get(letter) is some(parts)
-      and @cannot_spell(parts.char_list(), in_capitals, display)
-  }
+  claim if result is none { @cannot_spell(all_parts, in_capitals, display) }
 
-  parts = @decomposed.get(letter) else panic("the speller was given every name")
   var text = ""
-  for part in parts.char_list() {
-    if not is_accent(part) { text.add(try @look_up("{part}", in_capitals, display)) }
+  for part in pieces_of(letter).flat_map(piece => @parts_of(piece, in_capitals, display)) {
+    if not is_left_off(part) { text.add(try @look_up(part, in_capitals, display)) }
   }
 
   // The ´ in O´Brien decomposes to a space and an accent, which would lose it.

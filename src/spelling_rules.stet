@@ -18,21 +18,21 @@ spec fn Speller.approves(self, text: Str, letter: Str, in_capitals: Bool) -> Boo
 spec fn Speller.spells_parts(
   self,
   text: [u8],
-  parts: [Char],
+  parts: [Text],
   in_capitals: Bool,
   display: Display,
 ) -> Bool {
   last = parts.last() else return text.is_empty()
   earlier = parts[..parts.size - 1]
-  if is_accent(last) { return @spells_parts(text, earlier, in_capitals, display) }
-  @look_up("{last}", in_capitals, display) is some(piece)
+  if is_left_off(last) { return @spells_parts(text, earlier, in_capitals, display) }
+  @look_up(last, in_capitals, display) is some(piece)
     and text.ends_with(piece)
     and @spells_parts(text[..text.size - piece.size], earlier, in_capitals, display)
 }
 
-spec fn Speller.cannot_spell(self, parts: [Char], in_capitals: Bool, display: Display) -> Bool {
+spec fn Speller.cannot_spell(self, parts: [Text], in_capitals: Bool, display: Display) -> Bool {
   (any part in parts {
-    not is_accent(part) and @look_up("{part}", in_capitals, display) is none
+    not is_left_off(part) and @look_up(part, in_capitals, display) is none
   })
     or any text: Text {
       text.is_blank() and @spells_parts(text, parts, in_capitals, display)
