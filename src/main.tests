@@ -846,6 +846,18 @@ test "a name that's entered in capitals gets its substitutes in capitals" with s
   })
 }
 
+test "a substitute takes the case of its letter, however its row is written" with scenarios {
+  entered = ["Þór [Berg]"[..], "Øystein [Sørensen]", "ÞÓRA [Ærø]", "Ĳsbrand [Smit]", "[苏]"]
+  rows = "Þ,{each("TH", "Th", "th")}\nø,OE\nÆ,ae\n苏,Su\n"
+  with_example(() => {
+    expect shown(entered, `A-Za-z ,family_name,{name}`, rows)
+      == ["Thor BERG", "Oeystein SOERENSEN", "THORA AEROE", "IJsbrand SMIT", "SU"]
+
+    expect shown(entered, `A-Za-z ,as_entered,{name}`, rows)
+      == ["Thor Berg", "Oeystein Soerensen", "THORA Aeroe", "IJsbrand Smit", "Su"]
+  })
+}
+
 test "a table that's written in capitals serves ß too" with scenarios {
   with_example(() => {
     expect shown(["[Weiß]"], `A-Za-z,as_entered,{family}`, "ẞ,SS\n") == ["Weiss"]
