@@ -73,11 +73,46 @@ fn Case.apply(self, word: Str) -> Text {
 type Word = List<Sample> where 2 <= it.size <= 4
 type Words = List<(Word, Case)> where 1 <= it.size <= 3
 
-test "each word keeps its capitals as they were entered" (words: Words) {
+test "each word keeps its capitals as they were entered, however the rows are written" (
+  words: Words,
+  row_cases: [(Case, Case); 3],
+) {
+  var table = List<(Text, Text)>()
+  for at, (letter, substitute) in [("þ", "th"), ("ж", "zh"), ("æ", "ae")] {
+    table.push((row_cases[at].0.apply(letter), row_cases[at].1.apply(substitute)))
+  }
+
   entered = words.map(((word, case)) => case.apply(word.map(letter => letter.entered).join("")))
   expected = words.map(((word, case)) => case.apply(word.map(letter => letter.spelled).join("")))
-  expect whole("{entered.join(" ")} [{entered.join("-")}]", "A-Za-z -", :as_entered)
-    == "{expected.join(" ")} {expected.join("-")}"
+  given = expected.join(" ")
+  family = expected.join("-")
+  for capitals in Capitals.all {
+    spelling = spelled("{entered.join(" ")} [{entered.join("-")}]", "A-Za-z -", capitals, table)
+    expect spelling.missing == []
+    expect spelling.name.before == if capitals.for_given { given.upper_ascii() } else { given }
+    expect spelling.name.family == if capitals.for_family { family.upper_ascii() } else { family }
+  }
+}
+
+table OddSubstitute | small: Str | title: Str | capitals: Str {
+  after_a_sign      | "'ng"      | "'Ng"      | "'NG"
+  two_words         | "t h"      | "T h"      | "T H"
+  accented          | "éö"       | "Éö"       | "ÉÖ"
+  with_a_sigma      | "κσ"       | "Κσ"       | "ΚΣ"
+  digraph           | "ǆ"        | "ǅ"        | "Ǆ"
+}
+
+test "any substitute is small, all in capitals, or one capital and then small letters" {
+  odd = each(OddSubstitute.all)
+  table: List<(Text, Text)> = [(each("þ", "Þ"), each(odd.small, odd.title, odd.capitals))]
+  expect spelled("[aþa-Þa-ÞA]", "A-Za-zÉÖéöΚ-σǄ-ǆ' -", :as_entered, table).name.family
+    == "a{odd.small}a-{odd.title}a-{odd.capitals}A"
+}
+
+test "a substitute's one capital may be two letters, or have an accent that doesn't compose" {
+  for (row, written) in [("ß", "Ss"), ("ﬂ", "Fl"), ("ǰ", "J\u{30c}"), ("İA", "İa")] {
+    expect spelled("[Þa]", "A-Za-zİ\u{30c}", :as_entered, [("Þ", row)]).name.family == written + "a"
+  }
 }
 
 test "the table applies to what a letter decomposes to, and comes first if it has the letter" {

@@ -22,6 +22,19 @@ test "a row serves both cases of every letter that has them" {
   }
 }
 
+test "TH, Th and th are one substitute for every letter with a case, and three for any other" {
+  for code in 0..0x20000 {
+    letter = unicode.nfc("{Char.of(u32(code)) else continue}")
+    if unicode.grapheme_count(letter) != 1 { continue }
+    is_capital = letter.chars.any(c => unicode.is_upper(c) or unicode.lower_char(c) != c)
+    is_small = letter.chars.any(c => unicode.is_lower(c) or unicode.upper_char(c) != c)
+    var substitutes = Substitutes()
+    for written in ["TH", "Th", "th"] { substitutes.add(letter, written) }
+    expect substitutes.for_letter(letter).join(" ")
+      == if is_capital { "Th Th Th" } else if is_small { "th th th" } else { "TH Th th" }
+  }
+}
+
 test "a letter's own rows come in order, and replace those of its other case" {
   var substitutes = Substitutes()
   substitutes.add("æ", "ae")
