@@ -29,6 +29,7 @@
 12. Following a display never changes that display's own labels or problems.
 13. No row of a file is swallowed by another: each is read, or the run stops, printing no labels and
     saving nothing.
+14. For a letter with a case, the substitutes `TH`, `Th` and `th` give the same labels.
 
 A copy counts as a chosen label, and isn't made if it would break rule 1, 2, 7, 8 or 9.
 
@@ -72,8 +73,10 @@ A copy counts as a chosen label, and isn't made if it would break rule 1, 2, 7, 
   its own, those of its other case aren't tried.
 - Capitals follow Unicode's default rules, so `ß` becomes `SS`, and a Turkish `i` becomes `I`. If the
   display has those capitals, a row for the letter isn't used.
-- A capital's substitute is all in capitals unless a small letter comes next, so `Þór` is `Thor` and
-  `ÞÓR` is `THOR`.
+- A substitute takes its case before the display is asked whether it can show it. So the row `a,A` is no
+  help to an `as_entered` display that has no small letters.
+- A substitute's one capital is its first letter that has a case, so the row `ŋ,'ng` makes `Ŋa` into
+  `'Nga`. A letter that's half a capital, such as `ǅ`, gets one capital whatever comes next.
 - Given names are told apart as they were entered, whatever the table does to their spaces and
   punctuation. The first ends at a space. Other punctuation starts a new initial too, unless it's an
   apostrophe or `·`. An initial is one letter, so that of `Thor` for `Þór` is `T`.

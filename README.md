@@ -54,6 +54,11 @@ athlete's own order), `{family}`, `{given}`, `{first}` (the first given name), `
 given names) and `{id}`. A number after a colon keeps at most that many characters, each with its
 accents or other marks.
 
+A substitute takes the case of the letter that it replaces, however its row is written. A small letter's
+is small. A capital's is all capitals, unless a small letter comes next, so `ÞÓR` is `THOR` and `Þór` is
+`Thor`. What has no case, such as `苏`, gets its row as written. A letter that's only decomposed keeps its
+capitals, so `Ĳsbrand` is `IJsbrand`. The display's `capitals` applies on top of all that.
+
 ## How a label is chosen
 
 1. An issued label stays. Failing that, a display that [follows another](#following-another-display)

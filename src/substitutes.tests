@@ -40,7 +40,7 @@ test "a letter's own rows come in order, and replace those of its other case" {
   substitutes.add("æ", "ae")
   substitutes.add("Æ", "Ä")
   substitutes.add("Æ", "AE")
-  expect substitutes.for_letter("Æ") == ["Ä", "AE"]
+  expect substitutes.for_letter("Æ") == ["Ä", "Ae"]
 }
 
 test "the table may drop punctuation, but never a letter, an accent or a digit" {
