@@ -874,6 +874,51 @@ test "a row for a hyphen or an apostrophe doesn't split or join given names" wit
   })
 }
 
+test "a suffix or a second surname isn't a given name, and issued labels stay" with scenarios {
+  with_example(() => {
+    write_meet(
+      ["Vernon [Norwood] Jr.", "Yulimar [Rojas] Rodríguez", "[Su] Bing Tian", "Marvin [Bracy] Jr."],
+      `board,14,A-Z .,all_names,{initials} {family}`,
+    )
+
+    add_rows("displays.csv", "\nlist,30,A-Z .,all_names,\{given} \{family}\n")
+    add_rows("displays.csv", "caption,30,A-Z .,all_names,\{name}\n")
+    write_file("meet/issued.csv", "display,athlete,label\nboard,4,MJ BRACY\n")
+    expect run_command("meet") == CommandResult {
+      exit_code: 0,
+      stdout: """
+        display,athlete,name,label,problem
+        board,1,Vernon Norwood Jr.,V NORWOOD,
+        board,2,Yulimar Rojas Rodríguez,Y ROJAS,
+        board,3,Su Bing Tian,BT SU,
+        board,4,Marvin Bracy Jr.,MJ BRACY,
+        list,1,Vernon Norwood Jr.,VERNON NORWOOD,
+        list,2,Yulimar Rojas Rodríguez,YULIMAR ROJAS,
+        list,3,Su Bing Tian,BING TIAN SU,
+        list,4,Marvin Bracy Jr.,MARVIN BRACY,
+        caption,1,Vernon Norwood Jr.,VERNON NORWOOD JR.,
+        caption,2,Yulimar Rojas Rodríguez,YULIMAR ROJAS RODRIGUEZ,
+        caption,3,Su Bing Tian,SU BING TIAN,
+        caption,4,Marvin Bracy Jr.,MARVIN BRACY JR.,
+
+        """,
+    }
+  })
+}
+
+test "the same goes for a preferred spelling, and a suffix still needs its letters" with scenarios {
+  with_example(() => {
+    write_meet(["Ana [Nowak] Biała"], `board,14,A-Z ,all_names,{initials} {family}`)
+    add_rows("entries.csv", "2,[Rojas] Yulimar,Yulimar [Rojas] Rodríguez\n")
+    expect run_command("meet").stdout == """
+      display,athlete,name,label,problem
+      board,1,Ana Nowak Biała,,no approved substitute for ł (U+0142)
+      board,2,Rojas Yulimar,Y ROJAS,
+
+      """
+  })
+}
+
 // A given name is drawn as syllables, each with what joins it to the one before.
 table Syllable | entered: Str | spelled: Str {
   plain        | "Jo"         | "JO"
