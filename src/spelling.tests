@@ -246,6 +246,22 @@ test "a name is spelled the same wherever its brackets are" (parts: [FewWords; 3
   }
 }
 
+test "words after the brackets change only the whole name, if there are any before" (after: Text) {
+  // The table turns ’ into nothing here, which mustn't make a given name of what comes after.
+  before = each("Jo", "Þór Él-Jo", "’")
+  longer = Name.read("{before} [Roy] Jr {after}") catch _ { return }
+  written = fields(longer, "A-Z ", "")
+  plain = fields(Name.read("{before} [Roy]"), "A-Z ", "")
+  expect written == Fields { ..plain, whole: written.whole }
+  expect written.whole.starts_with("{plain.whole} JR")
+}
+
+test "given names are the same on either side of the brackets" (given: Text) {
+  first = Name.read("{given} [Roy]") catch _ { return }
+  last = fields(Name.read("[Roy] {given}"), "A-Z ", "")
+  expect fields(first, "A-Z ", "") == Fields { ..last, whole: fields(first, "A-Z ", "").whole }
+}
+
 test "any text can be split into a first name and initials" (before: Text, after: Text) {
   name = Name.read("A{before} [Roy] {after}") catch _ { return }
   written = fields(name, "A-Z -'", "")
