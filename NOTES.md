@@ -80,6 +80,8 @@ A copy counts as a chosen label, and isn't made if it would break rule 1, 2, 7, 
 - Given names are told apart as they were entered, whatever the table does to their spaces and
   punctuation. The first ends at a space. Other punctuation starts a new initial too, unless it's an
   apostrophe or `·`. An initial is one letter, so that of `Thor` for `Þór` is `T`.
+- Anything before a name's brackets counts as a word, even punctuation alone. So `Jr.` isn't a given name
+  in `- [Singh] Jr.`, whatever the table does to the hyphen.
 - A form that needs a given name is skipped for an athlete who has none. A cut leaves no space or
   other punctuation at its end, so `{given:1}` is skipped for `'Ana`, where `{initials}` gives `A`.
 - The table applies to names, and not to an id. A form is skipped on a display that lacks one of the

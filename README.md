@@ -54,6 +54,11 @@ athlete's own order), `{family}`, `{given}`, `{first}` (the first given name), `
 given names) and `{id}`. A number after a colon keeps at most that many characters, each with its
 accents or other marks.
 
+If a name or a preferred spelling has words on both sides of its brackets, only those before are given
+names, for `{given}`, `{first}` and `{initials}`. So `Vernon [Norwood] Jr.` is `V NORWOOD`. Those after
+still appear in `{name}` and in the output's name column, and a letter there with no substitute is
+still flagged. If the brackets come first, all that follows counts as given names, even a suffix.
+
 A substitute takes the case of the letter that it replaces, however its row is written. A small letter's
 is small. A capital's is all capitals, unless a small letter comes next, so `ÞÓR` is `THOR` and `Þór` is
 `Thor`. What has no case, such as `苏`, gets its row as written. A letter that's only decomposed keeps its

@@ -84,18 +84,23 @@ pub fn Name.read(marked: Str) -> Name {
 }
 
 // The whole name, in the athlete's own order.
-pub fn Name.whole(self, space: Str = " ") -> Text { spaced([@before, @family, @after], space) }
+pub fn Name.whole(self, space: Str = " ") -> Text {
+  tidy([@before, @family, @after].filter(part => not part.is_empty()).join(space))
+}
 
-// Everything but the family name. It's empty for an athlete who has only one name.
-pub fn Name.given(self, space: Str = " ") -> Text { spaced([@before, @after], space) }
+// Only then are the words after the family name given names. Otherwise they're a suffix or a second
+// surname, as in "Vernon [Norwood] Jr."
+pub fn Name.is_family_first(self) -> Bool { @before.is_empty() }
 
-fn spaced(parts: [Text], space: Str) -> Text {
-  tidy(parts.filter(part => not part.is_empty()).join(space))
+// The given names. It's empty for an athlete who has only one name.
+pub fn Name.given(self) -> Text {
+  if @is_family_first() { @after } else { @before }
 }
 
 fn Name.split_given(self, is_break: fn(Text) -> Bool) -> List<Text> {
-  [@before, @after]
-    .flat_map(part => letters_of(part).split_where(is_break).map(word => word.join("")))
+  letters_of(@given())
+    .split_where(is_break)
+    .map(word => word.join(""))
     .filter(word => not word.is_empty())
 }
 

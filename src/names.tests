@@ -28,7 +28,8 @@ test "tidying loses nothing but spaces, and once is enough" (text: Text) {
 test "reading a name loses nothing but its brackets" (before: Text, family: Text, after: Text) {
   name = Name.read("{before} [a{family}] {after}") catch _ { return }
   expect ink(name.family) == ink("a{family}")
-  expect ink(name.given()) == ink(before + after)
+  expect ink(name.before) == ink(before) and ink(name.after) == ink(after)
+  expect ink(name.given()) == ink(if ink(before).is_empty() { after } else { before })
   expect ink(name.whole()) == ink("{before}a{family}{after}")
 }
 

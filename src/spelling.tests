@@ -242,7 +242,8 @@ test "a name is spelled the same wherever its brackets are" (parts: [FewWords; 3
   expect marked.whole
     == fields(Name.read("[{before} {family} Roy {after}]"), characters, space).family
   if not marked.given.is_empty() {
-    expect marked.given == fields(Name.read("[{before} {after}]"), characters, space).family
+    given = if before.is_empty() { after } else { before }
+    expect marked.given == fields(Name.read("[{given}]"), characters, space).family
   }
 }
 
