@@ -801,6 +801,28 @@ test "following a display that isn't listed above stops the run" with scenarios 
   })
 }
 
+test "a header of Follows stops the run, where one of Notes is ignored" with scenarios {
+  with_example(() => {
+    write_meet(["Femke [Bol]"], plain_bib)
+    header = "display,width,characters,capitals,forms"
+    board = `board,14,A-Z ,all_names,{name},bib`
+    write_file("meet/displays.csv", "{header},Follows\n{short_bib},\n{board}\n")
+    expect run_command("meet")
+      == stopped(`displays.csv, line 1: the column "Follows" has to be named follows`)
+
+    expect read_file("meet/issued.csv") is none
+
+    write_file(
+      "meet/displays.csv",
+      "{header},follows,Notes\n{short_bib},,front\n{board},north end\n",
+    )
+    expect run_command("meet") == CommandResult {
+      exit_code: 0,
+      stdout: "display,athlete,name,label,problem\nbib,1,Femke Bol,BOL,\nboard,1,Femke Bol,BOL,\n",
+    }
+  })
+}
+
 // Runs a meet in which everyone is in one heat, and returns each one's label or else their problem.
 fn shown(entered: [Str], display: Str, rows: Str = "") -> List<Text> {
   write_meet(entered, "tv,30,{display}")
