@@ -1,3 +1,5 @@
+import unicode
+
 data NumberRow { number: Int }
 NumberRow is csv.Csv
 
@@ -51,4 +53,40 @@ test "any kind of line break is refused, at the line where its cell starts" {
   }
 
   panic("it was accepted")
+}
+
+data LaneRow { number: Int, lane: Text = "" }
+LaneRow is csv.Csv
+
+fn lanes_in(text: Str) -> List<Text> {
+  var lanes = List<Text>()
+  Sheet { file: "sheet", text }.each_row<LaneRow>(row => lanes.push(row.lane), optional: ["lane"])
+  lanes
+}
+
+test "a column that may be left out is read or refused, whatever its capitals and outer spaces" (
+  capitals: [Bool; 4],
+) {
+  var name = copy each("", " ", "\u{a0} ")
+  for at, letter in "lane".char_list() {
+    name.push_char(if capitals[at] { unicode.upper_char(letter) } else { letter })
+  }
+
+  name.add(each("", "  ", "\u{3000}"))
+  if name == "lane" {
+    expect lanes_in("number,{name}\n1,4\n") == ["4"]
+  } else {
+    // That's so even with no rows, or beside the real column.
+    (text, line) = each(("number,@\n1,4\n", 1), ("\n@,number\n", 2), ("number,lane,@\n1,,4\n", 1))
+    expect lanes_in(text.replace("@", name)) fails Mistake {
+      file: "sheet",
+      line,
+      message: "the column \"{name}\" has to be named lane",
+    }
+  }
+}
+
+test "any other unknown column is ignored" {
+  name = each("lanes", "la ne", "lane.", "Notes", "", " ", "Number")
+  expect lanes_in("number,{name}\n1,4\n") == [""]
 }
