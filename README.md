@@ -126,6 +126,9 @@ To show the same name on the board as on the bib, name the bib in the board's `f
 It has to be a display that's listed above, and its name is matched as in `issued.csv`. Any other name
 stops the run. A display may follow one that itself follows another.
 
+A column whose name differs from `follows` only in capitals or in spaces at its ends stops the run too.
+Any other slip, such as `follow`, makes an unknown column, which is ignored.
+
 An athlete with no issued label on the board then gets the label that this run prints for their bib,
 so Femke Bol is `BOL` on both. It's copied letter for letter, whatever the board's `capitals` says.
 That includes a label that a person wrote, even for a name that has a letter with no substitute, so

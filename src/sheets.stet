@@ -1,5 +1,6 @@
 // Reads the organizers' CSV files, and says where each mistake is.
 import csv
+import unicode
 import ./names
 
 pub data Sheet { file: Text, text: Text }
@@ -29,6 +30,8 @@ pub fn Sheet.each_row<Row: csv.Csv + Owned>(
         fail BadRow { message: "there's no column named {column}" }
       }
     }
+
+    for column in optional { check_not_mistyped(column, reader.names) }
 
     while reader.next() {
       line = reader.line
@@ -61,6 +64,15 @@ pub fn Sheet.each_row<Row: csv.Csv + Owned>(
 fn check_one_line(cells: [Text]) {
   if cells.any(cell => cell.has('\n') or cell.has('\r')) {
     fail BadRow { message: `a cell has a line break, or a " was used as a ditto mark` }
+  }
+}
+
+// A slip in the name of a column that may be left out would otherwise pass for leaving it out.
+fn check_not_mistyped(column: Str, header: [Text]) {
+  for name in header {
+    if name != column and unicode.equals_no_case(unicode.trim(name), column) {
+      fail BadRow { message: "the column \"{name}\" has to be named {column}" }
+    }
   }
 }
 
