@@ -2,10 +2,7 @@
 
 ## Open questions about the spec
 
-- Should a label that a person wrote be copied even if it could mean someone else? Say John and Jane
-  Smith share an event, a person gives them the bibs `SMITH` and `J SMITH`, and the board has the form
-  `{family}`. A copy counts as chosen, so rule 8 keeps `SMITH` off the board, and John gets one of its
-  own forms or a flag. Rule 7 does the same before the draw. `JO SMITH` and `JA SMITH` are both copied.
+None.
 
 ## Rules that must always hold
 
@@ -90,6 +87,9 @@ A copy counts as a chosen label, and isn't made if it would break rule 1, 2, 7, 
   So a mark that can't be composed takes up width, although a cut counts it with its letter.
   `{family:8}` of a Thai or Yoruba name may therefore not fit in 8, and the athlete is flagged.
 - An issued label stays even if the name is corrected. Delete its line to have it chosen again.
+- A label that a person wrote isn't copied if it could mean someone else, since they can write the other
+  display's line too. So if John and Jane Smith share an event, the bib `SMITH` stays off a board with
+  the form `{family}`. `JO SMITH` and `JA SMITH` are both copied.
 - Nothing says that a label wasn't copied, or why. A flag is about the display's own forms.
 - A label from a display's own forms stays too, even if the followed display later has one to copy.
 - A line of issued.csv for an unknown athlete or display stops the run. So take an athlete who
