@@ -44,6 +44,8 @@ pub fn pieces_of(letter: Str) -> List<Text> {
 
   var pieces = List<Text>(), piece = "", rest = letter
   while rest.chars.first() is some(c) {
+    invariant pieces.flat_map(done => done.bytes) + piece.bytes + rest.bytes == letter
+
     if split_vowel_at(rest) is some(sign) {
       if not piece.is_empty() { pieces.push(replace(edit piece, "")) }
       rest = rest[sign.size..]
