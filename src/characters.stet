@@ -34,7 +34,8 @@ pub fn split_vowel_at(text: Str) -> Text? {
   is_mark =
     unicode.category(c).label[0] == 'M' or c is '\u{e33}' | '\u{eb3}' | '\u{16d68}'..='\u{16d6a}'
 
-  if is_mark and unicode.nfkd("{c}") != "{c}" { return "{c}" }
+  if not is_mark { return none }
+  if unicode.nfkd("{c}") != "{c}" { return "{c}" }
   tibetan_vowels.first_where(sign => text.starts_with(sign))
 }
 

@@ -88,8 +88,8 @@ pub fn Name.whole(self, space: Str = " ") -> Text {
   tidy([@before, @family, @after].filter(part => not part.is_empty()).join(space))
 }
 
-// Only then are the words after the family name given names. Otherwise they're a suffix or a second
-// surname, as in "Vernon [Norwood] Jr."
+// The words after the family name are given names only if it comes first. Otherwise they're a
+// suffix or a second surname, as in "Vernon [Norwood] Jr."
 pub fn Name.is_family_first(self) -> Bool { @before.is_empty() }
 
 // The given names. It's empty for an athlete who has only one name.

@@ -82,7 +82,7 @@ fn Speller.parts_of(self, piece: Str, in_capitals: Bool, display: Display) -> Li
   if is_whole { [piece] } else { parts.char_list().map(c => "{c}") }
 }
 
-fn is_left_off(part: Str) -> Bool { part.char_list() is [c] and is_accent(c) }
+fn is_left_off(part: Str) -> Bool { part.chars.all(c => is_accent(c)) }
 
 // Spells what's left of a letter without its accents. That may need the table too: ǿ is ø with an
 // accent.
