@@ -170,10 +170,12 @@ The proofs hold for every meet. They start from the rows that were read from the
 Python's decompositions. These gaps apply to all of them:
 
 - Reading the files is only tested. That includes names, forms, lists of characters and issued labels,
-  and refusing an id or a display that's listed twice. So are Python's decompositions.
-- What a form's fields hold is only tested: where given names are split, the spaces between a name's
-  parts, which letters an initial or a cut keeps, and how many fields count as cut short. So it's proved
-  that no letter is deleted in spelling a name, but only tested that none is lost from there to the label.
+  and refusing a line break in a cell, or an id or a display that's listed twice. So are Python's
+  decompositions.
+- What a form's fields hold is only tested: which words are given names and where they're split, the
+  spaces between a name's parts, which letters an initial or a cut keeps, and how many fields count as
+  cut short. So it's proved that no letter is deleted in spelling a name, but only tested that none is
+  lost from there to the label.
 - *Could mean* has just the sense given [above](#how-a-label-is-chosen). It looks at a rival's issued
   label and forms on that display, in the one spelling that's used there. A letter with no substitute is
   compared as it is, so Anna Walesa may be `WALESA` in the same event as Lech Wałęsa. Punctuation counts,
@@ -191,10 +193,10 @@ Python's decompositions. These gaps apply to all of them:
 | An issued label is shown just if it fits and no heat-mate was issued it too, whatever the events are. | |
 | Every label fits: it isn't blank or too long, and the display has all of its characters. | |
 | An athlete with a label in the record never gets a different one. | That the next run reads back what was saved, even after a crash or with two runs at once. |
-| A copy is exactly the label that the same run prints for that athlete on the followed display. It's made just if the athlete has no issued label, and nothing under [Following another display](#following-another-display) rules it out. | Reading the `follows` column, and refusing a name that isn't an earlier display's. |
+| A copy is exactly the label that the same run prints for that athlete on the followed display. It's made just if the athlete has no issued label, and nothing under [Following another display](#following-another-display) rules it out. | Reading the `follows` column, and refusing a slip in its header, or a name that isn't an earlier display's. |
 | Given the same record, a display's labels and problems don't depend on the displays listed below it, so following it never changes them. | That the lines saved for a display that follows it change nothing in later runs. |
 | Every new label that isn't a copy is one of the display's forms, applied to one of the athlete's spellings. | Taking the preferred spellings in place of the name. |
-| Spelling a name deletes no letter. Each one stays, in order, as itself, a substitute or its decomposition without accents. If that can't be done, an athlete with no issued or copied label is flagged with the missing letters. | Which characters count as letters, accents and punctuation. Capitals, including a substitute's. Finding a letter's rows in either case, and which of them is used. |
+| Spelling a name deletes no letter. Each one stays, in order, as itself, a substitute or its decomposition without accents. If that can't be done, an athlete with no issued or copied label is flagged with the missing letters. | Which characters count as letters, accents and punctuation. Capitals, including a substitute's. Finding a letter's rows in either case, and which of them is used. That a vowel sign is looked up whole. |
 | A row of the table is accepted just if it's for one letter, and doesn't delete it. Only punctuation can become blank. A letter or a digit stays a letter or a digit, except that signs such as `ь` and `ʻ` may become apostrophes. | |
 | A form writes its text and its fields in order, and gives nothing just if a field would be empty. | That tidying spaces and accents loses no letter. |
 | The spelling and the label are exactly those that steps 1 to 4 give, with the forms in their order. So nobody is flagged who could have had a label by those steps. | |
