@@ -7,9 +7,11 @@ import server/scenarios {
 
 const example = embed "../example/"
 
+fn with_empty_machine(scene: fn()) { scenarios.run(main, autostart: false, () => scene()) }
+
 // Runs a test's commands on a machine that has the example in the folder meet.
 fn with_example(scene: fn()) {
-  scenarios.run(main, autostart: false, files: [("meet/entries.csv", "")], () => {
+  with_empty_machine(() => {
     for (name, bytes) in example {
       // Trying the example by hand leaves a record there.
       if name != issued.file { write_file("meet/{name}", bytes) }
@@ -19,9 +21,62 @@ fn with_example(scene: fn()) {
   })
 }
 
+// The folder meet has these athletes, whose ids count from 1. It has no heats yet, no substitutes
+// and no events.csv, and the test has to write displays.csv.
+fn with_entries(entered: [Str], scene: fn()) {
+  with_empty_machine(() => {
+    write_file("meet/entries.csv", "athlete,name,preferred\n")
+    for at, name in entered { add_rows("entries.csv", "{at + 1},{name},\n") }
+    write_file("meet/heats.csv", "heat,athlete\n")
+    write_file("meet/substitutes.csv", "letter,substitute\n")
+    scene()
+  })
+}
+
+// Like `with_entries`, with one display, in a file that has no column for following.
+fn with_meet(entered: [Str], display: Str, scene: fn()) {
+  with_entries(entered, () => {
+    write_file("meet/displays.csv", "display,width,characters,capitals,forms\n{display}")
+    scene()
+  })
+}
+
+const short_bib = `bib,8,A-Z,all_names,{family}`
+const plain_bib = `bib,10,A-Z ,all_names,{family}|{given:1} {family}`
+const narrow_bib = `bib,6,A-Z,all_names,{family}|{family:6}`
+
 fn add_rows(file: Str, rows: Str) {
   had = read_file("meet/{file}") else panic("the file is there")
   write_file("meet/{file}", had + rows)
+}
+
+fn write_events(rows: Str) { write_file("meet/events.csv", "event,athlete\n" + rows) }
+
+// Each row ends with its cell for `follows`.
+fn write_displays(rows: [Str]) {
+  write_file(
+    "meet/displays.csv",
+    "display,width,characters,capitals,forms,follows\n" + rows.join("\n"),
+  )
+}
+
+// The result of a run that stops with this message, and prints no labels.
+fn stopped(message: Str) -> CommandResult {
+  CommandResult { exit_code: 2, stderr: "scoreboard-names: {message}\n" }
+}
+
+// Runs a meet in which everyone is in one heat, and returns each one's label or else their problem.
+fn shown(entered: [Str], display: Str, rows: Str = "") -> List<Text> {
+  var cells = List<Text>()
+  with_meet(entered, "tv,30,{display}", () => {
+    for id in 1..=entered.size { add_rows("heats.csv", "Final,{id}\n") }
+    add_rows("substitutes.csv", rows)
+    ran = run_command("--dry-run meet")
+    expect ran.exit_code != 2
+    cells = csv.rows(ran.stdout, ',')[1..].map(row => "{row[3]}{row[4]}")
+  })
+
+  cells
 }
 
 const example_report = """
@@ -91,22 +146,9 @@ test "a flag doesn't blame the width for a missing character or given name" with
 test "a mistake in a file stops the command, and says where it is" with scenarios {
   with_example(() => {
     add_rows("heats.csv", "Final,999\n")
-    expect run_command("meet") == CommandResult {
-      exit_code: 2,
-      stderr: "scoreboard-names: heats.csv, line 10: athlete 999 isn't entered\n",
-    }
-
-    expect run_command("elsewhere") == CommandResult {
-      exit_code: 2,
-      stderr: "scoreboard-names: \"elsewhere/entries.csv\": no such file or folder\n",
-    }
+    expect run_command("meet") == stopped("heats.csv, line 10: athlete 999 isn't entered")
+    expect run_command("elsewhere") == stopped("\"elsewhere/entries.csv\": no such file or folder")
   })
-}
-
-const short_bib = `bib,8,A-Z,all_names,{family}`
-
-fn stopped(message: Str) -> CommandResult {
-  CommandResult { exit_code: 2, stderr: "scoreboard-names: {message}\n" }
 }
 
 test "ditto marks that would hide a row stop the run, and nothing is saved" with scenarios {
@@ -115,8 +157,7 @@ test "ditto marks that would hide a row stop the run, and nothing is saved" with
     ("entries.csv", "athlete,name,preferred,club\n1,[Bol],,Altis\n2,[Klaver],,\"\n3,[Day],,\"\n"),
   )
 
-  with_example(() => {
-    write_meet(["John [Smith]", "Jane [Smith]", "Femke [Bol]"], short_bib)
+  with_meet(["John [Smith]", "Jane [Smith]", "Femke [Bol]"], short_bib, () => {
     write_file("meet/{file}", text)
     expect run_command("meet")
       == stopped("{file}, line 3: a cell has a line break, or a \" was used as a ditto mark")
@@ -126,8 +167,7 @@ test "ditto marks that would hide a row stop the run, and nothing is saved" with
 }
 
 test "quoted cells on one line hide nothing" with scenarios {
-  with_example(() => {
-    write_meet(["John [Smith]", "Jane [Smith]", "Femke [Bol]"], short_bib)
+  with_meet(["John [Smith]", "Jane [Smith]", "Femke [Bol]"], short_bib, () => {
     rows = [`A,1,"10:00, Monday"`, `A,3,""""`, `A,2,""""`, "B,2,11:00"]
     write_file("meet/heats.csv", "heat,athlete,time\n" + rows.join("\n"))
     expect run_command("meet") == CommandResult {
@@ -144,16 +184,14 @@ test "quoted cells on one line hide nothing" with scenarios {
   })
 }
 
+const hides_a_letter = "a letter can't be deleted, so its substitute needs a letter or a digit"
+
 test "a row that would drop a letter from the initials is refused" with scenarios {
   with_example(() => {
     add_rows("entries.csv", "109,Łukasz [Nowak],\n")
     add_rows("displays.csv", `tv,14,A-Z -,all_names,{initials} {family}`)
     add_rows("substitutes.csv", "ł,-\n")
-    expect run_command("meet") == CommandResult {
-      exit_code: 2,
-      stderr: "scoreboard-names: substitutes.csv, line 5: "
-        + "a letter can't be deleted, so its substitute needs a letter or a digit\n",
-    }
+    expect run_command("meet") == stopped("substitutes.csv, line 5: {hides_a_letter}")
   })
 }
 
@@ -254,23 +292,8 @@ test "a slip in a heat's spacing doesn't give two rivals one label" with scenari
   })
 }
 
-// Replaces the example with a meet that has one display, no substitutes, no events and no heats
-// yet. The athletes' ids count from 1.
-fn write_meet(entered: [Str], display: Str) {
-  write_file("meet/entries.csv", "athlete,name,preferred\n")
-  for at, name in entered { add_rows("entries.csv", "{at + 1},{name},\n") }
-  write_file("meet/heats.csv", "heat,athlete\n")
-  write_file("meet/displays.csv", "display,width,characters,capitals,forms\n{display}")
-  write_file("meet/substitutes.csv", "letter,substitute\n")
-  remove_file("meet/events.csv")
-}
-
-const plain_bib = `bib,10,A-Z ,all_names,{family}|{given:1} {family}`
-const narrow_bib = `bib,6,A-Z,all_names,{family}|{family:6}`
-
 test "a label that could mean someone else waits until the athlete is in a heat" with scenarios {
-  with_example(() => {
-    write_meet(["John [Smith]", "Jane [Smith]", "Tom [Smith]", "Femke [Bol]"], plain_bib)
+  with_meet(["John [Smith]", "Jane [Smith]", "Tom [Smith]", "Femke [Bol]"], plain_bib, () => {
     expect run_command("meet") == CommandResult {
       exit_code: 1,
       stdout: """
@@ -316,12 +339,8 @@ test "a label that could mean someone else waits until the athlete is in a heat"
 }
 
 test "before the draw, issued labels stay, and cuts and missing letters count" with scenarios {
-  with_example(() => {
-    write_meet(
-      ["John [Smith]", "Jane [Smith]", "Ann [Martin]", "Ana [Martinez]", "Paweł [Smith]"],
-      narrow_bib,
-    )
-
+  entered = ["John [Smith]", "Jane [Smith]", "Ann [Martin]", "Ana [Martinez]", "Paweł [Smith]"]
+  with_meet(entered, narrow_bib, () => {
     write_file("meet/issued.csv", "display,athlete,label\nbib,1,SMITH\nbib,2,SMITH\n")
     expect run_command("meet") == CommandResult {
       exit_code: 1,
@@ -340,8 +359,7 @@ test "before the draw, issued labels stay, and cuts and missing letters count" w
 }
 
 test "an athlete in no heat isn't given a label that the same run gives to another" with scenarios {
-  with_example(() => {
-    write_meet(["Ann [Martin]", "Ana [Martinez]"], narrow_bib)
+  with_meet(["Ann [Martin]", "Ana [Martinez]"], narrow_bib, () => {
     add_rows("heats.csv", "Heat 1,2\n")
     first = run_command("meet")
     expect first.stdout == """
@@ -356,12 +374,8 @@ test "an athlete in no heat isn't given a label that the same run gives to anoth
 }
 
 test "the kind of apostrophe or dash in a heat's name doesn't split it in two" with scenarios {
-  with_example(() => {
-    write_meet(
-      ["John [Smith]", "Jane [Smith]", "Jin [Kim]", "Jun [Kim]", "Jo [Lee]", "Jay [Lee]"],
-      plain_bib,
-    )
-
+  entered = ["John [Smith]", "Jane [Smith]", "Jin [Kim]", "Jun [Kim]", "Jo [Lee]", "Jay [Lee]"]
+  with_meet(entered, plain_bib, () => {
     add_rows("heats.csv", "Men's 100 m,1\nMen’s 100 m,2\nSemi-final 1,3\nSemi–final 1,4\n")
     add_rows("heats.csv", "Heat 1-12,5\nHeat 11-2,6\n")
     expect run_command("--dry-run meet") == CommandResult {
@@ -384,12 +398,8 @@ test "the kind of apostrophe or dash in a heat's name doesn't split it in two" w
 const punctuated_caption = `caption,20,A-Za-z '’–-,family_name,{family}|{name}`
 
 test "rivals aren't told apart by the kind of apostrophe or dash, but keep theirs" with scenarios {
-  with_example(() => {
-    write_meet(
-      ["Sean [O'Day]", "Liam [O’Day]", "Pat [ODay]", "Ann [Day-Li]", "Eve [Day–Li]"],
-      punctuated_caption,
-    )
-
+  entered = ["Sean [O'Day]", "Liam [O’Day]", "Pat [ODay]", "Ann [Day-Li]", "Eve [Day–Li]"]
+  with_meet(entered, punctuated_caption, () => {
     for id in 1..=5 { add_rows("heats.csv", "Final,{id}\n") }
     expect run_command("meet") == CommandResult {
       exit_code: 0,
@@ -417,8 +427,7 @@ test "rivals aren't told apart by the kind of apostrophe or dash, but keep their
 }
 
 test "rivals' issued labels are withheld if only the kind of apostrophe differs" with scenarios {
-  with_example(() => {
-    write_meet(["Sean [O'Day]", "Liam [O’Day]"], punctuated_caption)
+  with_meet(["Sean [O'Day]", "Liam [O’Day]"], punctuated_caption, () => {
     add_rows("heats.csv", "Final,1\nFinal,2\n")
     record = "display,athlete,label\ncaption,1,O'DAY\ncaption,2,O’DAY\n"
     write_file("meet/issued.csv", record)
@@ -437,11 +446,8 @@ test "rivals' issued labels are withheld if only the kind of apostrophe differs"
   })
 }
 
-fn write_events(rows: Str) { write_file("meet/events.csv", "event,athlete\n" + rows) }
-
 test "labels are kept apart within an event, before the draw and after it" with scenarios {
-  with_example(() => {
-    write_meet(["John [Smith]", "Jane [Smith]", "Tom [Smith]", "Femke [Bol]"], plain_bib)
+  with_meet(["John [Smith]", "Jane [Smith]", "Tom [Smith]", "Femke [Bol]"], plain_bib, () => {
     write_events("100 m,3\n100 m,1\nShot put,2\n")
     first = """
       display,athlete,name,label,problem
@@ -468,15 +474,16 @@ test "labels are kept apart within an event, before the draw and after it" with 
 }
 
 test "only a shared event or heat makes two athletes meet, however it's typed" with scenarios {
-  with_example(() => {
-    write_meet(
-      [
-        "John [Smith]", "Jim [Smith]", "Jiho [Kim]", "Jiwoo [Kim]", "Wei [Li]", "Wen [Li]",
-        "Femke [Bol]",
-      ],
-      plain_bib,
-    )
-
+  entered = [
+    "John [Smith]",
+    "Jim [Smith]",
+    "Jiho [Kim]",
+    "Jiwoo [Kim]",
+    "Wei [Li]",
+    "Wen [Li]",
+    "Femke [Bol]",
+  ]
+  with_meet(entered, plain_bib, () => {
     add_rows("heats.csv", "High jump,4\n")
     write_events("Men's 100 m,1\nMEN’S 100m,2\nHigh jump,3\nHigh jump,3\n")
     add_rows("events.csv", "200 m,5\n200 m,7\n400 m,7\n400 m,6\n")
@@ -499,12 +506,14 @@ test "only a shared event or heat makes two athletes meet, however it's typed" w
 }
 
 test "the other reasons for a flag still apply beside events" with scenarios {
-  with_example(() => {
-    write_meet(
-      ["Ana [Martin]", "Luis [Martinez]", "Mary [Williams]", "Noah [Williamson]", "Paweł [Nowak]"],
-      `bib,6,A-Z ,all_names,{family}|{family:6}`,
-    )
-
+  entered = [
+    "Ana [Martin]",
+    "Luis [Martinez]",
+    "Mary [Williams]",
+    "Noah [Williamson]",
+    "Paweł [Nowak]",
+  ]
+  with_meet(entered, `bib,6,A-Z ,all_names,{family}|{family:6}`, () => {
     add_rows("heats.csv", "Guest race,3\nGuest race,4\n")
     write_events("Mile,2\nMile,5\nDiscus,3\nHammer,4\n")
     expect run_command("meet") == CommandResult {
@@ -524,8 +533,7 @@ test "the other reasons for a flag still apply beside events" with scenarios {
 }
 
 test "one label in one event has a warning, until its holders meet or it's settled" with scenarios {
-  with_example(() => {
-    write_meet(["John [Smith]", "Jane [Smith]", "Jim [Smith]"], plain_bib)
+  with_meet(["John [Smith]", "Jane [Smith]", "Jim [Smith]"], plain_bib, () => {
     add_rows("heats.csv", "Heat 1,1\nHeat 2,2\nHeat 3,3\n")
     write_events("Mile,3\nMile,2\nMile,1\n")
     record = "display,athlete,label\nbib,1,SMITH\nbib,2,SMITH\nbib,3,SMITH\n"
@@ -579,12 +587,9 @@ test "a mistake in events.csv stops the run, and nothing is saved" with scenario
     ("", "line 1: there's no column named event"),
   )
 
-  with_example(() => {
-    write_meet(["Femke [Bol]"], plain_bib)
+  with_meet(["Femke [Bol]"], plain_bib, () => {
     write_file("meet/events.csv", text)
-    expect run_command("meet")
-      == CommandResult { exit_code: 2, stderr: "scoreboard-names: events.csv, {message}\n" }
-
+    expect run_command("meet") == stopped("events.csv, {message}")
     expect read_file("meet/issued.csv") is none
   })
 }
@@ -593,8 +598,7 @@ type Unreadable = not_utf8 | denied | folder
 
 test "an events.csv that can't be read isn't taken for a missing one" with scenarios {
   kind = each(Unreadable.all)
-  with_example(() => {
-    write_meet(["Femke [Bol]"], plain_bib)
+  with_meet(["Femke [Bol]"], plain_bib, () => {
     match kind {
       :not_utf8 => write_file("meet/events.csv", concat(["event,athlete\nH", [0xfc], "rden,1\n"]))
       :denied => {
@@ -610,20 +614,12 @@ test "an events.csv that can't be read isn't taken for a missing one" with scena
   })
 }
 
-fn write_displays(rows: [Str]) {
-  write_file(
-    "meet/displays.csv",
-    "display,width,characters,capitals,forms,follows\n" + rows.join("\n"),
-  )
-}
-
 const leading_bib = `bib,8,A-Z -,all_names,{family}|{given:1} {family}|{family:8},`
 const narrow_board = `board,14,A-Z .-,all_names,{given:1}. {family}|{family:14},`
 const wide_board = `board,16,A-Za-z .-,as_entered,{name}|{given:1}. {family},`
 
 test "a display copies the labels of the one that it follows, letter for letter" with scenarios {
-  with_example(() => {
-    write_meet(["Shelly-Ann [Fraser-Pryce]", "Jörg [Müller]", "Femke [Bol]"], plain_bib)
+  with_entries(["Shelly-Ann [Fraser-Pryce]", "Jörg [Müller]", "Femke [Bol]"], () => {
     write_displays([leading_bib, `caption,24,A-Za-zÀ-ž .-,family_name,{name},`, wide_board + "bib"])
     add_rows("heats.csv", "Relay 1,1\nRelay 1,2\n")
     add_rows("substitutes.csv", "ü,ue\n")
@@ -647,8 +643,7 @@ test "a display copies the labels of the one that it follows, letter for letter"
 }
 
 test "cases that are settled for the bib are settled for the board, and stay so" with scenarios {
-  with_example(() => {
-    write_meet(["John [Smith]", "Jane [Smith]", "Paweł [Nowak]", "Femke [Bol]"], plain_bib)
+  with_entries(["John [Smith]", "Jane [Smith]", "Paweł [Nowak]", "Femke [Bol]"], () => {
     write_displays([leading_bib, narrow_board + "bib"])
     for id in 1..=4 { add_rows("heats.csv", "Relay 1,{id}\n") }
     expect run_command("meet") == CommandResult {
@@ -699,8 +694,7 @@ test "cases that are settled for the bib are settled for the board, and stay so"
 }
 
 test "an athlete with nothing to copy gets the display's own forms" with scenarios {
-  with_example(() => {
-    write_meet(["John [Smith]", "Jane [Smith]", "Femke [Bol]", "Lieke [Klaver]"], plain_bib)
+  with_entries(["John [Smith]", "Jane [Smith]", "Femke [Bol]", "Lieke [Klaver]"], () => {
     write_displays([leading_bib, wide_board + "bib"])
     write_events("Relay,1\nRelay,2\nRelay,3\nRelay,4\n")
     write_file("meet/issued.csv", "display,athlete,label\nboard,3,Femke Bol\n")
@@ -724,9 +718,8 @@ test "an athlete with nothing to copy gets the display's own forms" with scenari
 }
 
 test "a display may follow one that follows another, and a dry run saves no copy" with scenarios {
-  with_example(() => {
-    sign = `sign,20,A-Za-z .-,family_name,{name},board`
-    write_meet(["[Li] Wei", "[Li] Wen", "Femke [Bol]"], plain_bib)
+  sign = `sign,20,A-Za-z .-,family_name,{name},board`
+  with_entries(["[Li] Wei", "[Li] Wen", "Femke [Bol]"], () => {
     write_displays([leading_bib, wide_board + "bib", sign])
     write_events("100 m,1\nShot put,2\n400 m,3\n")
     write_file("meet/issued.csv", "display,athlete,label\nboard,3,F. Bol\n")
@@ -763,8 +756,7 @@ test "a display may follow one that follows another, and a dry run saves no copy
 }
 
 test "a label that's withheld, or that a pair is warned of, isn't copied" with scenarios {
-  with_example(() => {
-    write_meet(["John [Smith]", "Jane [Smith]", "Jin [Kim]", "Jun [Kim]", "Al [Day]"], plain_bib)
+  with_entries(["John [Smith]", "Jane [Smith]", "Jin [Kim]", "Jun [Kim]", "Al [Day]"], () => {
     write_displays([leading_bib, wide_board + "bib"])
     add_rows("heats.csv", "Final,1\nFinal,2\n")
     write_events("Mile,3\nMile,4\n")
@@ -789,21 +781,17 @@ test "a label that's withheld, or that a pair is warned of, isn't copied" with s
 
 test "following a display that isn't listed above stops the run" with scenarios {
   name = each("bib", "board", "sign")
-  with_example(() => {
-    write_meet(["Femke [Bol]"], plain_bib)
+  with_entries(["Femke [Bol]"], () => {
     write_displays([narrow_board + name, leading_bib])
-    expect run_command("meet") == CommandResult {
-      exit_code: 2,
-      stderr: "scoreboard-names: displays.csv, line 2: display {name} isn't listed above this one\n",
-    }
+    expect run_command("meet")
+      == stopped("displays.csv, line 2: display {name} isn't listed above this one")
 
     expect read_file("meet/issued.csv") is none
   })
 }
 
 test "a header of Follows stops the run, where one of Notes is ignored" with scenarios {
-  with_example(() => {
-    write_meet(["Femke [Bol]"], plain_bib)
+  with_entries(["Femke [Bol]"], () => {
     header = "display,width,characters,capitals,forms"
     board = `board,14,A-Z ,all_names,{name},bib`
     write_file("meet/displays.csv", "{header},Follows\n{short_bib},\n{board}\n")
@@ -823,86 +811,64 @@ test "a header of Follows stops the run, where one of Notes is ignored" with sce
   })
 }
 
-// Runs a meet in which everyone is in one heat, and returns each one's label or else their problem.
-fn shown(entered: [Str], display: Str, rows: Str = "") -> List<Text> {
-  write_meet(entered, "tv,30,{display}")
-  for id in 1..=entered.size { add_rows("heats.csv", "Final,{id}\n") }
-  add_rows("substitutes.csv", rows)
-  ran = run_command("--dry-run meet")
-  if ran.exit_code == 2 { return [ran.stderr] }
-  csv.rows(ran.stdout, ',')[1..].map(row => "{row[3]}{row[4]}")
-}
-
 test "rivals aren't told apart by an invisible character or a Greek capital" with scenarios {
   (one, other) = each(("Smith", "Smi\u{ad}th"), ("Παΐσιος", "ΠΑΪ\u{301}ΣΙΟΣ"))
-  with_example(() => {
-    expect shown(["[{one}]", "[{other}]"], "A-Za-zΆ-ώ\u{ad}\u{301},as_entered,\{family}")
-      == ["{one} could also mean 2 in the same heat", "{other} could also mean 1 in the same heat"]
-  })
+  expect shown(["[{one}]", "[{other}]"], "A-Za-zΆ-ώ\u{ad}\u{301},as_entered,\{family}")
+    == ["{one} could also mean 2 in the same heat", "{other} could also mean 1 in the same heat"]
 }
 
 test "a row can't turn a vowel into a hyphen" with scenarios {
   (name, rows) = each(("[Вълчев]", "ъ,-\nв,v\nл,l\nч,ch\nе,e\n"), ("[राम]", "ा,-\nर,r\nम,m\n"))
 
-  with_example(() => {
-    expect shown([name], `A-Z-,all_names,{family}`, rows) == [
-      "scoreboard-names: substitutes.csv, line 2: "
-        + "a letter can't be deleted, so its substitute needs a letter or a digit\n",
-    ]
+  with_meet([name], `tv,30,A-Z-,all_names,{family}`, () => {
+    add_rows("heats.csv", "Final,1\n")
+    add_rows("substitutes.csv", rows)
+    expect run_command("--dry-run meet") == stopped("substitutes.csv, line 2: {hides_a_letter}")
   })
 }
 
 test "a vowel sign's own row is used, and never those of its halves" with scenarios {
   rows = "ব,b\nস,s\nন,n\nো,o\nে,e\nা,a\nค,kh\nำ,am\nด,d\nี,i\nঘ,g\nঘো,gho\nষ,sh\nக,g\nப,p\nி,i\nே,e\nா,a\n"
-  with_example(() => {
-    expect shown(["[বোস]", "[সেন]", "[คำดี]", "[ঘোষ]", "[கோபி]"], `A-Z,all_names,{family}`, rows)
-      == ["BOS", "SEN", "KHAMDI", "GHOSH", "no approved substitute for கோ (U+0B95 U+0BCB)"]
-  })
+  expect shown(["[বোস]", "[সেন]", "[คำดี]", "[ঘোষ]", "[கோபி]"], `A-Z,all_names,{family}`, rows)
+    == ["BOS", "SEN", "KHAMDI", "GHOSH", "no approved substitute for கோ (U+0B95 U+0BCB)"]
 }
 
 test "a name that's entered in capitals gets its substitutes in capitals" with scenarios {
   characters = each("A-Z", "A-Za-z")
-  with_example(() => {
-    expect shown(["[MÜLLER]", "[SÆTHER]"], "{characters},as_entered,\{family}", "ü,ue\næ,ae\n")
-      == ["MUELLER", "SAETHER"]
-  })
+  expect shown(["[MÜLLER]", "[SÆTHER]"], "{characters},as_entered,\{family}", "ü,ue\næ,ae\n")
+    == ["MUELLER", "SAETHER"]
 }
 
 test "a substitute takes the case of its letter, however its row is written" with scenarios {
-  entered = ["Þór [Berg]"[..], "Øystein [Sørensen]", "ÞÓRA [Ærø]", "Ĳsbrand [Smit]", "[苏]"]
+  entered = ["Þór [Berg]", "Øystein [Sørensen]", "ÞÓRA [Ærø]", "Ĳsbrand [Smit]", "[苏]"]
   rows = "Þ,{each("TH", "Th", "th")}\nø,OE\nÆ,ae\n苏,Su\n"
-  with_example(() => {
-    expect shown(entered, `A-Za-z ,family_name,{name}`, rows)
-      == ["Thor BERG", "Oeystein SOERENSEN", "THORA AEROE", "IJsbrand SMIT", "SU"]
+  expect shown(entered, `A-Za-z ,family_name,{name}`, rows)
+    == ["Thor BERG", "Oeystein SOERENSEN", "THORA AEROE", "IJsbrand SMIT", "SU"]
 
-    expect shown(entered, `A-Za-z ,as_entered,{name}`, rows)
-      == ["Thor Berg", "Oeystein Soerensen", "THORA Aeroe", "IJsbrand Smit", "Su"]
-  })
+  expect shown(entered, `A-Za-z ,as_entered,{name}`, rows)
+    == ["Thor Berg", "Oeystein Soerensen", "THORA Aeroe", "IJsbrand Smit", "Su"]
 }
 
 test "a table that's written in capitals serves ß too" with scenarios {
-  with_example(() => {
-    expect shown(["[Weiß]"], `A-Za-z,as_entered,{family}`, "ẞ,SS\n") == ["Weiss"]
-  })
+  expect shown(["[Weiß]"], `A-Za-z,as_entered,{family}`, "ẞ,SS\n") == ["Weiss"]
 }
 
 test "a row for a hyphen or an apostrophe doesn't split or join given names" with scenarios {
-  with_example(() => {
-    entered = ["Jean-Pierre [Roy]"[..], "Sha'Carri [Day]"]
-    expect shown(entered, `A-Z ,all_names,{first} {family}`, "-, \n', \n")
-      == ["JEAN PIERRE ROY", "SHA CARRI DAY"]
+  entered = ["Jean-Pierre [Roy]", "Sha'Carri [Day]"]
+  expect shown(entered, `A-Z ,all_names,{first} {family}`, "-, \n', \n")
+    == ["JEAN PIERRE ROY", "SHA CARRI DAY"]
 
-    expect shown(entered, `A-Z ,all_names,{initials} {family}`, "-,\n', \n") == ["JP ROY", "S DAY"]
-  })
+  expect shown(entered, `A-Z ,all_names,{initials} {family}`, "-,\n', \n") == ["JP ROY", "S DAY"]
 }
 
 test "a suffix or a second surname isn't a given name, and issued labels stay" with scenarios {
-  with_example(() => {
-    write_meet(
-      ["Vernon [Norwood] Jr.", "Yulimar [Rojas] Rodríguez", "[Su] Bing Tian", "Marvin [Bracy] Jr."],
-      `board,14,A-Z .,all_names,{initials} {family}`,
-    )
-
+  entered = [
+    "Vernon [Norwood] Jr.",
+    "Yulimar [Rojas] Rodríguez",
+    "[Su] Bing Tian",
+    "Marvin [Bracy] Jr.",
+  ]
+  with_meet(entered, `board,14,A-Z .,all_names,{initials} {family}`, () => {
     add_rows("displays.csv", "\nlist,30,A-Z .,all_names,\{given} \{family}\n")
     add_rows("displays.csv", "caption,30,A-Z .,all_names,\{name}\n")
     write_file("meet/issued.csv", "display,athlete,label\nboard,4,MJ BRACY\n")
@@ -929,8 +895,7 @@ test "a suffix or a second surname isn't a given name, and issued labels stay" w
 }
 
 test "the same goes for a preferred spelling, and a suffix still needs its letters" with scenarios {
-  with_example(() => {
-    write_meet(["Ana [Nowak] Biała"], `board,14,A-Z ,all_names,{initials} {family}`)
+  with_meet(["Ana [Nowak] Biała"], `board,14,A-Z ,all_names,{initials} {family}`, () => {
     add_rows("entries.csv", "2,[Rojas] Yulimar,Yulimar [Rojas] Rodríguez\n")
     expect run_command("meet").stdout == """
       display,athlete,name,label,problem
@@ -985,16 +950,12 @@ test "the first name and the initials are those that were entered, whatever the 
 
   rows = "þ,th\nŋ,n.g\n" + Joint.all.map(joint => "{joint.text},{gaps[Int(joint)]}\n").join("")
   characters = if has_spaces { "A-Z./ " } else { "A-Z./_" }
-  with_example(() => {
-    expect shown(["{entered} [Roy]"], "{characters},all_names,\{first}/\{initials}", rows)
-      == ["{first}/{initials}"]
-  })
+  expect shown(["{entered} [Roy]"], "{characters},all_names,\{first}/\{initials}", rows)
+    == ["{first}/{initials}"]
 }
 
 test "the row for a space applies beside the family name too" with scenarios {
-  with_example(() => {
-    expect shown(["Ana Maria [Silva]"], `A-Z.,all_names,{name}`, " ,.\n") == ["ANA.MARIA.SILVA"]
-  })
+  expect shown(["Ana Maria [Silva]"], `A-Z.,all_names,{name}`, " ,.\n") == ["ANA.MARIA.SILVA"]
 }
 
 test "a record that was edited in a spreadsheet keeps its layout" with scenarios {
@@ -1020,9 +981,7 @@ test "a damaged record is refused, and left alone" with scenarios {
   damage = each(Damage.all)
   with_example(() => {
     write_file("meet/issued.csv", damage.record)
-    expect run_command("meet")
-      == CommandResult { exit_code: 2, stderr: "scoreboard-names: issued.csv, {damage.message}\n" }
-
+    expect run_command("meet") == stopped("issued.csv, {damage.message}")
     expect read_file("meet/issued.csv") == damage.record
   })
 }
@@ -1272,10 +1231,8 @@ fn Model.check_run(edit self, is_dry: Bool) {
 }
 
 test "run after run, the report and the record match a slow model" (steps: Steps) with scenarios {
-  with_example(() => {
-    remove_file("meet/events.csv")
-    write_file("meet/entries.csv", "athlete,name,preferred\n")
-    write_file("meet/heats.csv", "heat,athlete\n")
+  with_entries([], () => {
+    add_rows("substitutes.csv", "ø,o\nþ,th\n’,'\n")
     var model = Model {}
     model.follow(true)
     for step in steps + [:run, :run] {
