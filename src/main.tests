@@ -66,7 +66,7 @@ pub fn stopped(message: Str) -> CommandResult {
 }
 
 // Runs a meet in which everyone is in one heat, and returns each one's label or else their problem.
-fn shown(entered: [Str], display: Str, rows: Str = "") -> List<Text> {
+pub fn shown(entered: [Str], display: Str, rows: Str = "") -> List<Text> {
   var cells = List<Text>()
   with_meet(entered, "tv,30,{display}", () => {
     for id in 1..=entered.size { add_rows("heats.csv", "Final,{id}\n") }
@@ -181,17 +181,6 @@ test "quoted cells on one line hide nothing" with scenarios {
         """,
       stderr: "scoreboard-names: 2 cases need a human decision\n",
     }
-  })
-}
-
-const hides_a_letter = "a letter can't be deleted, so its substitute needs a letter or a digit"
-
-test "a row that would drop a letter from the initials is refused" with scenarios {
-  with_example(() => {
-    add_rows("entries.csv", "109,Łukasz [Nowak],\n")
-    add_rows("displays.csv", `tv,14,A-Z -,all_names,{initials} {family}`)
-    add_rows("substitutes.csv", "ł,-\n")
-    expect run_command("meet") == stopped("substitutes.csv, line 5: {hides_a_letter}")
   })
 }
 
@@ -440,147 +429,6 @@ test "rivals aren't told apart by an invisible character or a Greek capital" wit
   (one, other) = each(("Smith", "Smi\u{ad}th"), ("Παΐσιος", "ΠΑΪ\u{301}ΣΙΟΣ"))
   expect shown(["[{one}]", "[{other}]"], "A-Za-zΆ-ώ\u{ad}\u{301},as_entered,\{family}")
     == ["{one} could also mean 2 in the same heat", "{other} could also mean 1 in the same heat"]
-}
-
-test "a row can't turn a vowel into a hyphen" with scenarios {
-  (name, rows) = each(("[Вълчев]", "ъ,-\nв,v\nл,l\nч,ch\nе,e\n"), ("[राम]", "ा,-\nर,r\nम,m\n"))
-
-  with_meet([name], `tv,30,A-Z-,all_names,{family}`, () => {
-    add_rows("heats.csv", "Final,1\n")
-    add_rows("substitutes.csv", rows)
-    expect run_command("--dry-run meet") == stopped("substitutes.csv, line 2: {hides_a_letter}")
-  })
-}
-
-test "a vowel sign's own row is used, and never those of its halves" with scenarios {
-  rows = "ব,b\nস,s\nন,n\nো,o\nে,e\nা,a\nค,kh\nำ,am\nด,d\nี,i\nঘ,g\nঘো,gho\nষ,sh\nக,g\nப,p\nி,i\nே,e\nா,a\n"
-  expect shown(["[বোস]", "[সেন]", "[คำดี]", "[ঘোষ]", "[கோபி]"], `A-Z,all_names,{family}`, rows)
-    == ["BOS", "SEN", "KHAMDI", "GHOSH", "no approved substitute for கோ (U+0B95 U+0BCB)"]
-}
-
-test "a name that's entered in capitals gets its substitutes in capitals" with scenarios {
-  characters = each("A-Z", "A-Za-z")
-  expect shown(["[MÜLLER]", "[SÆTHER]"], "{characters},as_entered,\{family}", "ü,ue\næ,ae\n")
-    == ["MUELLER", "SAETHER"]
-}
-
-test "a substitute takes the case of its letter, however its row is written" with scenarios {
-  entered = ["Þór [Berg]", "Øystein [Sørensen]", "ÞÓRA [Ærø]", "Ĳsbrand [Smit]", "[苏]"]
-  rows = "Þ,{each("TH", "Th", "th")}\nø,OE\nÆ,ae\n苏,Su\n"
-  expect shown(entered, `A-Za-z ,family_name,{name}`, rows)
-    == ["Thor BERG", "Oeystein SOERENSEN", "THORA AEROE", "IJsbrand SMIT", "SU"]
-
-  expect shown(entered, `A-Za-z ,as_entered,{name}`, rows)
-    == ["Thor Berg", "Oeystein Soerensen", "THORA Aeroe", "IJsbrand Smit", "Su"]
-}
-
-test "a table that's written in capitals serves ß too" with scenarios {
-  expect shown(["[Weiß]"], `A-Za-z,as_entered,{family}`, "ẞ,SS\n") == ["Weiss"]
-}
-
-test "a row for a hyphen or an apostrophe doesn't split or join given names" with scenarios {
-  entered = ["Jean-Pierre [Roy]", "Sha'Carri [Day]"]
-  expect shown(entered, `A-Z ,all_names,{first} {family}`, "-, \n', \n")
-    == ["JEAN PIERRE ROY", "SHA CARRI DAY"]
-
-  expect shown(entered, `A-Z ,all_names,{initials} {family}`, "-,\n', \n") == ["JP ROY", "S DAY"]
-}
-
-test "a suffix or a second surname isn't a given name, and issued labels stay" with scenarios {
-  entered = [
-    "Vernon [Norwood] Jr.",
-    "Yulimar [Rojas] Rodríguez",
-    "[Su] Bing Tian",
-    "Marvin [Bracy] Jr.",
-  ]
-  with_meet(entered, `board,14,A-Z .,all_names,{initials} {family}`, () => {
-    add_rows("displays.csv", "\nlist,30,A-Z .,all_names,\{given} \{family}\n")
-    add_rows("displays.csv", "caption,30,A-Z .,all_names,\{name}\n")
-    write_file("meet/issued.csv", "display,athlete,label\nboard,4,MJ BRACY\n")
-    expect run_command("meet") == CommandResult {
-      exit_code: 0,
-      stdout: """
-        display,athlete,name,label,problem
-        board,1,Vernon Norwood Jr.,V NORWOOD,
-        board,2,Yulimar Rojas Rodríguez,Y ROJAS,
-        board,3,Su Bing Tian,BT SU,
-        board,4,Marvin Bracy Jr.,MJ BRACY,
-        list,1,Vernon Norwood Jr.,VERNON NORWOOD,
-        list,2,Yulimar Rojas Rodríguez,YULIMAR ROJAS,
-        list,3,Su Bing Tian,BING TIAN SU,
-        list,4,Marvin Bracy Jr.,MARVIN BRACY,
-        caption,1,Vernon Norwood Jr.,VERNON NORWOOD JR.,
-        caption,2,Yulimar Rojas Rodríguez,YULIMAR ROJAS RODRIGUEZ,
-        caption,3,Su Bing Tian,SU BING TIAN,
-        caption,4,Marvin Bracy Jr.,MARVIN BRACY JR.,
-
-        """,
-    }
-  })
-}
-
-test "the same goes for a preferred spelling, and a suffix still needs its letters" with scenarios {
-  with_meet(["Ana [Nowak] Biała"], `board,14,A-Z ,all_names,{initials} {family}`, () => {
-    add_rows("entries.csv", "2,[Rojas] Yulimar,Yulimar [Rojas] Rodríguez\n")
-    expect run_command("meet").stdout == """
-      display,athlete,name,label,problem
-      board,1,Ana Nowak Biała,,no approved substitute for ł (U+0142)
-      board,2,Rojas Yulimar,Y ROJAS,
-
-      """
-  })
-}
-
-// A given name is drawn as syllables, each with what joins it to the one before.
-table Syllable | entered: Str | spelled: Str {
-  plain        | "Jo"         | "JO"
-  accented     | "Él"         | "EL"
-  substituted  | "Þa"         | "THA"
-  with_a_gap   | "ŋa"         | "N.GA"
-  circled      | "ⓚa"         | "KA"
-}
-
-table Joint  | text: Str | starts_a_word: Bool {
-  space      | " "       | true
-  hyphen     | "-"       | true
-  apostrophe | "'"       | false
-  okina      | "‘"       | false
-  middle_dot | "·"       | false
-}
-
-table Written | text: Str {
-  nothing     | ""
-  period      | "."
-  space       | " "
-}
-
-type Syllables = List<(Joint, Syllable)> where it.size <= 4
-
-test "the first name and the initials are those that were entered, whatever the table says" (
-  start: Syllable,
-  rest: Syllables,
-  written: [Written; 5],
-  has_spaces: Bool,
-) with scenarios {
-  gaps = written.map(gap => if has_spaces { copy gap.text } else { gap.text.replace(" ", "_") })
-  var entered = copy start.entered, first = copy start.spelled, initials = copy start.spelled[..1]
-  for at, (joint, syllable) in rest {
-    entered.add(joint.text + syllable.entered)
-    if rest[..at + 1].all(part => part.0 != :space) {
-      first.add(gaps[Int(joint)] + syllable.spelled)
-    }
-
-    if joint.starts_a_word { initials.add(syllable.spelled[..1]) }
-  }
-
-  rows = "þ,th\nŋ,n.g\n" + Joint.all.map(joint => "{joint.text},{gaps[Int(joint)]}\n").join("")
-  characters = if has_spaces { "A-Z./ " } else { "A-Z./_" }
-  expect shown(["{entered} [Roy]"], "{characters},all_names,\{first}/\{initials}", rows)
-    == ["{first}/{initials}"]
-}
-
-test "the row for a space applies beside the family name too" with scenarios {
-  expect shown(["Ana Maria [Silva]"], `A-Z.,all_names,{name}`, " ,.\n") == ["ANA.MARIA.SILVA"]
 }
 
 test "a record that was edited in a spreadsheet keeps its layout" with scenarios {
