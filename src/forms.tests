@@ -1,15 +1,9 @@
-import ./displays { Display }
 import ./names { Name }
-import ./spelling { Speller }
-import ./substitutes { Substitutes }
+import ./spelling { respell }
 
 // The name's fields on a display that has all of its characters.
 fn fields(marked: Str) -> Fields {
-  name = Name.read(marked)
-  characters = Set.of(marked.char_list())
-  display = Display { name: "tv", width: 30, characters, capitals: :as_entered }
-  speller = Speller([name], Substitutes())
-  speller.fields(speller.spell_best([name], display), display)
+  respell([Name.read(marked)], Set.of(marked.char_list()), :as_entered, []).fields
 }
 
 fn written(template: Str, marked: Str) -> Text {

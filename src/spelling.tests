@@ -12,6 +12,23 @@ const rows: List<(Text, Text)> = [
   ("и", "i"),
 ]
 
+pub data Respelled { spelling: Spelling, fields: Fields }
+
+// Takes the spellings through a new speller that has this table. The tests of forms use it too.
+pub fn respell(
+  spellings: [Name],
+  characters: Set<Char>,
+  capitals: Capitals,
+  table: [(Text, Text)],
+) -> Respelled {
+  var approved = Substitutes()
+  for (letter, substitute) in table { approved.add(letter, substitute) }
+  display = Display { name: "board", width: 9, characters, capitals }
+  speller = Speller(spellings, approved)
+  spelling = speller.spell_best(spellings, display)
+  Respelled { spelling, fields: speller.fields(spelling, display) }
+}
+
 // Spells the best of several spellings, which have a | between them.
 fn spelled(
   marked: Str,
@@ -19,17 +36,14 @@ fn spelled(
   capitals: Capitals = :all_names,
   table: [(Text, Text)] = rows,
 ) -> Spelling {
-  var approved = Substitutes()
-  for (letter, substitute) in table { approved.add(letter, substitute) }
   spellings = marked.split('|').map(spelling => Name.read(spelling))
-  display = Display {
-    name: "board",
-    width: 9,
-    characters: displays.read_characters(characters),
-    capitals,
-  }
+  respell(spellings, displays.read_characters(characters), capitals, table).spelling
+}
 
-  Speller(spellings, approved).spell_best(spellings, display)
+// The name's fields in capitals, if the table has this substitute for a space.
+fn fields(name: Name, characters: Str, space: Str) -> Fields {
+  table = rows + [(" ", copy space)]
+  respell([name], displays.read_characters(characters), :all_names, table).fields
 }
 
 fn whole(marked: Str, characters: Str = "A-Z -'", capitals: Capitals = :all_names) -> Text {
@@ -212,21 +226,6 @@ test "any name is spelled in the display's characters, or flagged" (given: Text,
   is_shown = spelling.name.whole().chars.all(c => c is 'A'..='Z' | ' ' | '-' | '\'')
   expect is_shown == spelling.missing.is_empty()
   expect letter_count(spelling.name.whole()) >= letter_count(name.whole())
-}
-
-fn fields(name: Name, characters: Str, space: Str) -> Fields {
-  var approved = Substitutes()
-  for (letter, substitute) in rows { approved.add(letter, substitute) }
-  approved.add(" ", space)
-  display = Display {
-    name: "board",
-    width: 9,
-    characters: displays.read_characters(characters),
-    capitals: :all_names,
-  }
-
-  speller = Speller([name], approved)
-  speller.fields(speller.spell_best([name], display), display)
 }
 
 type FewWords = List<Word> where it.size <= 2
