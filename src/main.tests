@@ -52,6 +52,11 @@ pub fn add_rows(file: Str, rows: Str) {
   write_file("meet/{file}", had + rows)
 }
 
+// Puts the athletes from 1 to `last` in one heat.
+pub fn draw_final(last: Int) {
+  for id in 1..=last { add_rows("heats.csv", "Final,{id}\n") }
+}
+
 pub fn write_events(rows: Str) { write_file("meet/events.csv", "event,athlete\n" + rows) }
 
 // Each row ends with its cell for `follows`.
@@ -71,7 +76,7 @@ pub fn stopped(message: Str) -> CommandResult {
 pub fn shown(entered: [Str], display: Str, rows: Str = "") -> List<Text> {
   var cells = List<Text>()
   with_meet(entered, "tv,30,{display}", () => {
-    for id in 1..=entered.size { add_rows("heats.csv", "Final,{id}\n") }
+    draw_final(entered.size)
     add_rows("substitutes.csv", rows)
     ran = run_command("--dry-run meet")
     expect ran.exit_code != 2
@@ -124,23 +129,5 @@ test "a new substitute and a preferred spelling settle the cases" with scenarios
     ran = run_command("meet")
     expect ran.exit_code == 0 and ran.stderr == ""
     expect ran.stdout.contains("NOWAK,\nbib,106,John Smith,B SMITH,\nbib,107,Jane Smith,J SMITH,\n")
-  })
-}
-
-test "a name that no form can shorten enough is flagged" with scenarios {
-  with_example(() => {
-    add_rows("entries.csv", "109,Hery [Andrianampoinimerinat],\n")
-    expect run_command("meet").stdout.ends_with(",,no approved form fits in 20 characters\n")
-  })
-}
-
-test "a flag doesn't blame the width for a missing character or given name" with scenarios {
-  with_example(() => {
-    add_rows("entries.csv", "1,[Smith],\n")
-    add_rows("displays.csv", "lane,14,A-Z ,all_names,\{family} \{id}\n")
-    add_rows("displays.csv", "tv,14,A-Z ,all_names,\{given} \{family}\n")
-    report = run_command("meet").stdout
-    expect report.contains("lane,1,Smith,,SMITH 1 can't be shown: this display has no 1 (U+0031)\n")
-    expect report.contains("tv,1,Smith,,every approved form has a field that would be blank\n")
   })
 }

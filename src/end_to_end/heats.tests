@@ -1,6 +1,6 @@
 // Telling apart athletes who share a heat, and those who have no heat yet.
 import server/scenarios { CommandResult, read_file, run_command, write_file }
-import ../main { add_rows, example_report, plain_bib, with_example, with_meet, shown }
+import ../main { add_rows, draw_final, example_report, plain_bib, shown, with_example, with_meet }
 
 test "a slip in a heat's spacing doesn't give two rivals one label" with scenarios {
   with_example(() => {
@@ -36,7 +36,7 @@ const punctuated_caption = `caption,20,A-Za-z '’–-,family_name,{family}|{nam
 test "rivals aren't told apart by the kind of apostrophe or dash, but keep theirs" with scenarios {
   entered = ["Sean [O'Day]", "Liam [O’Day]", "Pat [ODay]", "Ann [Day-Li]", "Eve [Day–Li]"]
   with_meet(entered, punctuated_caption, () => {
-    for id in 1..=5 { add_rows("heats.csv", "Final,{id}\n") }
+    draw_final(5)
     expect run_command("meet") == CommandResult {
       exit_code: 0,
       stdout: """
@@ -64,7 +64,7 @@ test "rivals aren't told apart by the kind of apostrophe or dash, but keep their
 
 test "rivals' issued labels are withheld if only the kind of apostrophe differs" with scenarios {
   with_meet(["Sean [O'Day]", "Liam [O’Day]"], punctuated_caption, () => {
-    add_rows("heats.csv", "Final,1\nFinal,2\n")
+    draw_final(2)
     record = "display,athlete,label\ncaption,1,O'DAY\ncaption,2,O’DAY\n"
     write_file("meet/issued.csv", record)
     expect run_command("meet") == CommandResult {

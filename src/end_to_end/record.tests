@@ -1,8 +1,12 @@
 // Saving labels in issued.csv, and keeping them from run to run.
 import server/scenarios {
-  check_all_or_nothing, check_concurrent, read_file, remove_file, run_command, write_file,
+  CommandResult, check_all_or_nothing, check_concurrent, read_file, remove_file, run_command,
+  write_file,
 }
-import ../main { add_rows, decide_cases, example_report, stopped, with_example }
+import ../main {
+  add_rows, decide_cases, draw_final, example_report, stopped, with_example, with_meet,
+  write_displays,
+}
 
 test "labels are saved once, and a second run changes nothing" with scenarios {
   with_example(() => {
@@ -101,6 +105,49 @@ test "a record that was edited in a spreadsheet keeps its layout" with scenarios
     record = read_file("meet/issued.csv") else panic("it was saved")
     expect record.starts_with(edited + "\r\n101,FRASER-P,,bib\r\n")
     expect run_command("meet") == first
+  })
+}
+
+test "issued labels outlast a wider display and a new name, but need their entries" with scenarios {
+  entered = ["Femke [Bol]", "Eliud [Kipchumba]", "Ana [Samuel]"]
+  with_meet(entered, `bib,8,A-Z ,all_names,{family}`, () => {
+    draw_final(3)
+    edited =
+      "\u{feff}athlete,label,by,display\r\n1,F BOL,Referee,bib\r\n2,KIPCHUMBA,Referee,bib\r\n"
+    write_file("meet/issued.csv", edited)
+    expect run_command("meet") == CommandResult {
+      exit_code: 1,
+      stdout: """
+        display,athlete,name,label,problem
+        bib,1,Femke Bol,F BOL,
+        bib,2,Eliud Kipchumba,,the issued label KIPCHUMBA doesn't fit this display
+        bib,3,Ana Samuel,SAMUEL,
+
+        """,
+      stderr: "scoreboard-names: 1 case needs a human decision\n",
+    }
+
+    record = edited + "3,SAMUEL,,bib\r\n"
+    expect read_file("meet/issued.csv") == record
+
+    entries = "athlete,name,preferred\n1,Femke [Bol],\n2,Eliud [Kipchumba],\n"
+    write_file("meet/entries.csv", entries + "3,Ana [Samuels],\n")
+    write_displays([`bib,9,A-Z ,all_names,{family},`])
+    expect run_command("meet") == CommandResult {
+      exit_code: 0,
+      stdout: """
+        display,athlete,name,label,problem
+        bib,1,Femke Bol,F BOL,
+        bib,2,Eliud Kipchumba,KIPCHUMBA,
+        bib,3,Ana Samuels,SAMUEL,
+
+        """,
+    }
+
+    write_file("meet/entries.csv", entries)
+    write_file("meet/heats.csv", "heat,athlete\nFinal,1\nFinal,2\n")
+    expect run_command("meet") == stopped("issued.csv, line 4: athlete 3 isn't entered")
+    expect read_file("meet/issued.csv") == record
   })
 }
 

@@ -1,6 +1,54 @@
 // Substitutes, their capitals, and which words are given names.
 import server/scenarios { CommandResult, run_command, write_file }
-import ../main { add_rows, stopped, with_example, with_meet, shown }
+import ../main {
+  add_rows, draw_final, shown, stopped, with_entries, with_example, with_meet, write_displays,
+}
+
+test "each display uses the preferred spelling that suits it, and never the entry" with scenarios {
+  with_entries([], () => {
+    add_rows("entries.csv", "1,Jörg [Müller],Jörg [Müller]|Joerg [Mueller]\n")
+    add_rows("entries.csv", "2,[苏] 炳添,[Su] Bingtian\n3,Pawel [Nowak],Paweł [Nowak]\n")
+    draw_final(3)
+    write_displays([`bib,14,A-Z ,all_names,{name},`, `caption,20,A-Za-zÀ-ž ,family_name,{name},`])
+    expect run_command("meet") == CommandResult {
+      exit_code: 1,
+      stdout: """
+        display,athlete,name,label,problem
+        bib,1,Jörg Müller,JOERG MUELLER,
+        bib,2,苏 炳添,SU BINGTIAN,
+        bib,3,Pawel Nowak,,no approved substitute for ł (U+0142)
+        caption,1,Jörg Müller,Jörg MÜLLER,
+        caption,2,苏 炳添,SU Bingtian,
+        caption,3,Pawel Nowak,Paweł NOWAK,
+
+        """,
+      stderr: "scoreboard-names: 1 case needs a human decision\n",
+    }
+  })
+}
+
+test "each display uses a letter's first row that it can show, if it needs one" with scenarios {
+  with_entries(["[O’Brien-Day]", "[Hǿg]", "[Weiß]", "[Nguyễn]"], () => {
+    draw_final(4)
+    write_displays([`board,14,A-Z '-,all_names,{family},`, `bib,14,A-Z ,all_names,{family},`])
+    add_rows("substitutes.csv", "’,'\n’,\n-, \nø,o\nß,sz\n")
+    expect run_command("meet") == CommandResult {
+      exit_code: 0,
+      stdout: """
+        display,athlete,name,label,problem
+        board,1,O’Brien-Day,O'BRIEN-DAY,
+        board,2,Hǿg,HOG,
+        board,3,Weiß,WEISS,
+        board,4,Nguyễn,NGUYEN,
+        bib,1,O’Brien-Day,OBRIEN DAY,
+        bib,2,Hǿg,HOG,
+        bib,3,Weiß,WEISS,
+        bib,4,Nguyễn,NGUYEN,
+
+        """,
+    }
+  })
+}
 
 const hides_a_letter = "a letter can't be deleted, so its substitute needs a letter or a digit"
 
@@ -13,11 +61,19 @@ test "a row that would drop a letter from the initials is refused" with scenario
   })
 }
 
+test "a row that hides a letter is refused, even if no form would show that letter" with scenarios {
+  with_meet(["Łukasz [Nowak]"], `bib,8,A-Z ,all_names,{family}`, () => {
+    draw_final(1)
+    add_rows("substitutes.csv", "ł,-\n")
+    expect run_command("meet") == stopped("substitutes.csv, line 2: {hides_a_letter}")
+  })
+}
+
 test "a row can't turn a vowel into a hyphen" with scenarios {
   (name, rows) = each(("[Вълчев]", "ъ,-\nв,v\nл,l\nч,ch\nе,e\n"), ("[राम]", "ा,-\nर,r\nम,m\n"))
 
   with_meet([name], `tv,30,A-Z-,all_names,{family}`, () => {
-    add_rows("heats.csv", "Final,1\n")
+    draw_final(1)
     add_rows("substitutes.csv", rows)
     expect run_command("--dry-run meet") == stopped("substitutes.csv, line 2: {hides_a_letter}")
   })
