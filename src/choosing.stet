@@ -1,9 +1,12 @@
 // Chooses everyone's label for one display.
 //
-// Nobody gets a label that could just as well mean a rival. So if John and Jane Smith share a heat,
-// neither is J SMITH or SMITH, and the order of the entries makes no difference. The same goes if
-// they share an event. Someone who's in no heat and no event could be drawn against anyone, so
-// their label mustn't mean anyone else at the meet.
+// A rival for a label is anyone else at the meet whom it could mean. A form isn't used if it has a
+// rival who is a heat-mate or is in the same event. So if John and Jane Smith share a heat, neither
+// gets J SMITH or SMITH that way, and the order of the entries makes no difference. Someone who's
+// in no heat and no event could be drawn against anyone, so their form mustn't have any rival.
+//
+// An issued label is never chosen again, and a copy has rules of its own, in following.stet. Either
+// may be a label that a heat-mate's forms give too.
 part choosing_rules, following, following_rules
 
 import ./displays { Display }
@@ -27,11 +30,11 @@ pub type Problem =
   | no_form_applies
   | too_long
   | unshown(label: Text, characters: List<Char>)
-  | ambiguous(label: Text, rival: Size)
+  | ambiguous_in_heat(label: Text, rival: Size)
   | ambiguous_in_event(label: Text, rival: Size)
   | ambiguous_once_drawn(label: Text, rival: Size)
   | issued_misfit(label: Text)
-  | issued_twice(label: Text, rival: Size)
+  | issued_twice_in_heat(label: Text, rival: Size)
 
 pub type Outcome =
   | labeled(Text)
@@ -208,7 +211,7 @@ fn keep(display: Display, entrants: [Entrant], bids: Bids, at: Size, label: Str)
 
   if not display.fits(label) { return :flagged(:issued_misfit(label)) }
   if find_rival(entrants, bids, issued_bid(at, label), :own_heats) is some(rival) {
-    return :flagged(:issued_twice(label, rival))
+    return :flagged(:issued_twice_in_heat(label, rival))
   }
 
   prove every other in 0..entrants.size {
@@ -269,7 +272,7 @@ fn explain(display: Display, entrants: [Entrant], bids: Bids, at: Size) -> Probl
     else return explain_misfit(display, entrants[at].candidates)
   bid = candidate_bid(at, wanted)
   if find_rival(entrants, bids, bid, :own_heats) is some(rival) {
-    return :ambiguous(wanted.label, rival)
+    return :ambiguous_in_heat(wanted.label, rival)
   }
 
   prove every other in 0..entrants.size {
@@ -311,9 +314,9 @@ fn settle(display: Display, entrants: [Entrant], bids: Bids, at: Size) -> Outcom
   :flagged(explain(display, entrants, bids, at))
 }
 
-// Finds the first entrant whom the label could also mean. One who has just been given it counts,
+// Finds the first rival in the whole meet. Someone who has just been given the label counts,
 // however many cuts that took.
-fn find_namesake(
+fn find_rival_once_settled(
   display: Display,
   entrants: [Entrant],
   bids: Bids,
@@ -323,19 +326,19 @@ fn find_namesake(
 ) -> Size? {
   proved require is_index(bids, entrants) and are_settled(settled, display, entrants)
   claim if result is some(other) {
-    is_first_namesake(display, entrants, at, wanted, other)
+    is_first_rival_once_settled(display, entrants, at, wanted, other)
   } else {
-    has_no_namesake(display, entrants, at, wanted)
+    has_no_rival_once_settled(display, entrants, at, wanted)
   }
 
   prove every other in 0..entrants.size {
-    if is_namesake(display, entrants, at, wanted, other) {
+    if is_rival_once_settled(display, entrants, at, wanted, other) {
       any bid: Bid {
         bid.entrant == other and rules_out(bid, wanted, display, entrants)
       }
     }
   } by {
-    namesake_made_a_bid(display, entrants, at, wanted, other)
+    settled_rival_made_a_bid(display, entrants, at, wanted, other)
   }
 
   for bid in try bids.get((:whole_meet, comparable(wanted.label))) {
@@ -362,14 +365,14 @@ fn choose_before_draw(
   candidates = entrants[at].candidates
   chosen = candidates.first_where(candidate => {
     display.fits(candidate.label)
-      and find_namesake(display, entrants, bids, settled, at, candidate) is none
+      and find_rival_once_settled(display, entrants, bids, settled, at, candidate) is none
   })
 
   if chosen is some(candidate) { return :labeled(candidate.label) }
   wanted = candidates.first_where(candidate => display.fits(candidate.label))
     else return :flagged(explain_misfit(display, candidates))
-  other = find_namesake(display, entrants, bids, settled, at, wanted)
-    else panic("a candidate that fits and has no namesake is chosen")
+  other = find_rival_once_settled(display, entrants, bids, settled, at, wanted)
+    else panic("a candidate that fits and has no rival is chosen")
 
   // This step keeps the proof of the reason short.
   prove is_true_reason(:ambiguous_once_drawn(wanted.label, other), display, entrants, at) by {

@@ -38,7 +38,7 @@ test "a flag says whether the forms are too long, can't be shown or give nothing
   expect choose_labels(board(), [formless]) == [:flagged(:no_form_applies)]
 }
 
-test "both rivals move on from a label that could mean either" {
+test "both heat-mates move on from a label that could mean either" {
   expect choose_labels(board(), [entrant("1", "SMITH|A SMITH*"), entrant("1", "Smith|J SMITH*")])
     == [:labeled("A SMITH"), :labeled("J SMITH")]
 }
@@ -47,13 +47,14 @@ test "labels that differ only in capitals are the same, even where a capital is 
   display = Display { ..board(), characters: displays.read_characters("A-Za-zßıİéÉ") }
   (one, other) = each(("Weiß", "WEISS"), ("Kır", "KIR"), ("René", "RENÉ"))
   expect choose_labels(display, [entrant("1", one), entrant("1", other)])
-    == [:flagged(:ambiguous(one, 1)), :flagged(:ambiguous(other, 0))]
+    == [:flagged(:ambiguous_in_heat(one, 1)), :flagged(:ambiguous_in_heat(other, 0))]
 
   expect choose_labels(display, [entrant("1", "René"), entrant("1", "Rene")])
     == [:labeled("René"), :labeled("Rene")]
 }
 
-// Returns true if two rivals who want these labels both get them, on a display that can show them.
+// Returns true if two heat-mates who want these labels both get them, on a display that can show
+// them.
 fn are_told_apart(one: Str, other: Str) -> Bool {
   labels = [names.tidy(one), names.tidy(other)]
   display = Display { ..board(), characters: Set.of(labels.join("").char_list()) }
@@ -70,7 +71,7 @@ fn every_character() -> List<Char> {
   all
 }
 
-test "no letter's capital tells rivals apart, with or without an accent" {
+test "no letter's capital tells heat-mates apart, with or without an accent" {
   accent = each("", "\u{301}", "\u{307}", "\u{323}")
   for c in every_character().filter(c => unicode.is_lower(c) or unicode.is_upper(c)) {
     label = unicode.nfc("{c}{accent}")
@@ -79,7 +80,7 @@ test "no letter's capital tells rivals apart, with or without an accent" {
   }
 }
 
-test "no invisible character tells rivals apart, wherever it is" {
+test "no invisible character tells heat-mates apart, wherever it is" {
   (start, end) = each(("", "A É"), ("A", "É"), ("A ", " É"), ("A E", "\u{301}"), ("A É ", ""))
   expect are_told_apart(start + end, "{start}B{end}")
   for c in every_character().filter(c => unicode.is_default_ignorable(c)) {
@@ -87,7 +88,7 @@ test "no invisible character tells rivals apart, wherever it is" {
   }
 }
 
-test "two marks tell rivals apart unless both are apostrophes or both are dashes" {
+test "two marks tell heat-mates apart unless both are apostrophes or both are dashes" {
   (start, end) = each(("O", "Day"), ("", "Ana"), ("A É", ""))
   for pair in mark_pairs() {
     retyped = unicode.upper(start + pair.other + end)
@@ -99,10 +100,10 @@ test "the apostrophe in the capital of ŉ is like any other" {
   expect not are_told_apart("ŉ", each("\u{2bc}N", "'n", "’N"))
 }
 
-test "rivals whom no form tells apart are both flagged" {
+test "heat-mates whom no form tells apart are both flagged" {
   smith = entrant("12", "J SMITH*|SMITH")
   expect choose_labels(board(), [smith, Entrant { ..smith, heats: Set.of(["2", "3"]) }])
-    == [:flagged(:ambiguous("J SMITH", 1)), :flagged(:ambiguous("J SMITH", 0))]
+    == [:flagged(:ambiguous_in_heat("J SMITH", 1)), :flagged(:ambiguous_in_heat("J SMITH", 0))]
 }
 
 test "a whole name has a better right to a label than one that was cut to it" {
@@ -138,7 +139,7 @@ test "someone in no heat makes way for a name that's cut to theirs only if that'
     == [:labeled("MARTIN"), :labeled("MARTINEZ")]
 }
 
-test "a letter with no substitute is flagged even if a form avoids it, and rivals leave room" {
+test "a letter with no substitute is flagged even if a form avoids it, and others leave room" {
   pawel = Entrant { ..entrant("1", "NOWAK|P NOWAK*"), missing: ["ł"] }
   expect choose_labels(board(), [pawel, entrant("1", "NOWAK|A NOWAK*")])
     == [:flagged(:no_substitute(["ł"])), :labeled("A NOWAK")]
@@ -155,9 +156,9 @@ test "someone in an event is told the first form that fits, and a heat-mate befo
 
   expect choose_labels(board(), entrants) == [
     :flagged(:ambiguous_in_event("SMITH", 2)),
-    :flagged(:ambiguous("SMITH", 3)),
+    :flagged(:ambiguous_in_heat("SMITH", 3)),
     :flagged(:ambiguous_in_event("SMITH", 1)),
-    :flagged(:ambiguous("SMITH", 1)),
+    :flagged(:ambiguous_in_heat("SMITH", 1)),
   ]
 }
 
@@ -175,7 +176,7 @@ test "an issued label stays, and a late entry makes way for it" {
     == [:labeled("A SMITH"), :labeled("SMITH")]
 
   expect choose_labels(board(), [entrant("1", "MARTIN"), holding("MARTIN", "1", "MARTIN*")])
-    == [:flagged(:ambiguous("MARTIN", 1)), :labeled("MARTIN")]
+    == [:flagged(:ambiguous_in_heat("MARTIN", 1)), :labeled("MARTIN")]
 }
 
 test "a person's label settles a letter that has no substitute" {
@@ -188,7 +189,7 @@ test "an issued label that breaks a rule is withheld, and not replaced" {
     == [:flagged(:issued_misfit("KIPCHUMBA"))]
 
   expect choose_labels(board(), [holding("LI", "13", "W LI*"), holding("Li", "23", "N LI*")])
-    == [:flagged(:issued_twice("LI", 1)), :flagged(:issued_twice("Li", 0))]
+    == [:flagged(:issued_twice_in_heat("LI", 1)), :flagged(:issued_twice_in_heat("Li", 0))]
 }
 
 test "a warning names the first holder in the event, even one whose own label doesn't fit" {
@@ -310,9 +311,9 @@ fn Sample.entrant(self) -> Entrant {
 fn model_label(samples: [Sample], at: Int) -> Text? {
   own = samples[at]
   others = samples[..at] + samples[at + 1..]
-  rivals = others.filter(other => other.heats.any(heat => own.heats.has(heat)))
+  heat_mates = others.filter(other => other.heats.any(heat => own.heats.has(heat)))
   if own.status is :issued(label) {
-    return if label.fits() and not rivals.any(rival => rival.holds(label)) {
+    return if label.fits() and not heat_mates.any(mate => mate.holds(label)) {
       label.text
     } else {
       none
@@ -325,7 +326,7 @@ fn model_label(samples: [Sample], at: Int) -> Text? {
     return fitting.first_where(wanted => first_meant(samples, at, wanted) is none)?.0.text
   }
 
-  may_meet = rivals + others.filter(other => other.shares_an_event(own))
+  may_meet = heat_mates + others.filter(other => other.shares_an_event(own))
   for among in [others, may_meet] {
     for wanted in fitting {
       if not among.any(other => other.answers_to(wanted)) { return wanted.0.text }

@@ -141,7 +141,7 @@ spec fn are_settled(settled: [Outcome?], display: Display, entrants: [Entrant]) 
 }
 
 // The label could mean this other entrant, or they're given it in this run.
-spec fn is_namesake(
+spec fn is_rival_once_settled(
   display: Display,
   entrants: [Entrant],
   at: Size,
@@ -154,24 +154,27 @@ spec fn is_namesake(
       or are_alike(settled_label(display, entrants, other), wanted.label))
 }
 
-spec fn has_no_namesake(
+spec fn has_no_rival_once_settled(
   display: Display,
   entrants: [Entrant],
   at: Size,
   wanted: Candidate,
 ) -> Bool {
-  every other in 0..entrants.size { not is_namesake(display, entrants, at, wanted, other) }
+  every other in 0..entrants.size {
+    not is_rival_once_settled(display, entrants, at, wanted, other)
+  }
 }
 
-spec fn is_first_namesake(
+spec fn is_first_rival_once_settled(
   display: Display,
   entrants: [Entrant],
   at: Size,
   wanted: Candidate,
   other: Size,
 ) -> Bool {
-  is_namesake(display, entrants, at, wanted, other)
-    and every earlier in 0..other { not is_namesake(display, entrants, at, wanted, earlier) }
+  is_rival_once_settled(display, entrants, at, wanted, other) and every earlier in 0..other {
+    not is_rival_once_settled(display, entrants, at, wanted, earlier)
+  }
 }
 
 // The entrant's label, or none if a person has to decide.
@@ -180,7 +183,7 @@ pub spec fn right_label(display: Display, entrants: [Entrant], at: Size) -> Text
   entrant = try entrants.get(at)
   if not awaits_draw(entrant) { return settled_label(display, entrants, at) }
   entrant.candidates.first_where(candidate => {
-    display.fits(candidate.label) and has_no_namesake(display, entrants, at, candidate)
+    display.fits(candidate.label) and has_no_rival_once_settled(display, entrants, at, candidate)
   })?.label
 }
 
@@ -190,7 +193,7 @@ pub spec fn flags_missing_letters(entrant: Entrant, outcome: Outcome) -> Bool {
   }
 }
 
-spec fn are_rivals(entrants: [Entrant], a: Size, b: Size) -> Bool {
+spec fn are_heat_mates(entrants: [Entrant], a: Size, b: Size) -> Bool {
   a < entrants.size
     and b < entrants.size
     and a != b
@@ -248,7 +251,7 @@ pub spec fn is_true_reason(
       and label.char_count() <= display.width
       and not characters.is_empty()
       and characters == label.char_list().filter(c => not display.characters.has(c))
-    :ambiguous(label, rival) => are_rivals(entrants, at, rival)
+    :ambiguous_in_heat(label, rival) => are_heat_mates(entrants, at, rival)
       and own.candidates.first_where(candidate => display.fits(candidate.label)) is some(wanted)
       and wanted.label == label
       and could_mean(wanted, entrants[rival])
@@ -257,7 +260,7 @@ pub spec fn is_true_reason(
       and wanted.label == label
       and could_mean(wanted, entrants[rival])
       and every other in 0..entrants.size {
-        if are_rivals(entrants, at, other)
+        if are_heat_mates(entrants, at, other)
             or (other < rival and are_in_one_event(entrants, at, other)) {
           not could_mean(wanted, entrants[other])
         }
@@ -265,10 +268,10 @@ pub spec fn is_true_reason(
     :ambiguous_once_drawn(label, rival) => awaits_draw(own)
       and own.candidates.first_where(candidate => display.fits(candidate.label)) is some(wanted)
       and wanted.label == label
-      and is_first_namesake(display, entrants, at, wanted, rival)
+      and is_first_rival_once_settled(display, entrants, at, wanted, rival)
     :issued_misfit(label) => own.issued == label and not display.fits(label)
-    :issued_twice(label, rival) => own.issued == label
-      and are_rivals(entrants, at, rival)
+    :issued_twice_in_heat(label, rival) => own.issued == label
+      and are_heat_mates(entrants, at, rival)
       and are_alike(entrants[rival].issued, label)
   }
 }
@@ -339,15 +342,15 @@ spec fn rules_out(bid: Bid, wanted: Candidate, display: Display, entrants: [Entr
     and (bid.cuts <= wanted.cuts or settled_label(display, entrants, bid.entrant) == bid.label)
 }
 
-// So it's enough to look for a namesake in the index.
-proof fn namesake_made_a_bid(
+// So it's enough to look for such a rival in the index.
+proof fn settled_rival_made_a_bid(
   display: Display,
   entrants: [Entrant],
   at: Size,
   wanted: Candidate,
   other: Size,
 ) {
-  claim if is_namesake(display, entrants, at, wanted, other) {
+  claim if is_rival_once_settled(display, entrants, at, wanted, other) {
     any bid: Bid {
       bid.entrant == other and rules_out(bid, wanted, display, entrants)
     }
@@ -371,17 +374,17 @@ pub spec fn are_alike(first: Text?, second: Text?) -> Bool {
   first is some(one) and second is some(other) and folded(one) == folded(other)
 }
 
-pub proof fn rivals_differ(display: Display, entrants: [Entrant], a: Size, b: Size) {
+pub proof fn heat_mates_differ(display: Display, entrants: [Entrant], a: Size, b: Size) {
   require a < entrants.size, b < entrants.size
   claim if a != b and share_a_heat(entrants[a].heats, entrants[b].heats) {
     not are_alike(right_label(display, entrants, a), right_label(display, entrants, b))
   }
 
-  // Each of their labels was won by a bid that no rival contests.
+  // Each of their labels was won by a bid that no heat-mate contests.
   label_was_won(display, entrants, a)
   label_was_won(display, entrants, b)
 
-  // Of two rivals' bids for one label, one has no more cuts than the other, and so contests it.
+  // Of two heat-mates' bids for one label, one has no more cuts than the other, and so contests it.
   if winning_bid(display, entrants, a) is some(first)
       and winning_bid(display, entrants, b) is some(second) {
     prove if a != b
@@ -453,7 +456,7 @@ pub proof fn issued_label_is_shown(display: Display, entrants: [Entrant], at: Si
   require at < entrants.size
   claim if entrants[at].issued is some(label) {
     is_unopposed = every other in 0..entrants.size {
-      if are_rivals(entrants, at, other) { not are_alike(entrants[other].issued, label) }
+      if are_heat_mates(entrants, at, other) { not are_alike(entrants[other].issued, label) }
     }
 
     if display.fits(label) and is_unopposed {
@@ -465,7 +468,7 @@ pub proof fn issued_label_is_shown(display: Display, entrants: [Entrant], at: Si
 
   label = entrants[at].issued else return
   prove every other in 0..entrants.size {
-    if are_rivals(entrants, at, other)
+    if are_heat_mates(entrants, at, other)
         and entrants[other].issued is some(theirs)
         and are_alike(theirs, label) {
       challenges(issued_bid(other, theirs), issued_bid(at, label), entrants, :own_heats)
@@ -543,7 +546,7 @@ proof fn chosen_are_kept_apart(
     are_kept_apart(entrants[a], outcomes[a], entrants[b], outcomes[b])
   }
 
-  rivals_differ(display, entrants, a, b)
+  heat_mates_differ(display, entrants, a, b)
   undrawn_label_is_unique(display, entrants, a, b)
   event_label_is_unique(display, entrants, a, b)
   shared_label_was_issued(display, entrants, a, b)

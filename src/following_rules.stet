@@ -140,7 +140,7 @@ proof fn copy_is_held_alone(
   b: Size,
 ) {
   require are_holders(holders, display, entrants, followed)
-  claim if are_rivals(entrants, a, b) or are_in_one_event(entrants, a, b) {
+  claim if are_heat_mates(entrants, a, b) or are_in_one_event(entrants, a, b) {
     are_alike(holders[a].issued, holders[b].issued)
       == are_alike(entrants[a].issued, entrants[b].issued)
   }
@@ -208,7 +208,7 @@ proof fn followed_are_kept_apart(
   prove if share_a_heat(entrants[a].heats, entrants[b].heats) {
     not are_alike(outcomes[a].label(), outcomes[b].label())
   } by {
-    rivals_differ(display, holders, a, b)
+    heat_mates_differ(display, holders, a, b)
   }
 
   prove if share_an_event(entrants[a].events, entrants[b].events)
@@ -263,7 +263,7 @@ proof fn followed_is_harmless(
   label_is_approved(display, holders, at)
   prove every other in 0..entrants.size {
     hold_one_label(holders, at, other) == hold_one_label(entrants, at, other)
-      and if are_rivals(entrants, at, other) {
+      and if are_heat_mates(entrants, at, other) {
         are_alike(holders[at].issued, holders[other].issued)
           == are_alike(entrants[at].issued, entrants[other].issued)
       }

@@ -47,7 +47,7 @@ fn label_display(
 ) -> Column {
   proved require if followed is some(labels) { labels.size == athletes.size }
   claim identical(result.display, layout.display)
-  claim tells_rivals_apart(result, athletes), always_fits(result)
+  claim tells_heat_mates_apart(result, athletes), always_fits(result)
   claim is_ready_for_any_draw(result, athletes, record), warns_of_shared_labels(result, athletes)
   claim keeps_issued_labels(result, athletes, record)
   claim follows_the_steps(result, athletes, layout, followed, speller, record)
@@ -77,7 +77,7 @@ pub fn label_meet(meet: Meet, speller: Speller, record: Issued) -> List<Column> 
   }
 
   // Two athletes who share a heat never get the same label.
-  claim every column in result { tells_rivals_apart(column, meet.athletes) }
+  claim every column in result { tells_heat_mates_apart(column, meet.athletes) }
 
   // An athlete who's in no heat and no event is never given a label that someone else has.
   claim every column in result { is_ready_for_any_draw(column, meet.athletes, record) }
@@ -178,13 +178,14 @@ fn describe(problem: Problem, display: Display, athletes: [Athlete]) -> Text {
     :too_long => "no approved form fits in {display.width.with_noun("character", "characters")}"
     :unshown(label, characters) =>
       "{label} can't be shown: this display has no {describe_letters(characters.map(c => "{c}"))}"
-    :ambiguous(label, rival) => "{label} could also mean {athletes[rival].id} in the same heat"
+    :ambiguous_in_heat(label, rival) =>
+      "{label} could also mean {athletes[rival].id} in the same heat"
     :ambiguous_in_event(label, rival) =>
       "{label} could also mean {athletes[rival].id} in the same event"
     :ambiguous_once_drawn(label, rival) =>
       "{label} could also mean {athletes[rival].id} once heats are drawn"
     :issued_misfit(label) => "the issued label {label} doesn't fit this display"
-    :issued_twice(label, rival) =>
+    :issued_twice_in_heat(label, rival) =>
       "{label} was also issued to {athletes[rival].id} in the same heat"
   }
 }

@@ -1,7 +1,7 @@
 // The terms that the claims about a whole meet use.
 part of labels
 
-spec fn tells_rivals_apart(column: Column, athletes: [Athlete]) -> Bool {
+spec fn tells_heat_mates_apart(column: Column, athletes: [Athlete]) -> Bool {
   column.outcomes.size == athletes.size and every a in 0..athletes.size, b in 0..athletes.size {
     if a != b and share_a_heat(athletes[a].heats, athletes[b].heats) {
       not are_alike(column.outcomes[a].label(), column.outcomes[b].label())

@@ -2,7 +2,7 @@
 import server/scenarios { CommandResult, read_file, run_command, write_file }
 import ../main { add_rows, draw_final, example_report, plain_bib, shown, with_example, with_meet }
 
-test "a slip in a heat's spacing doesn't give two rivals one label" with scenarios {
+test "a slip in a heat's spacing doesn't give two heat-mates one label" with scenarios {
   with_example(() => {
     write_file("meet/heats.csv", "heat,athlete\n100 m heat 1,106\n100m heat 1,107\n")
     expect run_command("meet").stdout == example_report
@@ -33,7 +33,7 @@ test "the kind of apostrophe or dash in a heat's name doesn't split it in two" w
 
 const punctuated_caption = `caption,20,A-Za-z '’–-,family_name,{family}|{name}`
 
-test "rivals aren't told apart by the kind of apostrophe or dash, but keep theirs" with scenarios {
+test "heat-mates aren't told apart by the kind of apostrophe, but keep theirs" with scenarios {
   entered = ["Sean [O'Day]", "Liam [O’Day]", "Pat [ODay]", "Ann [Day-Li]", "Eve [Day–Li]"]
   with_meet(entered, punctuated_caption, () => {
     draw_final(5)
@@ -62,7 +62,7 @@ test "rivals aren't told apart by the kind of apostrophe or dash, but keep their
   })
 }
 
-test "rivals' issued labels are withheld if only the kind of apostrophe differs" with scenarios {
+test "heat-mates' issued labels are withheld if only their apostrophes differ" with scenarios {
   with_meet(["Sean [O'Day]", "Liam [O’Day]"], punctuated_caption, () => {
     draw_final(2)
     record = "display,athlete,label\ncaption,1,O'DAY\ncaption,2,O’DAY\n"
@@ -82,7 +82,7 @@ test "rivals' issued labels are withheld if only the kind of apostrophe differs"
   })
 }
 
-test "rivals aren't told apart by an invisible character or a Greek capital" with scenarios {
+test "heat-mates aren't told apart by an invisible character or a Greek capital" with scenarios {
   (one, other) = each(("Smith", "Smi\u{ad}th"), ("Παΐσιος", "ΠΑΪ\u{301}ΣΙΟΣ"))
   expect shown(["[{one}]", "[{other}]"], "A-Za-zΆ-ώ\u{ad}\u{301},as_entered,\{family}")
     == ["{one} could also mean 2 in the same heat", "{other} could also mean 1 in the same heat"]

@@ -77,14 +77,14 @@ fn Model.is_unplaced(self, person: Person) -> Bool {
 // The label that's issued, or else that the display's own forms give.
 fn Model.label(self, screen: Screen, own: Person) -> Text? {
   others = @heats.keys().filter(other => other != own)
-  rivals = others.filter(other => @heats[other].has_any(@heats[own]))
+  heat_mates = others.filter(other => @heats[other].has_any(@heats[own]))
   if @record.get((screen, own)) is some(label) {
-    return if rivals.any(rival => @record.get((screen, rival)) == label) { none } else { label }
+    return if heat_mates.any(mate => @record.get((screen, mate)) == label) { none } else { label }
   }
 
   if own == :lukasz { return none }
   is_undrawn = @is_unplaced(own)
-  for among in [others, rivals + @in_same_event(own)] {
+  for among in [others, heat_mates + @in_same_event(own)] {
     for (label, cuts) in own.options(screen) {
       is_taken = among.any(other => {
         @could_mean(screen, label, cuts, other)
