@@ -2,8 +2,8 @@
 //
 // A rival for a label is anyone else at the meet whom it could mean. A form isn't used if it has a
 // rival who is a heat-mate or is in the same event. So if John and Jane Smith share a heat, neither
-// gets J SMITH or SMITH that way, and the order of the entries makes no difference. Someone who's
-// in no heat and no event could be drawn against anyone, so their form mustn't have any rival.
+// gets J SMITH or SMITH that way, and the order of the entries makes no difference. An unplaced
+// athlete could be drawn against anyone, so their form mustn't have any rival.
 //
 // An issued label is never chosen again, and a copy has rules of its own, in following.stet. Either
 // may be a label that a heat-mate's forms give too.
@@ -22,6 +22,7 @@ pub data Entrant {
   issued: Text? = none,  // the label from an earlier run, or from a person
 }
 
+// An athlete is placed once they're in a heat or an event.
 fn Entrant.is_unplaced(self) -> Bool { @heats.is_empty() and @events.is_empty() }
 
 // `rival` is a position in the list of entrants.
@@ -32,7 +33,7 @@ pub type Problem =
   | unshown(label: Text, characters: List<Char>)
   | ambiguous_in_heat(label: Text, rival: Size)
   | ambiguous_in_event(label: Text, rival: Size)
-  | ambiguous_once_drawn(label: Text, rival: Size)
+  | ambiguous_while_unplaced(label: Text, rival: Size)
   | issued_misfit(label: Text)
   | issued_twice_in_heat(label: Text, rival: Size)
 
@@ -290,11 +291,10 @@ fn explain(display: Display, entrants: [Entrant], bids: Bids, at: Size) -> Probl
   :ambiguous_in_event(wanted.label, rival)
 }
 
-// Returns none for an entrant in no heat and no event who needs a label, since that depends on what
-// others get.
+// Returns none for an unplaced entrant who needs a label, since that depends on what others get.
 fn settle(display: Display, entrants: [Entrant], bids: Bids, at: Size) -> Outcome? {
   proved require at < entrants.size and is_index(bids, entrants)
-  claim (result is none) == awaits_draw(entrants[at])
+  claim (result is none) == needs_unplaced_label(entrants[at])
   claim if result is some(outcome) {
     outcome.label() == settled_label(display, entrants, at)
       and flags_missing_letters(entrants[at], outcome)
@@ -349,7 +349,7 @@ fn find_rival_once_settled(
   none
 }
 
-fn choose_before_draw(
+fn choose_for_unplaced(
   display: Display,
   entrants: [Entrant],
   bids: Bids,
@@ -357,7 +357,7 @@ fn choose_before_draw(
   at: Size,
 ) -> Outcome {
   proved require at < entrants.size and is_index(bids, entrants)
-  proved require are_settled(settled, display, entrants) and awaits_draw(entrants[at])
+  proved require are_settled(settled, display, entrants) and needs_unplaced_label(entrants[at])
   claim result.label() == right_label(display, entrants, at)
   claim has_right_warning(result, entrants, at)
   claim if result is :flagged(problem) { is_true_reason(problem, display, entrants, at) }
@@ -375,11 +375,11 @@ fn choose_before_draw(
     else panic("a candidate that fits and has no rival is chosen")
 
   // This step keeps the proof of the reason short.
-  prove is_true_reason(:ambiguous_once_drawn(wanted.label, other), display, entrants, at) by {
-    unfold is_true_reason(:ambiguous_once_drawn(wanted.label, other), display, entrants, at)
+  prove is_true_reason(:ambiguous_while_unplaced(wanted.label, other), display, entrants, at) by {
+    unfold is_true_reason(:ambiguous_while_unplaced(wanted.label, other), display, entrants, at)
   }
 
-  :flagged(:ambiguous_once_drawn(wanted.label, other))
+  :flagged(:ambiguous_while_unplaced(wanted.label, other))
 }
 
 // Returns an outcome for each entrant, in the same order.
@@ -399,7 +399,7 @@ pub fn choose_labels(display: Display, entrants: [Entrant]) -> List<Outcome> {
   var settled = List<Outcome?>()
   for at in 0..entrants.size {
     invariant settled.size == at and every done, outcome in settled {
-      (outcome is none) == awaits_draw(entrants[done])
+      (outcome is none) == needs_unplaced_label(entrants[done])
         and if outcome is some(own) { is_explained(own, display, entrants, done) }
     }
 
@@ -411,7 +411,7 @@ pub fn choose_labels(display: Display, entrants: [Entrant]) -> List<Outcome> {
     invariant outcomes.size == at
       and every done, own in outcomes { is_explained(own, display, entrants, done) }
 
-    outcomes.push(outcome else choose_before_draw(display, entrants, bids, settled, at))
+    outcomes.push(outcome else choose_for_unplaced(display, entrants, bids, settled, at))
   }
 
   prove every a in 0..entrants.size, b in 0..entrants.size {

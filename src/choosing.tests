@@ -119,18 +119,18 @@ test "athletes in different heats share a label only if no form tells them apart
     == [:labeled("SMITH"), :labeled("SMITH")]
 }
 
-test "someone in no heat is told the first form that fits, and the first whom it could mean" {
+test "an unplaced entrant is told the first form that fits, and the first whom it could mean" {
   smith = entrant("", "JOHN SMITH|SMITH|J SMITH*")
   entrants = [entrant("", "SMITH*"), smith, entrant("1", "Smith|J SMITH*"), smith]
   expect choose_labels(board(), entrants) == [
-    :flagged(:ambiguous_once_drawn("SMITH", 1)),
-    :flagged(:ambiguous_once_drawn("SMITH", 2)),
+    :flagged(:ambiguous_while_unplaced("SMITH", 1)),
+    :flagged(:ambiguous_while_unplaced("SMITH", 2)),
     :labeled("Smith"),
-    :flagged(:ambiguous_once_drawn("SMITH", 1)),
+    :flagged(:ambiguous_while_unplaced("SMITH", 1)),
   ]
 }
 
-test "someone in no heat makes way for a name that's cut to theirs only if that's given" {
+test "an unplaced entrant makes way for a name that's cut to theirs only if that's given" {
   martin = entrant("", "MARTIN|A MARTIN*")
   expect choose_labels(board(), [martin, entrant("1", "MARTIN*")])
     == [:labeled("A MARTIN"), :labeled("MARTIN")]
@@ -238,7 +238,7 @@ test "a heat-mate's forms make way for a copy" {
     == [:labeled("A SMITH"), :labeled("SMITH")]
 }
 
-test "a copy can't mean someone in the same event, or anyone before the draw" {
+test "a copy can't mean someone in the same event, or anyone if it's for an unplaced entrant" {
   events = each("a", "")
   entrants = [entrant("", "SMITH|A SMITH*", events), entrant("", "SMITH|J SMITH*", events)]
   expect follow_labels(board(), entrants, ["AL SMITH", "SMITH"])
@@ -264,7 +264,7 @@ test "a copy has the cuts of the entrant's own form, and the worst right if none
     == [:labeled(given), :labeled(theirs)]
 }
 
-test "someone in no heat isn't given a copy that the same run gives to another" {
+test "an unplaced entrant isn't given a copy that the same run gives to another" {
   martin = entrant("", "A MARTIN*|MARTIN")
   expect follow_labels(board(), [martin, entrant("1", "MARTIN*")], ["MARTIN", none])
     == [:labeled("A MARTIN"), :labeled("MARTIN")]
@@ -336,7 +336,7 @@ fn model_label(samples: [Sample], at: Int) -> Text? {
   none
 }
 
-// Finds whom else the label of someone in no heat or event could mean, once the rest have theirs.
+// Finds whom else the label of an unplaced entrant could mean, once the rest have theirs.
 fn first_meant(samples: [Sample], at: Int, wanted: (SmallLabel, FewCuts)) -> Int? {
   for position, other in samples {
     given: Text? = if other.is_unplaced() { none } else { model_label(samples, position) }
@@ -388,9 +388,7 @@ test "the labels match a slow model" (samples: Samples) {
   }
 }
 
-test "no draw takes back a label that was chosen for someone in no heat or event" (
-  samples: Samples,
-) {
+test "no draw takes back a label that was chosen for an unplaced entrant" (samples: Samples) {
   entrants = samples.map(sample => sample.entrant())
   outcomes = choose_labels(board(), entrants)
   var finalists = List<Entrant>()
@@ -449,7 +447,7 @@ fn model_offer(followers: Followers, at: Int) -> SmallLabel? {
   label
 }
 
-// Issues the copies, first to those in heats or events, and then one at a time to the rest.
+// Issues the copies, first to those who are placed, and then one at a time to the rest.
 fn model_copies(followers: Followers) -> List<Sample> {
   var samples = followers.map(follower => copy follower.0)
   for is_unplaced in [false, true] {

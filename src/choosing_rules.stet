@@ -108,12 +108,12 @@ spec fn is_unplaced(entrant: Entrant) -> Bool {
   entrant.heats.is_empty() and entrant.events.is_empty()
 }
 
-// The entrant is in no heat and no event, and a label has to be chosen for them.
-spec fn awaits_draw(entrant: Entrant) -> Bool {
+// The entrant is unplaced, and a label has to be chosen for them.
+spec fn needs_unplaced_label(entrant: Entrant) -> Bool {
   is_unplaced(entrant) and entrant.issued is none and entrant.missing.is_empty()
 }
 
-// The label of an entrant who's in a heat or an event, or who was issued one.
+// The label of an entrant who's placed, or who was issued one.
 spec fn settled_label(display: Display, entrants: [Entrant], at: Size) -> Text? {
   opaque
   entrant = try entrants.get(at)
@@ -181,7 +181,7 @@ spec fn is_first_rival_once_settled(
 pub spec fn right_label(display: Display, entrants: [Entrant], at: Size) -> Text? {
   opaque
   entrant = try entrants.get(at)
-  if not awaits_draw(entrant) { return settled_label(display, entrants, at) }
+  if not needs_unplaced_label(entrant) { return settled_label(display, entrants, at) }
   entrant.candidates.first_where(candidate => {
     display.fits(candidate.label) and has_no_rival_once_settled(display, entrants, at, candidate)
   })?.label
@@ -265,7 +265,7 @@ pub spec fn is_true_reason(
           not could_mean(wanted, entrants[other])
         }
       }
-    :ambiguous_once_drawn(label, rival) => awaits_draw(own)
+    :ambiguous_while_unplaced(label, rival) => needs_unplaced_label(own)
       and own.candidates.first_where(candidate => display.fits(candidate.label)) is some(wanted)
       and wanted.label == label
       and is_first_rival_once_settled(display, entrants, at, wanted, rival)
@@ -396,9 +396,8 @@ pub proof fn heat_mates_differ(display: Display, entrants: [Entrant], a: Size, b
   }
 }
 
-// A label that's chosen for an entrant in no heat and no event will do whoever they're drawn
-// against.
-pub proof fn undrawn_label_is_unique(display: Display, entrants: [Entrant], a: Size, b: Size) {
+// A label that's chosen for an unplaced entrant will do whoever they're drawn against.
+pub proof fn unplaced_label_is_unique(display: Display, entrants: [Entrant], a: Size, b: Size) {
   require a < entrants.size, b < entrants.size
   claim if a != b and is_unplaced(entrants[a]) and entrants[a].issued is none {
     if right_label(display, entrants, a) is some(label) {
@@ -507,7 +506,7 @@ pub spec fn is_allowed(outcome: Outcome, display: Display, own: Entrant, followe
 }
 
 // Heat-mates' labels differ. A new label couldn't mean anyone in the same event, or anyone at all
-// before the draw. Two in one event show one label only with a warning.
+// if the entrant is unplaced. Two in one event show one label only with a warning.
 pub spec fn are_kept_apart(
   own: Entrant,
   outcome: Outcome,
@@ -547,7 +546,7 @@ proof fn chosen_are_kept_apart(
   }
 
   heat_mates_differ(display, entrants, a, b)
-  undrawn_label_is_unique(display, entrants, a, b)
+  unplaced_label_is_unique(display, entrants, a, b)
   event_label_is_unique(display, entrants, a, b)
   shared_label_was_issued(display, entrants, a, b)
 }

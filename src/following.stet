@@ -1,7 +1,7 @@
 // Copies labels from the display that this one follows.
 //
 // A copy is about to be issued, so it keeps the rules for any new label: it fits, no heat-mate has
-// it, and it couldn't mean anyone in the same event. For someone in no heat and no event, it
+// it, and it couldn't mean anyone in the same event. For an unplaced athlete, it
 // couldn't mean anyone at the meet. Nothing else stops a copy, so a heat-mate's forms make way.
 part of choosing
 
@@ -75,12 +75,12 @@ fn find_offers(display: Display, entrants: [Entrant], followed: [Text?]) -> List
   })
 }
 
-// A copy for someone in a heat or an event counts as issued while the others' forms are tried.
+// A copy for a placed athlete counts as issued while the others' forms are tried.
 fn Entrant.holding(self, offer: Text?) -> Entrant {
   if @is_unplaced() { self } else { Entrant { ..self, issued: @issued else offer } }
 }
 
-// Returns the keys of the labels that athletes in heats or events have.
+// Returns the keys of the labels that placed athletes have.
 fn placed_labels(entrants: [Entrant], outcomes: [Outcome]) -> Set<Text> {
   proved require outcomes.size == entrants.size
   claim every key: Text {
@@ -116,7 +116,7 @@ pub fn follow_labels(display: Display, entrants: [Entrant], followed: [Text?]) -
   prove are_holders(holders, display, entrants, followed)
   chosen = choose_labels(display, holders)
 
-  // A copy for anyone else comes last, since it has to make way for what this run gives to those.
+  // An unplaced athlete's copy comes last, since it has to make way for what the placed ones get.
   taken = placed_labels(holders, chosen)
   var outcomes = List<Outcome>()
   for at, outcome in chosen {

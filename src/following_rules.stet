@@ -63,7 +63,7 @@ spec fn right_offer(display: Display, entrants: [Entrant], followed: [Text?], at
   if own.issued is none and display.fits(label) and is_unopposed { label } else { none }
 }
 
-// The holders are the entrants, except that those in heats or events have been issued their copies.
+// The holders are the entrants, except that the placed ones have been issued their copies.
 spec fn are_holders(
   holders: [Entrant],
   display: Display,
@@ -90,7 +90,7 @@ spec fn is_placed_label(key: Str, entrants: [Entrant], outcomes: [Outcome], coun
   }
 }
 
-// Someone in a heat or an event gets the label in this run.
+// A placed entrant gets the label in this run.
 spec fn is_given_out(label: Str, display: Display, holders: [Entrant]) -> Bool {
   any at, holder in holders {
     not is_unplaced(holder) and are_alike(right_label(display, holders, at), label)
@@ -162,8 +162,8 @@ proof fn held_copy_is_shown(
   }
 }
 
-// A copy for someone in no heat and no event is like no label that's issued, copied or chosen.
-proof fn undrawn_copy_is_unique(
+// A copy for an unplaced entrant is like no label that's issued, copied or chosen.
+proof fn unplaced_copy_is_unique(
   display: Display,
   entrants: [Entrant],
   followed: [Text?],
@@ -183,7 +183,7 @@ proof fn undrawn_copy_is_unique(
 
   // If the other's own form gave it, that would have fewer cuts, and would be in the copy's way.
   label_is_approved(display, holders, b)
-  undrawn_label_is_unique(display, holders, b, a)
+  unplaced_label_is_unique(display, holders, b, a)
 }
 
 proof fn followed_are_kept_apart(
@@ -222,13 +222,13 @@ proof fn followed_are_kept_apart(
   if entrants[a].issued is not none or not must_stand_apart(entrants[a], entrants[b]) { return }
   label = outcomes[a].label() else return
   prove not label_could_mean(label, entrants[a], entrants[b]) by {
-    undrawn_label_is_unique(display, holders, a, b)
+    unplaced_label_is_unique(display, holders, a, b)
     event_label_is_unique(display, holders, a, b)
   }
 
   prove not are_alike(label, outcomes[b].label()) by {
-    undrawn_copy_is_unique(display, entrants, followed, holders, a, b)
-    undrawn_copy_is_unique(display, entrants, followed, holders, b, a)
+    unplaced_copy_is_unique(display, entrants, followed, holders, a, b)
+    unplaced_copy_is_unique(display, entrants, followed, holders, b, a)
   }
 }
 

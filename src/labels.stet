@@ -48,7 +48,7 @@ fn label_display(
   proved require if followed is some(labels) { labels.size == athletes.size }
   claim identical(result.display, layout.display)
   claim tells_heat_mates_apart(result, athletes), always_fits(result)
-  claim is_ready_for_any_draw(result, athletes, record), warns_of_shared_labels(result, athletes)
+  claim tells_unplaced_apart(result, athletes, record), warns_of_shared_labels(result, athletes)
   claim keeps_issued_labels(result, athletes, record)
   claim follows_the_steps(result, athletes, layout, followed, speller, record)
   claim invents_no_label(result, athletes, layout, followed, speller, record)
@@ -79,8 +79,8 @@ pub fn label_meet(meet: Meet, speller: Speller, record: Issued) -> List<Column> 
   // Two athletes who share a heat never get the same label.
   claim every column in result { tells_heat_mates_apart(column, meet.athletes) }
 
-  // An athlete who's in no heat and no event is never given a label that someone else has.
-  claim every column in result { is_ready_for_any_draw(column, meet.athletes, record) }
+  // An unplaced athlete is never given a label that someone else has.
+  claim every column in result { tells_unplaced_apart(column, meet.athletes, record) }
 
   // Two athletes who share an event never show the same label without a warning on both rows.
   claim every column in result { warns_of_shared_labels(column, meet.athletes) }
@@ -182,7 +182,7 @@ fn describe(problem: Problem, display: Display, athletes: [Athlete]) -> Text {
       "{label} could also mean {athletes[rival].id} in the same heat"
     :ambiguous_in_event(label, rival) =>
       "{label} could also mean {athletes[rival].id} in the same event"
-    :ambiguous_once_drawn(label, rival) =>
+    :ambiguous_while_unplaced(label, rival) =>
       "{label} could also mean {athletes[rival].id} once heats are drawn"
     :issued_misfit(label) => "the issued label {label} doesn't fit this display"
     :issued_twice_in_heat(label, rival) =>

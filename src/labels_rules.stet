@@ -9,9 +9,8 @@ spec fn tells_heat_mates_apart(column: Column, athletes: [Athlete]) -> Bool {
   }
 }
 
-// A new label for an athlete in no heat and no event is like nobody else's, whether that's printed
-// or withheld.
-spec fn is_ready_for_any_draw(column: Column, athletes: [Athlete], record: Issued) -> Bool {
+// A new label for an unplaced athlete is like nobody else's, whether that's printed or withheld.
+spec fn tells_unplaced_apart(column: Column, athletes: [Athlete], record: Issued) -> Bool {
   column.outcomes.size == athletes.size and every a in 0..athletes.size, b in 0..athletes.size {
     if a != b
         and athletes[a].heats.is_empty()

@@ -35,13 +35,13 @@ pub fn Meet.read(files: Sheets) -> Meet {
       and read_events(files.events, entered) returns events
       and result.athletes.size == entered.size
       and every at, athlete in result.athletes {
-        is_placed(athlete, entered.values()[at], heats, events)
+        has_listings(athlete, entered.values()[at], heats, events)
       }
   }
 
   entered = read_entries(files.entries)
   Meet {
-    athletes: place(
+    athletes: with_listings(
       entered.values(),
       read_heats(files.heats, entered),
       read_events(files.events, entered),
@@ -104,26 +104,30 @@ fn read_events(sheet: Sheet, entered: Map<Text, Athlete>) -> List<Listing> {
   rows
 }
 
-// A slip in a heat's capitals, spacing, apostrophes or dashes mustn't split it in two. Events'
-// names are compared by this key too.
-fn heat_key(heat: Str) -> Text {
-  comparable_chars(heat.char_list().filter(c => not c.is_space()))
+// A slip in a name's capitals, spacing, apostrophes or dashes mustn't split a heat or an event.
+fn heat_or_event_key(name: Str) -> Text {
+  comparable_chars(name.char_list().filter(c => not c.is_space()))
 }
 
 fn comparable_chars(chars: [Char]) -> Text { names.comparable(chars.map(c => "{c}").join("")) }
 
-pub proof fn spacing_splits_no_heat(a: Str, b: Str) {
+pub proof fn spacing_splits_no_heat_or_event(a: Str, b: Str) {
   require a.char_list().filter(c => not c.is_space()) == b.char_list().filter(c => not c.is_space())
-  claim heat_key(a) == heat_key(b)
+  claim heat_or_event_key(a) == heat_or_event_key(b)
 }
 
 spec fn are_listed_for(id: Str, keys: Set<Text>, rows: [Listing]) -> Bool {
   every key: Text {
-    keys.has(key) == any row in rows { row.athlete == id and heat_key(row.name) == key }
+    keys.has(key) == any row in rows { row.athlete == id and heat_or_event_key(row.name) == key }
   }
 }
 
-spec fn is_placed(athlete: Athlete, entry: Athlete, heats: [Listing], events: [Listing]) -> Bool {
+spec fn has_listings(
+  athlete: Athlete,
+  entry: Athlete,
+  heats: [Listing],
+  events: [Listing],
+) -> Bool {
   identical(athlete, Athlete { ..entry, heats: athlete.heats, events: athlete.events })
     and are_listed_for(athlete.id, athlete.heats, heats)
     and are_listed_for(athlete.id, athlete.events, events)
@@ -137,13 +141,13 @@ fn listed_keys(entries: [Athlete], rows: [Listing]) -> List<Set<Text>> {
   by_athlete = rows.group_by(row => copy row.athlete)
   entries.map(entry => {
     own = by_athlete.get(entry.id) else []
-    Set.of(own.map(row => heat_key(row.name)))
+    Set.of(own.map(row => heat_or_event_key(row.name)))
   })
 }
 
-fn place(entries: [Athlete], heats: [Listing], events: [Listing]) -> List<Athlete> {
+fn with_listings(entries: [Athlete], heats: [Listing], events: [Listing]) -> List<Athlete> {
   claim result.size == entries.size
-  claim every at, athlete in result { is_placed(athlete, entries[at], heats, events) }
+  claim every at, athlete in result { has_listings(athlete, entries[at], heats, events) }
 
   own_heats = listed_keys(entries, heats)
   own_events = listed_keys(entries, events)

@@ -57,7 +57,7 @@ for issued, in_heat, in_event in [
         # A search through every namesake takes over ten times as long.
         assert as_event < 3 * as_heat
 
-# Every bib is KIM. The board can't copy it within one event or before the draw, and can for a solo start.
+# Every bib is KIM. The board can't copy it within one event or for the unplaced, and can for a solo start.
 write("issued.csv", "display,athlete,label", [f"bib,{at},KIM" for at in IDS])
 for heats, events, bib, board in [
     ([], race, "KIM,KIM was also issued to {} in the same event", ",KIM could also mean {} in the same event"),

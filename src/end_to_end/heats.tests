@@ -1,4 +1,4 @@
-// Telling apart athletes who share a heat, and those who have no heat yet.
+// Telling apart athletes who share a heat, and those who are unplaced.
 import server/scenarios { CommandResult, read_file, run_command, write_file }
 import ../main { add_rows, draw_final, example_report, plain_bib, shown, with_example, with_meet }
 
@@ -136,7 +136,7 @@ test "a label that could mean someone else waits until the athlete is in a heat"
 
 const narrow_bib = `bib,6,A-Z,all_names,{family}|{family:6}`
 
-test "before the draw, issued labels stay, and cuts and missing letters count" with scenarios {
+test "for the unplaced, issued labels stay, and cuts and missing letters count" with scenarios {
   entered = ["John [Smith]", "Jane [Smith]", "Ann [Martin]", "Ana [Martinez]", "Paweł [Smith]"]
   with_meet(entered, narrow_bib, () => {
     write_file("meet/issued.csv", "display,athlete,label\nbib,1,SMITH\nbib,2,SMITH\n")
@@ -156,7 +156,7 @@ test "before the draw, issued labels stay, and cuts and missing letters count" w
   })
 }
 
-test "an athlete in no heat isn't given a label that the same run gives to another" with scenarios {
+test "an unplaced athlete isn't given a label that the same run gives to another" with scenarios {
   with_meet(["Ann [Martin]", "Ana [Martinez]"], narrow_bib, () => {
     add_rows("heats.csv", "Heat 1,2\n")
     first = run_command("meet")

@@ -83,18 +83,18 @@ fn Model.label(self, screen: Screen, own: Person) -> Text? {
   }
 
   if own == :lukasz { return none }
-  is_undrawn = @is_unplaced(own)
+  is_unplaced = @is_unplaced(own)
   for among in [others, heat_mates + @in_same_event(own)] {
     for (label, cuts) in own.options(screen) {
       is_taken = among.any(other => {
         @could_mean(screen, label, cuts, other)
-          or (is_undrawn and not @is_unplaced(other) and @label(screen, other) == label)
+          or (is_unplaced and not @is_unplaced(other) and @label(screen, other) == label)
       })
 
       if label.size <= screen.width and not is_taken { return label }
     }
 
-    if is_undrawn { break }
+    if is_unplaced { break }
   }
 
   none
@@ -120,7 +120,7 @@ fn Model.copy_for(self, own: Person) -> Text? {
   label
 }
 
-// Issues the copies one at a time, beginning with those for people in heats or events.
+// Issues the copies one at a time, beginning with those for people who are placed.
 fn Model.with_copies(self) -> Model {
   var model = self
   for person in @heats.keys().sorted_by(person => @is_unplaced(person)) {
