@@ -6,44 +6,6 @@ spec fn is_in_the_way(label: Str, own: Entrant, other: Entrant) -> Bool {
     or (must_stand_apart(own, other) and label_could_mean(label, own, other))
 }
 
-// The bid has the fewest cuts of any form that gives its label, or else more than any form can
-// have.
-spec fn has_fewest_cuts(bid: Bid, entrant: Entrant) -> Bool {
-  (every own in entrant.candidates {
-    if are_alike(own.label, bid.label) { bid.cuts <= own.cuts }
-  })
-    and (bid.cuts == Int.max_value()
-      or any own in entrant.candidates { are_alike(own.label, bid.label) and own.cuts == bid.cuts })
-}
-
-// So it's enough to look in the index for someone who's in a copy's way.
-proof fn blocker_made_a_bid(entrants: [Entrant], bid: Bid, among: Among, other: Size) {
-  require bid.entrant < entrants.size and other < entrants.size
-  require has_fewest_cuts(bid, entrants[bid.entrant])
-  require among == if is_unplaced(entrants[bid.entrant]) { :whole_meet } else { :own_events }
-  claim if other != bid.entrant
-      and is_in_the_way(bid.label, entrants[bid.entrant], entrants[other]) {
-    is_contested(bid, entrants, among)
-      or is_contested(issued_bid(bid.entrant, bid.label), entrants, :own_heats)
-  }
-
-  if other == bid.entrant { return }
-  own = entrants[bid.entrant]
-  if entrants[other].issued is some(label) and are_alike(label, bid.label) {
-    prove if share_a_heat(own.heats, entrants[other].heats) {
-      challenges(issued_bid(other, label), issued_bid(bid.entrant, bid.label), entrants, :own_heats)
-    }
-  }
-
-  prove every theirs in entrants[other].candidates {
-    if must_stand_apart(own, entrants[other])
-        and are_alike(theirs.label, bid.label)
-        and theirs.cuts <= bid.cuts {
-      challenges(candidate_bid(other, theirs), bid, entrants, among)
-    }
-  }
-}
-
 // The entrant needs a label, and theirs on the followed display fits. Nobody's in its way here, and
 // nobody whom they could meet has it there too.
 spec fn right_offer(display: Display, entrants: [Entrant], followed: [Text?], at: Size) -> Text? {
