@@ -7,7 +7,8 @@
 //
 // An issued label is never chosen again, and a copy has rules of its own, in following.stet. Either
 // may be a label that a heat-mate's forms give too.
-part choosing_rules, bids, bids_proofs, following, following_rules
+part choosing_rules, choosing_proofs, bids, bids_proofs
+part following, following_rules, following_proofs
 
 import ./displays { Display }
 import ./forms { Candidate }
