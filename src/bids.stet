@@ -1,16 +1,28 @@
 // An index of whom each label could mean, so that a rival is found without a search of the meet.
 part of choosing
 
-// Says that a label could mean an entrant. The bid with the fewest cuts has the best right to it,
-// so Martin is MARTIN even beside a Martinez.
-data Bid { label: Text, entrant: Size, cuts: Int }
+// An entrant's right to a label, from the best to the worst.
+type Right =
+  | issued
+  | form(cuts: Size)  // fewer cuts are better, so Martin is MARTIN even beside a Martinez
+  | copy_only         // it would be copied, but none of the entrant's own forms gives it
 
-fn candidate_bid(entrant: Size, candidate: Candidate) -> Bid {
-  Bid { label: candidate.label, entrant, cuts: candidate.cuts }
+fn Right.is_as_good_as(self, other: Right) -> Bool {
+  match (self, other) {
+    (:issued, _) | (_, :copy_only) => true
+    (:form(own), :form(theirs)) => own <= theirs
+    else => false
+  }
 }
 
-// An issued label has a better right than any candidate.
-fn issued_bid(entrant: Size, label: Str) -> Bid { Bid { label, entrant, cuts: -1 } }
+// Says that a label could mean an entrant.
+data Bid { label: Text, entrant: Size, right: Right }
+
+fn candidate_bid(entrant: Size, candidate: Candidate) -> Bid {
+  Bid { label: candidate.label, entrant, right: :form(candidate.cuts) }
+}
+
+fn issued_bid(entrant: Size, label: Str) -> Bid { Bid { label, entrant, right: :issued } }
 
 // A set of entrants in which a rival is looked for.
 type Pool = whole_meet | heat(Text) | event(Text)
@@ -111,7 +123,7 @@ fn find_rival_in(entrants: [Entrant], bids: Bids, own: Bid, key: (Pool, Text)) -
   }
 
   for bid in try bids.get(key) {
-    if bid.entrant != own.entrant and bid.cuts <= own.cuts { return bid.entrant }
+    if bid.entrant != own.entrant and bid.right.is_as_good_as(own.right) { return bid.entrant }
   }
 
   none

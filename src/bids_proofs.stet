@@ -56,7 +56,7 @@ spec fn is_index(bids: Bids, entrants: [Entrant]) -> Bool {
 spec fn outbids(other: Bid, own: Bid) -> Bool {
   other.entrant != own.entrant
     and folded(other.label) == folded(own.label)
-    and other.cuts <= own.cuts
+    and other.right.is_as_good_as(own.right)
 }
 
 spec fn challenges(other: Bid, own: Bid, entrants: [Entrant], among: Among) -> Bool {
@@ -91,7 +91,8 @@ proof fn rival_made_a_bid(entrants: [Entrant], at: Size, wanted: Candidate, othe
 spec fn rules_out(bid: Bid, wanted: Candidate, display: Display, entrants: [Entrant]) -> Bool {
   is_made(bid, entrants)
     and folded(bid.label) == folded(wanted.label)
-    and (bid.cuts <= wanted.cuts or settled_label(display, entrants, bid.entrant) == bid.label)
+    and (bid.right.is_as_good_as(:form(wanted.cuts))
+      or settled_label(display, entrants, bid.entrant) == bid.label)
 }
 
 // So it's enough to look for such a rival in the index.
@@ -122,14 +123,18 @@ proof fn settled_rival_made_a_bid(
   }
 }
 
-// The bid has the fewest cuts of any form that gives its label, or else more than any form can
-// have.
+// The bid has the fewest cuts of any form that gives its label, or else no form does.
 spec fn has_fewest_cuts(bid: Bid, entrant: Entrant) -> Bool {
-  (every own in entrant.candidates {
-    if are_alike(own.label, bid.label) { bid.cuts <= own.cuts }
-  })
-    and (bid.cuts == Int.max_value()
-      or any own in entrant.candidates { are_alike(own.label, bid.label) and own.cuts == bid.cuts })
+  match bid.right {
+    :issued => false
+    :form(cuts) => (any own in entrant.candidates {
+      are_alike(own.label, bid.label) and own.cuts == cuts
+    })
+      and every own in entrant.candidates {
+        if are_alike(own.label, bid.label) { cuts <= own.cuts }
+      }
+    :copy_only => every own in entrant.candidates { not are_alike(own.label, bid.label) }
+  }
 }
 
 // So it's enough to look in the index for someone who's in a copy's way.
@@ -154,7 +159,7 @@ proof fn blocker_made_a_bid(entrants: [Entrant], bid: Bid, among: Among, other: 
   prove every theirs in entrants[other].candidates {
     if must_stand_apart(own, entrants[other])
         and are_alike(theirs.label, bid.label)
-        and theirs.cuts <= bid.cuts {
+        and Right.form(theirs.cuts).is_as_good_as(bid.right) {
       challenges(candidate_bid(other, theirs), bid, entrants, among)
     }
   }

@@ -198,7 +198,9 @@ fn find_rival_once_settled(
 
   for bid in try bids.get((:whole_meet, comparable(wanted.label))) {
     is_given = settled[bid.entrant] is some(outcome) and outcome.label() == bid.label
-    if bid.entrant != at and (bid.cuts <= wanted.cuts or is_given) { return bid.entrant }
+    if bid.entrant != at and (bid.right.is_as_good_as(:form(wanted.cuts)) or is_given) {
+      return bid.entrant
+    }
   }
 
   none

@@ -8,16 +8,18 @@ part of choosing
 // A copy is as cut as the entrant's own form that gives it. If there's no such form, any form of
 // someone else's that gives it has a better right.
 fn copy_bid(at: Size, entrant: Entrant, label: Str) -> Bid {
-  claim result.label == label and result.entrant == at and result.cuts >= 0
+  claim result.label == label and result.entrant == at
   claim has_fewest_cuts(result, entrant)
 
   label_key = comparable(label)
-  var cuts = Int.max_value()
+  var right = Right.copy_only
   for own in entrant.candidates {
-    if comparable(own.label) == label_key { cuts = min(cuts, own.cuts) }
+    if comparable(own.label) == label_key and not right.is_as_good_as(:form(own.cuts)) {
+      right = :form(own.cuts)
+    }
   }
 
-  Bid { label, entrant: at, cuts }
+  Bid { label, entrant: at, right }
 }
 
 // Returns false if the label is a heat-mate's, or could mean someone whom it mustn't.
