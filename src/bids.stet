@@ -132,15 +132,19 @@ fn find_rival_in(entrants: [Entrant], bids: Bids, own: Bid, key: (Pool, Text)) -
 // Finds the first other entrant with at least as good a right to the label.
 fn find_rival(entrants: [Entrant], bids: Bids, own: Bid, among: Among) -> Size? {
   proved require own.entrant < entrants.size and is_index(bids, entrants)
-  claim (result is not none) == is_contested(own, entrants, among)
-  claim if result is some(rival) {
-    any other: Bid {
-      other.entrant == rival and challenges(other, own, entrants, among)
-    }
+  claim if result is some(rival) { is_rival(entrants, rival, own, among) }
+  claim every other in 0..entrants.size {
+    if is_rival(entrants, other, own, among) { result is some(rival) and rival <= other }
   }
 
-  claim every other: Bid {
-    if challenges(other, own, entrants, among) { result is some(rival) and rival <= other.entrant }
+  prove every other in 0..entrants.size {
+    if is_rival(entrants, other, own, among) {
+      any bid: Bid {
+        bid.entrant == other and is_made(bid, entrants) and outbids(bid, own)
+      }
+    }
+  } by {
+    rival_made_a_bid(entrants, own, other)
   }
 
   label_key = comparable(own.label)

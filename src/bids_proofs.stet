@@ -59,28 +59,33 @@ spec fn outbids(other: Bid, own: Bid) -> Bool {
     and other.right.is_as_good_as(own.right)
 }
 
-spec fn challenges(other: Bid, own: Bid, entrants: [Entrant], among: Among) -> Bool {
-  is_made(other, entrants)
-    and own.entrant < entrants.size
-    and outbids(other, own)
-    and is_among(entrants[other.entrant], entrants[own.entrant], among)
+// The entrant has at least as good a right to the bid's label.
+spec fn could_claim(entrant: Entrant, bid: Bid) -> Bool {
+  are_alike(entrant.issued, bid.label) or any theirs in entrant.candidates {
+    are_alike(theirs.label, bid.label) and Right.form(theirs.cuts).is_as_good_as(bid.right)
+  }
 }
 
-spec fn is_contested(own: Bid, entrants: [Entrant], among: Among) -> Bool {
-  any other: Bid { challenges(other, own, entrants, among) }
+spec fn is_rival(entrants: [Entrant], other: Size, own: Bid, among: Among) -> Bool {
+  other < entrants.size
+    and own.entrant < entrants.size
+    and other != own.entrant
+    and is_among(entrants[other], entrants[own.entrant], among)
+    and could_claim(entrants[other], own)
 }
 
 // So it's enough to look for a rival in the index.
-proof fn rival_made_a_bid(entrants: [Entrant], at: Size, wanted: Candidate, other: Size) {
+proof fn rival_made_a_bid(entrants: [Entrant], own: Bid, other: Size) {
   require other < entrants.size
-  claim if other != at and could_mean(wanted, entrants[other]) {
+  claim if other != own.entrant and could_claim(entrants[other], own) {
     any bid: Bid {
-      bid.entrant == other and is_made(bid, entrants) and outbids(bid, candidate_bid(at, wanted))
+      bid.entrant == other and is_made(bid, entrants) and outbids(bid, own)
     }
   }
 
   if entrants[other].candidates.first_where(
-    theirs => are_alike(theirs.label, wanted.label) and theirs.cuts <= wanted.cuts
+    theirs => are_alike(theirs.label, own.label)
+      and Right.form(theirs.cuts).is_as_good_as(own.right)
   ) is some(theirs) {
     prove is_made(candidate_bid(other, theirs), entrants)
   } else if entrants[other].issued is some(label) {
@@ -134,33 +139,5 @@ spec fn has_fewest_cuts(bid: Bid, entrant: Entrant) -> Bool {
         if are_alike(own.label, bid.label) { cuts <= own.cuts }
       }
     :copy_only => every own in entrant.candidates { not are_alike(own.label, bid.label) }
-  }
-}
-
-// So it's enough to look in the index for someone who's in a copy's way.
-proof fn blocker_made_a_bid(entrants: [Entrant], bid: Bid, among: Among, other: Size) {
-  require bid.entrant < entrants.size and other < entrants.size
-  require has_fewest_cuts(bid, entrants[bid.entrant])
-  require among == if is_unplaced(entrants[bid.entrant]) { :whole_meet } else { :own_events }
-  claim if other != bid.entrant
-      and is_in_the_way(bid.label, entrants[bid.entrant], entrants[other]) {
-    is_contested(bid, entrants, among)
-      or is_contested(issued_bid(bid.entrant, bid.label), entrants, :own_heats)
-  }
-
-  if other == bid.entrant { return }
-  own = entrants[bid.entrant]
-  if entrants[other].issued is some(label) and are_alike(label, bid.label) {
-    prove if share_a_heat(own.heats, entrants[other].heats) {
-      challenges(issued_bid(other, label), issued_bid(bid.entrant, bid.label), entrants, :own_heats)
-    }
-  }
-
-  prove every theirs in entrants[other].candidates {
-    if must_stand_apart(own, entrants[other])
-        and are_alike(theirs.label, bid.label)
-        and Right.form(theirs.cuts).is_as_good_as(bid.right) {
-      challenges(candidate_bid(other, theirs), bid, entrants, among)
-    }
   }
 }

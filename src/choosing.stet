@@ -57,8 +57,7 @@ type Among = whole_meet | own_heats | own_events | own_heats_and_events
 fn keep(display: Display, entrants: [Entrant], bids: Bids, at: Size, label: Str) -> Outcome {
   proved require at < entrants.size and is_index(bids, entrants)
   claim if result.label() is some(kept) { kept == label }
-  claim (result.label() is not none)
-    == is_usable(display, entrants, label, issued_bid(at, label), :own_heats)
+  claim (result.label() is not none) == may_be_shown(display, entrants, at, label)
   claim if result is :flagged(problem) and entrants[at].issued == label {
     is_true_reason(problem, display, entrants, at)
   }
@@ -68,14 +67,6 @@ fn keep(display: Display, entrants: [Entrant], bids: Bids, at: Size, label: Str)
   if not display.fits(label) { return :flagged(:issued_misfit(label)) }
   if find_rival(entrants, bids, issued_bid(at, label), :own_heats) is some(rival) {
     return :flagged(:issued_twice_in_heat(label, rival))
-  }
-
-  prove every other in 0..entrants.size {
-    if entrants[at].issued == label
-        and hold_one_label(entrants, at, other)
-        and entrants[other].issued is some(theirs) {
-      challenges(issued_bid(other, theirs), issued_bid(at, label), entrants, :own_events)
-    }
   }
 
   // The label still serves until its holders share a heat.
@@ -129,16 +120,6 @@ fn explain(display: Display, entrants: [Entrant], bids: Bids, at: Size) -> Probl
   bid = candidate_bid(at, wanted)
   if find_rival(entrants, bids, bid, :own_heats) is some(rival) {
     return :ambiguous_in_heat(wanted.label, rival)
-  }
-
-  prove every other in 0..entrants.size {
-    if other != at and could_mean(wanted, entrants[other]) {
-      any theirs: Bid {
-        theirs.entrant == other and is_made(theirs, entrants) and outbids(theirs, bid)
-      }
-    }
-  } by {
-    rival_made_a_bid(entrants, at, wanted, other)
   }
 
   rival = find_rival(entrants, bids, bid, :own_events)

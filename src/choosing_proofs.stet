@@ -1,4 +1,5 @@
-// Proves that the labels that choosing_rules.stet describes keep athletes apart.
+// Proves what follows from the steps in choosing_rules.stet, such as that heat-mates' labels
+// differ.
 part of choosing
 
 spec fn are_settled(settled: [Outcome?], display: Display, entrants: [Entrant]) -> Bool {
@@ -37,36 +38,15 @@ pub proof fn issued_label_is_shown(display: Display, entrants: [Entrant], at: Si
       right_label(display, entrants, at) is none
     }
   }
+}
 
-  label = entrants[at].issued else return
-  prove every other in 0..entrants.size {
-    if are_heat_mates(entrants, at, other)
-        and entrants[other].issued is some(theirs)
-        and are_alike(theirs, label) {
-      challenges(issued_bid(other, theirs), issued_bid(at, label), entrants, :own_heats)
+// A placed entrant's new label is a form of theirs that couldn't mean anyone whom they may meet.
+proof fn chosen_form_has_no_rival(display: Display, entrants: [Entrant], at: Size) {
+  require at < entrants.size
+  claim if entrants[at].issued is none and settled_label(display, entrants, at) is some(label) {
+    any wanted in entrants[at].candidates {
+      wanted.label == label and has_no_rival(entrants, at, wanted, :own_heats_and_events)
     }
-  }
-}
-
-// The bid by which an entrant gets their label.
-spec fn winning_bid(display: Display, entrants: [Entrant], at: Size) -> Bid? {
-  opaque
-  if (try entrants.get(at)).issued is some(label) { return issued_bid(at, label) }
-  candidate_bid(
-    at,
-    try (first_choice(display, entrants, at, :whole_meet)
-      else first_choice(display, entrants, at, :own_heats_and_events)),
-  )
-}
-
-proof fn label_was_won(display: Display, entrants: [Entrant], at: Size) {
-  claim if settled_label(display, entrants, at) is some(label) {
-    winning_bid(display, entrants, at) is some(bid)
-      and bid.entrant == at
-      and bid.label == label
-      and is_made(bid, entrants)
-      and not is_contested(bid, entrants, :own_heats)
-      and if entrants[at].issued is none { not is_contested(bid, entrants, :own_events) }
   }
 }
 
@@ -76,20 +56,9 @@ pub proof fn heat_mates_differ(display: Display, entrants: [Entrant], a: Size, b
     not are_alike(right_label(display, entrants, a), right_label(display, entrants, b))
   }
 
-  // Each of their labels was won by a bid that no heat-mate contests.
-  label_was_won(display, entrants, a)
-  label_was_won(display, entrants, b)
-
-  // Of two heat-mates' bids for one label, one has no more cuts than the other, and so contests it.
-  if winning_bid(display, entrants, a) is some(first)
-      and winning_bid(display, entrants, b) is some(second) {
-    prove if a != b
-        and share_a_heat(entrants[a].heats, entrants[b].heats)
-        and are_alike(right_label(display, entrants, a), right_label(display, entrants, b)) {
-      challenges(first, second, entrants, :own_heats)
-        or challenges(second, first, entrants, :own_heats)
-    }
-  }
+  // Of two forms that give one label, one has no more cuts than the other, and so is its rival.
+  chosen_form_has_no_rival(display, entrants, a)
+  chosen_form_has_no_rival(display, entrants, b)
 }
 
 // A label that's chosen for an unplaced entrant will do whoever they're drawn against.
@@ -118,19 +87,8 @@ pub proof fn event_label_is_unique(display: Display, entrants: [Entrant], a: Siz
   }
 
   if not are_in_one_event(entrants, a, b) or entrants[a].issued is not none { return }
-  label_was_won(display, entrants, a)
-  label_was_won(display, entrants, b)
-  wanted = (first_choice(display, entrants, a, :whole_meet)
-      else first_choice(display, entrants, a, :own_heats_and_events))
-    else return
-  rival_made_a_bid(entrants, a, wanted, b)
-  prove not could_mean(wanted, entrants[b])
-  if winning_bid(display, entrants, b) is some(second) {
-    prove if are_alike(right_label(display, entrants, a), right_label(display, entrants, b)) {
-      challenges(candidate_bid(a, wanted), second, entrants, :own_events)
-        or challenges(second, candidate_bid(a, wanted), entrants, :own_events)
-    }
-  }
+  chosen_form_has_no_rival(display, entrants, a)
+  chosen_form_has_no_rival(display, entrants, b)
 }
 
 proof fn shared_label_was_issued(display: Display, entrants: [Entrant], a: Size, b: Size) {

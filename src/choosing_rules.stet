@@ -1,5 +1,9 @@
-// Says exactly which label each entrant gets, and proves what follows from that.
+// What a user is promised of one display: exactly which label each entrant gets, what a flag or a
+// warning means, and the harm that's ruled out. Each term is defined before it's used.
+// choosing_proofs.stet has the lemmas.
 part of choosing
+
+// Who meets whom, and whom a label could mean.
 
 pub spec fn share_a_heat(a: Set<Text>, b: Set<Text>) -> Bool {
   any heat in a { b.has(heat) }
@@ -7,6 +11,20 @@ pub spec fn share_a_heat(a: Set<Text>, b: Set<Text>) -> Bool {
 
 pub spec fn share_an_event(a: Set<Text>, b: Set<Text>) -> Bool {
   any event in a { b.has(event) }
+}
+
+spec fn are_heat_mates(entrants: [Entrant], a: Size, b: Size) -> Bool {
+  a < entrants.size
+    and b < entrants.size
+    and a != b
+    and share_a_heat(entrants[a].heats, entrants[b].heats)
+}
+
+spec fn are_in_one_event(entrants: [Entrant], a: Size, b: Size) -> Bool {
+  a < entrants.size
+    and b < entrants.size
+    and a != b
+    and share_an_event(entrants[a].events, entrants[b].events)
 }
 
 spec fn is_among(other: Entrant, own: Entrant, among: Among) -> Bool {
@@ -19,29 +37,53 @@ spec fn is_among(other: Entrant, own: Entrant, among: Among) -> Bool {
   }
 }
 
-spec fn is_usable(
-  display: Display,
-  entrants: [Entrant],
-  label: Str,
-  bid: Bid,
-  among: Among,
-) -> Bool {
-  display.fits(label) and not is_contested(bid, entrants, among)
-}
-
-spec fn first_choice(display: Display, entrants: [Entrant], at: Size, among: Among) -> Candidate? {
-  (try entrants.get(at)).candidates.first_where(candidate => {
-    is_usable(display, entrants, candidate.label, candidate_bid(at, candidate), among)
-  })
-}
-
 spec fn is_unplaced(entrant: Entrant) -> Bool {
   entrant.heats.is_empty() and entrant.events.is_empty()
 }
 
-// The entrant is unplaced, and a label has to be chosen for them.
-spec fn needs_unplaced_label(entrant: Entrant) -> Bool {
-  is_unplaced(entrant) and entrant.issued is none and entrant.missing.is_empty()
+pub spec fn are_alike(first: Text?, second: Text?) -> Bool {
+  first is some(one) and second is some(other) and folded(one) == folded(other)
+}
+
+// The label was issued to the entrant, or one of their forms gives it with no more cuts.
+spec fn could_mean(wanted: Candidate, entrant: Entrant) -> Bool {
+  are_alike(entrant.issued, wanted.label) or any theirs in entrant.candidates {
+    are_alike(theirs.label, wanted.label) and theirs.cuts <= wanted.cuts
+  }
+}
+
+// Like `could_mean`, for a label that may be a copy. It counts as cut as little as any of the
+// entrant's own forms that gives it.
+spec fn label_could_mean(label: Str, own: Entrant, other: Entrant) -> Bool {
+  are_alike(other.issued, label) or any theirs in other.candidates {
+    are_alike(theirs.label, label) and every mine in own.candidates {
+      if are_alike(mine.label, label) { theirs.cuts <= mine.cuts }
+    }
+  }
+}
+
+spec fn has_no_rival(entrants: [Entrant], at: Size, wanted: Candidate, among: Among) -> Bool {
+  at < entrants.size and every other in 0..entrants.size {
+    if other != at and is_among(entrants[other], entrants[at], among) {
+      not could_mean(wanted, entrants[other])
+    }
+  }
+}
+
+// Which label each entrant gets, by README.md's steps.
+
+// An issued label is shown just if it fits, and no heat-mate was issued it too.
+spec fn may_be_shown(display: Display, entrants: [Entrant], at: Size, label: Str) -> Bool {
+  display.fits(label) and every other in 0..entrants.size {
+    if are_heat_mates(entrants, at, other) { not are_alike(entrants[other].issued, label) }
+  }
+}
+
+// The first form that fits, and couldn't mean anyone else among these.
+spec fn first_choice(display: Display, entrants: [Entrant], at: Size, among: Among) -> Candidate? {
+  (try entrants.get(at)).candidates.first_where(candidate => {
+    display.fits(candidate.label) and has_no_rival(entrants, at, candidate, among)
+  })
 }
 
 // The label of an entrant who's placed, or who was issued one.
@@ -49,11 +91,7 @@ spec fn settled_label(display: Display, entrants: [Entrant], at: Size) -> Text? 
   opaque
   entrant = try entrants.get(at)
   if entrant.issued is some(label) {
-    return if is_usable(display, entrants, label, issued_bid(at, label), :own_heats) {
-      label
-    } else {
-      none
-    }
+    return if may_be_shown(display, entrants, at, label) { label } else { none }
   }
 
   if not entrant.missing.is_empty() or is_unplaced(entrant) { return none }
@@ -98,6 +136,11 @@ spec fn is_first_rival_once_settled(
   }
 }
 
+// The entrant is unplaced, and a label has to be chosen for them.
+spec fn needs_unplaced_label(entrant: Entrant) -> Bool {
+  is_unplaced(entrant) and entrant.issued is none and entrant.missing.is_empty()
+}
+
 // The entrant's label, or none if a person has to decide.
 pub spec fn right_label(display: Display, entrants: [Entrant], at: Size) -> Text? {
   opaque
@@ -108,24 +151,12 @@ pub spec fn right_label(display: Display, entrants: [Entrant], at: Size) -> Text
   })?.label
 }
 
+// What a flag or a warning means.
+
 pub spec fn flags_missing_letters(entrant: Entrant, outcome: Outcome) -> Bool {
   if entrant.issued is none and not entrant.missing.is_empty() {
     outcome is :flagged(:no_substitute(letters)) and letters == entrant.missing
   }
-}
-
-spec fn are_heat_mates(entrants: [Entrant], a: Size, b: Size) -> Bool {
-  a < entrants.size
-    and b < entrants.size
-    and a != b
-    and share_a_heat(entrants[a].heats, entrants[b].heats)
-}
-
-spec fn are_in_one_event(entrants: [Entrant], a: Size, b: Size) -> Bool {
-  a < entrants.size
-    and b < entrants.size
-    and a != b
-    and share_an_event(entrants[a].events, entrants[b].events)
 }
 
 // The two share an event, and were issued the same label.
@@ -142,13 +173,6 @@ pub spec fn has_right_warning(outcome: Outcome, entrants: [Entrant], at: Size) -
     :warned(_, holder) => hold_one_label(entrants, at, holder)
       and every earlier in 0..holder { not hold_one_label(entrants, at, earlier) }
     :flagged(_) => true
-  }
-}
-
-// The label was issued to the entrant, or one of their forms gives it with no more cuts.
-spec fn could_mean(wanted: Candidate, entrant: Entrant) -> Bool {
-  are_alike(entrant.issued, wanted.label) or any theirs in entrant.candidates {
-    are_alike(theirs.label, wanted.label) and theirs.cuts <= wanted.cuts
   }
 }
 
@@ -205,24 +229,7 @@ spec fn is_explained(outcome: Outcome, display: Display, entrants: [Entrant], at
     and if outcome is :flagged(problem) { is_true_reason(problem, display, entrants, at) }
 }
 
-pub spec fn are_alike(first: Text?, second: Text?) -> Bool {
-  first is some(one) and second is some(other) and folded(one) == folded(other)
-}
-
-// The label was issued to the other entrant, or one of their forms gives it with no more cuts than
-// any of this entrant's own does.
-spec fn label_could_mean(label: Str, own: Entrant, other: Entrant) -> Bool {
-  are_alike(other.issued, label) or any theirs in other.candidates {
-    are_alike(theirs.label, label) and every mine in own.candidates {
-      if are_alike(mine.label, label) { theirs.cuts <= mine.cuts }
-    }
-  }
-}
-
-// The entrant's new label mustn't even be mistaken for the other's.
-spec fn must_stand_apart(own: Entrant, other: Entrant) -> Bool {
-  is_unplaced(own) or share_an_event(own.events, other.events)
-}
+// What never happens, whatever the steps say.
 
 // A label fits. It's the one that was issued, or else the followed display's, or else a form of a
 // name that has all of its letters.
@@ -237,6 +244,11 @@ pub spec fn is_allowed(outcome: Outcome, display: Display, own: Entrant, followe
             and any candidate in own.candidates { candidate.label == label })
       }
   }
+}
+
+// The entrant's new label mustn't even be mistaken for the other's.
+spec fn must_stand_apart(own: Entrant, other: Entrant) -> Bool {
+  is_unplaced(own) or share_an_event(own.events, other.events)
 }
 
 // Heat-mates' labels differ. A new label couldn't mean anyone in the same event, or anyone at all

@@ -31,15 +31,6 @@ fn is_clear(entrants: [Entrant], bids: Bids, at: Size, label: Str) -> Bool {
 
   among: Among = if entrants[at].is_unplaced() { :whole_meet } else { :own_events }
   bid = copy_bid(at, entrants[at], label)
-  prove every other in 0..entrants.size {
-    if other != at and is_in_the_way(label, entrants[at], entrants[other]) {
-      is_contested(bid, entrants, among)
-        or is_contested(issued_bid(at, label), entrants, :own_heats)
-    }
-  } by {
-    blocker_made_a_bid(entrants, bid, among, other)
-  }
-
   find_rival(entrants, bids, bid, among) is none
     and find_rival(entrants, bids, issued_bid(at, label), :own_heats) is none
 }
