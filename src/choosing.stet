@@ -133,9 +133,7 @@ fn settle(display: Display, entrants: [Entrant], bids: Bids, at: Size) -> Outcom
   claim (result is none) == needs_unplaced_label(entrants[at])
   claim if result is some(outcome) {
     outcome.label() == settled_label(display, entrants, at)
-      and flags_missing_letters(entrants[at], outcome)
-      and has_right_warning(outcome, entrants, at)
-      and if outcome is :flagged(problem) { is_true_reason(problem, display, entrants, at) }
+      and is_explained(outcome, display, entrants, at)
   }
 
   entrant = entrants[at]
@@ -197,8 +195,7 @@ fn choose_for_unplaced(
   proved require at < entrants.size and is_index(bids, entrants)
   proved require are_settled(settled, display, entrants) and needs_unplaced_label(entrants[at])
   claim result.label() == right_label(display, entrants, at)
-  claim has_right_warning(result, entrants, at)
-  claim if result is :flagged(problem) { is_true_reason(problem, display, entrants, at) }
+  claim is_explained(result, display, entrants, at)
 
   candidates = entrants[at].candidates
   chosen = candidates.first_where(candidate => {
@@ -224,12 +221,7 @@ fn choose_for_unplaced(
 pub fn choose_labels(display: Display, entrants: [Entrant]) -> List<Outcome> {
   claim result.size == entrants.size
   claim every at, outcome in result { outcome.label() == right_label(display, entrants, at) }
-  claim every at, outcome in result { flags_missing_letters(entrants[at], outcome) }
-  claim every at, outcome in result { has_right_warning(outcome, entrants, at) }
-  claim every at, outcome in result {
-    if outcome is :flagged(problem) { is_true_reason(problem, display, entrants, at) }
-  }
-
+  claim every at, outcome in result { is_explained(outcome, display, entrants, at) }
   claim keeps_all_apart(result, entrants)
   claim every at, outcome in result { is_allowed(outcome, display, entrants[at], none) }
 

@@ -153,7 +153,7 @@ pub spec fn right_label(display: Display, entrants: [Entrant], at: Size) -> Text
 
 // What a flag or a warning means.
 
-pub spec fn flags_missing_letters(entrant: Entrant, outcome: Outcome) -> Bool {
+spec fn flags_missing_letters(entrant: Entrant, outcome: Outcome) -> Bool {
   if entrant.issued is none and not entrant.missing.is_empty() {
     outcome is :flagged(:no_substitute(letters)) and letters == entrant.missing
   }
@@ -166,7 +166,7 @@ spec fn hold_one_label(entrants: [Entrant], a: Size, b: Size) -> Bool {
 
 // A label that's shown has a warning just if someone in the same event was issued it too, and the
 // warning names the first of them.
-pub spec fn has_right_warning(outcome: Outcome, entrants: [Entrant], at: Size) -> Bool {
+spec fn has_right_warning(outcome: Outcome, entrants: [Entrant], at: Size) -> Bool {
   opaque
   match outcome {
     :labeled(_) => every other in 0..entrants.size { not hold_one_label(entrants, at, other) }
@@ -177,12 +177,7 @@ pub spec fn has_right_warning(outcome: Outcome, entrants: [Entrant], at: Size) -
 }
 
 // What the report says of each problem is so.
-pub spec fn is_true_reason(
-  problem: Problem,
-  display: Display,
-  entrants: [Entrant],
-  at: Size,
-) -> Bool {
+spec fn is_true_reason(problem: Problem, display: Display, entrants: [Entrant], at: Size) -> Bool {
   opaque
   own = entrants.get(at) else return false
   match problem {
@@ -222,7 +217,12 @@ pub spec fn is_true_reason(
 }
 
 // The outcome has any flag or warning that it needs, and what that says is so.
-spec fn is_explained(outcome: Outcome, display: Display, entrants: [Entrant], at: Size) -> Bool {
+pub spec fn is_explained(
+  outcome: Outcome,
+  display: Display,
+  entrants: [Entrant],
+  at: Size,
+) -> Bool {
   at < entrants.size
     and flags_missing_letters(entrants[at], outcome)
     and has_right_warning(outcome, entrants, at)

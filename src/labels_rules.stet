@@ -104,11 +104,7 @@ spec fn follows_the_steps(
       } else {
         every at, outcome in column.outcomes {
           outcome.label() == choosing.right_label(layout.display, entrants, at)
-            and choosing.flags_missing_letters(entrants[at], outcome)
-            and choosing.has_right_warning(outcome, entrants, at)
-            and if outcome is :flagged(problem) {
-              choosing.is_true_reason(problem, layout.display, entrants, at)
-            }
+            and choosing.is_explained(outcome, layout.display, entrants, at)
         }
       }
   }
