@@ -13,8 +13,6 @@ import ./spelling { Speller, Spelling }
 pub data Column { display: Display, outcomes: List<Outcome> }
 
 fn entrant(athlete: Athlete, layout: Layout, speller: Speller, record: Issued) -> Entrant {
-  claim identical(result.heats, athlete.heats), identical(result.events, athlete.events)
-  claim result.issued == record.get((layout.display.name, athlete.id))
   claim stands_for(result, athlete, layout, speller, record)
   claim every candidate in result.candidates {
     if result.missing.is_empty() { is_own_name(candidate.label, athlete, layout, speller) }
@@ -123,7 +121,8 @@ pub fn label_meet(meet: Meet, speller: Speller, record: Issued) -> List<Column> 
 
 // Returns the labels that the record doesn't have yet.
 pub fn new_rows(athletes: [Athlete], columns: [Column], record: Issued) -> List<issued.Row> {
-  // No label is left out of the record.
+  // No label is left out of the record. The next claim covers this, but its `unsaved_rows` has the
+  // shape of the loop below, and could share a slip with it.
   claim every column in columns {
     every at, athlete in athletes {
       if column.outcomes.get(at)?.label() is some(label)
