@@ -1,4 +1,5 @@
 import unicode
+import ./casing { Substitute }
 import ./helpers { mark_pairs }
 import ./sheets { Mistake }
 
@@ -120,7 +121,7 @@ test "a spreadsheet's export is read, with its own order of columns and its blan
 }
 
 test "a row that drops spaces isn't mistaken for a blank row" {
-  expect Meet.read(with_row("substitutes", " ,")).substitutes.for_letter(" ") == [""]
+  expect Meet.read(with_row("substitutes", " ,")).substitutes.for_letter(" ") == [Substitute("")]
 }
 
 test "a missing column is refused, even in a file with no rows" {

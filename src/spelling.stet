@@ -2,6 +2,7 @@
 part spelling_rules
 
 import unicode
+import ./casing { capitals_if, needs_all_capitals }
 import ./characters { is_accent, is_punctuation, letters_of, pieces_of, split_vowel_at }
 import ./decomposer { Decomposer }
 import ./displays { Display }
@@ -37,21 +38,12 @@ pub fn Speller.new(all_names: [Name], take substitutes: Substitutes) -> Speller 
   Speller { substitutes, decomposed }
 }
 
-fn in_case(text: Str, in_capitals: Bool) -> Text {
-  if in_capitals { unicode.nfc(unicode.upper(text)) } else { text }
-}
-
-// A capital's substitute is all in capitals, unless a small letter comes next. So Þór is Thor, and
-// ÞÓR is THOR.
-fn is_full_capital(letters: [Text], at: Size) -> Bool {
-  letters.get(at) is some(letter)
-    and letter.char_list().any(c => unicode.is_upper(c))
-    and not (letters.get(at + 1) is some(next) and next.char_list().any(c => unicode.is_lower(c)))
-}
-
 // Returns the letter if the display has it, or else the first substitute that the display has.
 fn Speller.look_up(self, letter: Str, in_capitals: Bool, display: Display) -> Text? {
-  claim if display.shows(in_case(letter, in_capitals)) { result == in_case(letter, in_capitals) }
+  claim if display.shows(capitals_if(in_capitals, letter)) {
+    result == capitals_if(in_capitals, letter)
+  }
+
   claim if result is some(text) {
     display.shows(text) and @approves(text, letter, in_capitals)
   } else {
@@ -60,11 +52,11 @@ fn Speller.look_up(self, letter: Str, in_capitals: Bool, display: Display) -> Te
     }
   }
 
-  own = in_case(letter, in_capitals)
+  own = capitals_if(in_capitals, letter)
   if display.shows(own) { return own }
 
   @substitutes.for_letter(letter)
-    .map(substitute => in_case(substitute, in_capitals))
+    .map(substitute => substitute.in_case_of(letter, in_capitals))
     .first_where(substitute => display.shows(substitute))
 }
 
@@ -110,7 +102,7 @@ fn Speller.spell_letter(self, letter: Str, in_capitals: Bool, display: Display) 
   found = @look_up(letter, in_capitals, display) else @decompose(letter, in_capitals, display)
   text = found else return :missing(letter)
   if deletes(text, letter) { return :missing(letter) }
-  if text == in_case(letter, in_capitals) { :kept(text) } else { :replaced(text) }
+  if text == capitals_if(in_capitals, letter) { :kept(text) } else { :replaced(text) }
 }
 
 fn Speller.spell_part(self, part: Str, in_capitals: Bool, display: Display) -> List<Letter> {
@@ -119,7 +111,7 @@ fn Speller.spell_part(self, part: Str, in_capitals: Bool, display: Display) -> L
   letters = letters_of(part)
   var spelled = List<Letter>()
   for at, letter in letters {
-    spelled.push(@spell_letter(letter, in_capitals or is_full_capital(letters, at), display))
+    spelled.push(@spell_letter(letter, in_capitals or needs_all_capitals(letters, at), display))
   }
 
   spelled

@@ -9,8 +9,8 @@ spec fn Letter.written(self) -> [u8] {
 
 // The text is the letter itself, or is in the table for it.
 spec fn Speller.approves(self, text: Str, letter: Str, in_capitals: Bool) -> Bool {
-  text == in_case(letter, in_capitals) or any substitute in @substitutes.for_letter(letter) {
-    text == in_case(substitute, in_capitals)
+  text == capitals_if(in_capitals, letter) or any substitute in @substitutes.for_letter(letter) {
+    text == substitute.in_case_of(letter, in_capitals)
   }
 }
 
@@ -53,7 +53,7 @@ spec fn Speller.spells_letter(
   if found is some(text) and survives(letter, text) {
     spelled is :kept(written) | :replaced(written)
       and written == text
-      and (spelled is :kept(_)) == (text == in_case(letter, in_capitals))
+      and (spelled is :kept(_)) == (text == capitals_if(in_capitals, letter))
   } else {
     spelled is :missing(flagged) and flagged == letter
   }
@@ -71,7 +71,7 @@ spec fn Speller.spells_part(
     @spells_letter(
       spelled[at],
       letter,
-      in_capitals or is_full_capital(letters_of(part), at),
+      in_capitals or needs_all_capitals(letters_of(part), at),
       display,
     )
   }

@@ -1,12 +1,11 @@
 // The organizers' table of what may stand for a letter that a display doesn't have.
 import unicode
-import ./characters { has_letter, is_apostrophe, is_legible, is_punctuation, is_sign, letters_of }
+import ./casing { Substitute, in_small }
+import ./characters { has_letter, is_apostrophe, is_legible, is_punctuation, is_sign }
 
-// If a letter has a case, its substitutes are kept in small letters, however their rows are
-// written.
 pub type Substitutes {
-  by_letter: Map<Text, List<Text>> = Map(),
-  by_small_letter: Map<Text, List<Text>> = Map(),  // finds ẞ for ß, whose usual capital is SS
+  by_letter: Map<Text, List<Substitute>> = Map(),
+  by_small_letter: Map<Text, List<Substitute>> = Map(),  // finds ẞ for ß, whose usual capital is SS
 }
 
 pub table SubstituteError | message: Str {
@@ -48,46 +47,20 @@ pub fn Substitutes.add(edit self, letter: Str, substitute: Str) {
     fail SubstituteError.hides_a_letter
   }
 
-  // Each letter is made small by itself, since the end of a substitute isn't the end of a word,
-  // where Σ would become ς.
-  kept = if is_capital(letter) or letter.chars.any(c => unicode.is_lower(c)) {
-    letters_of(substitute).map(own => in_small(own)).join("")
-  } else {
-    unicode.nfc(substitute)
-  }
+  row = Substitute(substitute)
+  (own, small) = (unicode.nfc(letter), in_small(letter))
 
-  @by_letter.get_or_insert(unicode.nfc(letter), []).push(kept)
-  @by_small_letter.get_or_insert(in_small(letter), []).push(kept)
+  // A row that `by_letter` finds by its small letter needn't be kept twice.
+  if small != own { @by_small_letter.get_or_insert(small, []).push(row) }
+  @by_letter.get_or_insert(own, []).push(row)
 }
 
 // Returns a letter's substitutes, in the table's order. If it has none of its own, those of its
-// other case are used. A capital's have one capital each, so any row for þ or Þ takes Þ to Th.
-pub fn Substitutes.for_letter(self, letter: Str) -> List<Text> {
-  rows = @by_letter.get(letter)
+// other case are used.
+pub fn Substitutes.for_letter(self, letter: Str) -> [Substitute] {
+  @by_letter.get(letter)
     else @by_letter.get(in_small(letter))
     else @by_letter.get(unicode.nfc(unicode.upper(letter)))
     else @by_small_letter.get(letter)
-    else return []
-  if is_capital(letter) { rows.map(capitalized) } else { rows }
-}
-
-fn is_capital(letter: Str) -> Bool {
-  letter.chars.any(c => unicode.is_upper(c) or unicode.category(c) == :titlecase_letter)
-}
-
-fn in_small(text: Str) -> Text { unicode.nfc(unicode.lower(text)) }
-
-// Makes a capital of the first small letter, so 'ng becomes 'Ng, and ß becomes Ss.
-fn capitalized(small: Text) -> Text {
-  (start, rest) = unicode.split_prefix_where(small, c => not unicode.is_lower(c))
-  first = rest.chars.first() else return small
-  capitals = unicode.upper("{first}")
-  head = unicode.first_graphemes(capitals, 1)
-  title = if capitals.char_count() == 1 {
-    "{unicode.title_char(first)}"
-  } else {
-    head + unicode.lower(capitals[head.size..])
-  }
-
-  unicode.nfc(start + title + rest[first.utf8_size()..])
+    else []
 }

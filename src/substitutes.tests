@@ -1,10 +1,15 @@
+// A letter's substitutes, as they'd be written before a small letter.
+fn Substitutes.written_for(self, letter: Str) -> List<Text> {
+  @for_letter(letter).map(substitute => substitute.in_case_of(letter, in_capitals: false))
+}
+
 test "a row serves both cases of its letter" {
   var substitutes = Substitutes()
   substitutes.add("þ", "th")
   substitutes.add("Ł", "L")
-  expect substitutes.for_letter("þ") == ["th"] and substitutes.for_letter("Þ") == ["Th"]
-  expect substitutes.for_letter("Ł") == ["L"] and substitutes.for_letter("ł") == ["l"]
-  expect substitutes.for_letter("ø") == []
+  expect substitutes.written_for("þ") == ["th"] and substitutes.written_for("Þ") == ["Th"]
+  expect substitutes.written_for("Ł") == ["L"] and substitutes.written_for("ł") == ["l"]
+  expect substitutes.written_for("ø") == []
 }
 
 test "a row serves both cases of every letter that has them" {
@@ -17,7 +22,7 @@ test "a row serves both cases of every letter that has them" {
       if listed == wanted or unicode.grapheme_count(listed) != 1 { continue }
       var substitutes = Substitutes()
       substitutes.add(listed, "1")
-      expect substitutes.for_letter(wanted) == ["1"]
+      expect substitutes.written_for(wanted) == ["1"]
     }
   }
 }
@@ -30,7 +35,7 @@ test "TH, Th and th are one substitute for every letter with a case, and three f
     is_small = letter.chars.any(c => unicode.is_lower(c) or unicode.upper_char(c) != c)
     var substitutes = Substitutes()
     for written in ["TH", "Th", "th"] { substitutes.add(letter, written) }
-    expect substitutes.for_letter(letter).join(" ")
+    expect substitutes.written_for(letter).join(" ")
       == if is_capital { "Th Th Th" } else if is_small { "th th th" } else { "TH Th th" }
   }
 }
@@ -40,7 +45,7 @@ test "a letter's own rows come in order, and replace those of its other case" {
   substitutes.add("æ", "ae")
   substitutes.add("Æ", "Ä")
   substitutes.add("Æ", "AE")
-  expect substitutes.for_letter("Æ") == ["Ä", "Ae"]
+  expect substitutes.written_for("Æ") == ["Ä", "Ae"]
 }
 
 test "the table may drop punctuation, but never a letter, an accent or a digit" {
@@ -87,5 +92,5 @@ test "a row is for one letter, however it's encoded" {
   var substitutes = Substitutes()
   expect substitutes.add(each("", "oe"), "x") fails SubstituteError.not_one_letter
   substitutes.add("u\u{308}", "ue")
-  expect substitutes.for_letter("\u{fc}") == ["ue"]
+  expect substitutes.written_for("\u{fc}") == ["ue"]
 }
