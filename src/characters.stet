@@ -15,7 +15,7 @@ pub fn letters_of(text: Str) -> List<Text> {
   letters
 }
 
-// Unicode never composes these vowel signs, so a tidy name has each one as its two halves.
+// Unicode never composes these compound vowels, so a tidy name has each one as its two halves.
 const tibetan_vowels: List<Text> = [
   "\u{f71}\u{f72}",
   "\u{f71}\u{f74}",
@@ -24,11 +24,11 @@ const tibetan_vowels: List<Text> = [
   "\u{fb3}\u{f80}",
 ]
 
-// Returns the vowel sign that tidy text starts with, if it's one that Unicode can split, as it does
-// the o of Bengali into an e and an a. No other mark in tidy text decomposes. Unicode counts the
-// signs of Thai, Lao and Kirat Rai as letters, and not as marks.
-pub fn split_vowel_at(text: Str) -> Text? {
-  claim if result is some(sign) { text.starts_with(sign) }
+// Returns the compound vowel that tidy text starts with. That's a vowel sign that Unicode gives two
+// halves, as the o of Bengali has an e and an a. No other mark in tidy text decomposes. Unicode
+// counts those of Thai, Lao and Kirat Rai as letters, and not as marks.
+pub fn compound_vowel_at(text: Str) -> Text? {
+  claim if result is some(vowel) { text.starts_with(vowel) }
 
   c = try text.chars.first()
   is_mark =
@@ -36,10 +36,10 @@ pub fn split_vowel_at(text: Str) -> Text? {
 
   if not is_mark { return none }
   if unicode.nfkd("{c}") != "{c}" { return "{c}" }
-  tibetan_vowels.first_where(sign => text.starts_with(sign))
+  tibetan_vowels.first_where(vowel => text.starts_with(vowel))
 }
 
-// Cuts a letter before and after each such vowel sign, so most letters are one piece.
+// Cuts a letter before and after each compound vowel, so most letters are one piece.
 pub fn pieces_of(letter: Str) -> List<Text> {
   claim result.flat_map(piece => piece.bytes) == letter
 
@@ -47,10 +47,10 @@ pub fn pieces_of(letter: Str) -> List<Text> {
   while rest.chars.first() is some(c) {
     invariant pieces.flat_map(done => done.bytes) + piece.bytes + rest.bytes == letter
 
-    if split_vowel_at(rest) is some(sign) {
+    if compound_vowel_at(rest) is some(vowel) {
       if not piece.is_empty() { pieces.push(replace(edit piece, "")) }
-      rest = rest[sign.size..]
-      pieces.push(sign)
+      rest = rest[vowel.size..]
+      pieces.push(vowel)
     } else {
       piece.push_char(c)
       rest = rest[c.utf8_size()..]
@@ -95,6 +95,6 @@ pub fn is_apostrophe(text: Str) -> Bool {
 
 // Unicode counts these as letters, but Latin text writes them as apostrophes: the Cyrillic soft and
 // hard signs, and those from ʹ to ʿ, which include the Hawaiian ʻokina.
-pub fn is_sign(letter: Str) -> Bool {
+pub fn is_apostrophe_letter(letter: Str) -> Bool {
   letter.char_list().all(c => c is 'ь' | 'Ь' | 'ъ' | 'Ъ' | '\u{2b9}'..='\u{2bf}')
 }

@@ -3,7 +3,7 @@ part spelling_rules
 
 import unicode
 import ./casing { capitals_if, needs_all_capitals }
-import ./characters { is_accent, is_punctuation, letters_of, pieces_of, split_vowel_at }
+import ./characters { is_accent, is_punctuation, letters_of, pieces_of, compound_vowel_at }
 import ./decomposer { Decomposer }
 import ./displays { Display }
 import ./forms { Fields }
@@ -60,18 +60,31 @@ fn Speller.look_up(self, letter: Str, in_capitals: Bool, display: Display) -> Te
     .first_where(substitute => display.shows(substitute))
 }
 
+// The exception for the am of Thai: a compound vowel that can't be looked up is written as its
+// halves, if the display has both, so that neither needs a row. Most other vowels' halves would be
+// composed again, and so don't count.
+fn Speller.is_shown_in_halves(
+  self,
+  vowel: Str,
+  halves: Str,
+  in_capitals: Bool,
+  display: Display,
+) -> Bool {
+  @look_up(vowel, in_capitals, display) is none and display.shows(unicode.nfc(halves))
+}
+
 // Returns what's looked up for a piece of a letter: the characters that Python decomposes it to, or
-// else a vowel sign as a whole, since the rows for its halves are those of other vowels. A sign is
-// only split if it can't be looked up and its halves need no rows, as with the am of Thai.
+// else a compound vowel as a whole, since the rows for its halves are those of other vowels.
 fn Speller.parts_of(self, piece: Str, in_capitals: Bool, display: Display) -> List<Text> {
-  claim (split_vowel_at(piece) is not none and result == [piece])
+  claim (compound_vowel_at(piece) is not none and result == [piece])
     or (@decomposed.get(piece) is some(parts) and result == parts.char_list().map(c => "{c}"))
 
   parts = @decomposed.get(piece) else panic("the speller was given every name")
-  is_whole = split_vowel_at(piece) is not none
-    and (@look_up(piece, in_capitals, display) is not none or not display.shows(unicode.nfc(parts)))
-
-  if is_whole { [piece] } else { parts.char_list().map(c => "{c}") }
+  if compound_vowel_at(piece) is none or @is_shown_in_halves(piece, parts, in_capitals, display) {
+    parts.char_list().map(c => "{c}")
+  } else {
+    [piece]
+  }
 }
 
 fn is_left_off(part: Str) -> Bool { part.chars.all(c => is_accent(c)) }

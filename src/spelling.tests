@@ -109,7 +109,7 @@ test "each word keeps its capitals as they were entered, however the rows are wr
 }
 
 table OddSubstitute | small: Str | title: Str | capitals: Str {
-  after_a_sign      | "'ng"      | "'Ng"      | "'NG"
+  after_a_quote     | "'ng"      | "'Ng"      | "'NG"
   two_words         | "t h"      | "T h"      | "T H"
   accented          | "éö"       | "Éö"       | "ÉÖ"
   with_a_sigma      | "κσ"       | "Κσ"       | "ΚΣ"

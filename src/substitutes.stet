@@ -1,7 +1,7 @@
 // The organizers' table of what may stand for a letter that a display doesn't have.
 import unicode
 import ./casing { Substitute, in_small }
-import ./characters { has_letter, is_apostrophe, is_legible, is_punctuation, is_sign }
+import ./characters { has_letter, is_apostrophe, is_legible, is_punctuation, is_apostrophe_letter }
 
 pub type Substitutes {
   by_letter: Map<Text, List<Substitute>> = Map(),
@@ -16,11 +16,11 @@ pub table SubstituteError | message: Str {
 
 pub fn Substitutes.new() -> Substitutes { Substitutes {} }
 
-// Only punctuation may become blank, and a letter or a digit stays a letter or a digit. A sign may
-// become an apostrophe instead.
+// Only punctuation may become blank, and a letter or a digit stays a letter or a digit. One such as
+// ь may become an apostrophe instead.
 pub spec fn survives(letter: Str, text: Str) -> Bool {
   (is_punctuation(letter) or not text.is_blank())
-    and (is_sign(letter) and is_apostrophe(text)
+    and (is_apostrophe_letter(letter) and is_apostrophe(text)
       or ((if is_legible(letter) { is_legible(text) })
         and if has_letter(letter) { has_letter(text) }))
 }
@@ -31,7 +31,7 @@ pub fn deletes(substitute: Str, letter: Str) -> Bool {
   claim result != survives(letter, substitute)
 
   if substitute.is_blank() and not is_punctuation(letter) { return true }
-  if is_sign(letter) and is_apostrophe(substitute) { return false }
+  if is_apostrophe_letter(letter) and is_apostrophe(substitute) { return false }
   (is_legible(letter) and not is_legible(substitute))
     or (has_letter(letter) and not has_letter(substitute))
 }

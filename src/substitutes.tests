@@ -81,7 +81,7 @@ test "no letter, vowel mark or numeral of any script can become a hyphen" {
   }
 }
 
-test "an apostrophe may be part of a substitute, or stand for a sign" {
+test "an apostrophe may be part of a substitute, or stand for a letter such as ь" {
   var substitutes = Substitutes()
   expect substitutes.add("ŋ", "n'") succeeds
   expect substitutes.add(each("ь", "Ъ", "ʻ", "ʼ"), "'") succeeds
