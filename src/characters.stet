@@ -65,10 +65,14 @@ pub fn pieces_of(letter: Str) -> List<Text> {
 // vowels of Thai or the small letters from U+0363 on, are letters in their own right.
 pub fn is_accent(c: Char) -> Bool { c is '\u{300}'..='\u{344}' | '\u{346}'..='\u{362}' }
 
-// Returns true for a space, a hyphen, an apostrophe and the like.
+// Returns true for what a cut won't end with: a space, a punctuation mark or any symbol.
+pub fn is_gap(c: Char) -> Bool { c == ' ' or unicode.is_punctuation_or_symbol(c) }
+
+// Returns true for a space, a hyphen, an apostrophe and the like. Unlike `is_gap`, it leaves out a
+// symbol that stands for a letter, such as ⓐ. This decides what spelling may delete, where a cut is
+// allowed to lose letters.
 pub fn is_punctuation(letter: Str) -> Bool {
-  letter.char_list().all(c => c == ' ' or unicode.is_punctuation_or_symbol(c))
-    and not has_letter(letter)
+  letter.char_list().all(c => is_gap(c)) and not has_letter(letter)
 }
 
 // Returns true if the text has a letter or a digit that can be seen.

@@ -1,5 +1,6 @@
 // The approved ways to write a name on a display, such as "{given:1} {family}".
 import unicode
+import ./characters { is_gap }
 import ./names
 
 pub type Field = name | family | given | first | initials | id
@@ -48,8 +49,6 @@ pub fn Form.read(template: Str) -> Form {
 pub fn Form.literal_text(self) -> Text {
   @pieces.filter_map(piece => if piece is :literal(text) { text } else { none }).join("")
 }
-
-fn is_gap(c: Char) -> Bool { c == ' ' or unicode.is_punctuation_or_symbol(c) }
 
 // Keeps at most `length` characters, and leaves no space or hyphen dangling at the cut.
 fn shortened(text: Str, length: Length) -> Str {

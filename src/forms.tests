@@ -55,6 +55,11 @@ test "a cut keeps every letter that there's room for" (glyphs: List<Glyph>, leng
   expect shortened(text_of(glyphs), length) == text_of(kept)
 }
 
+test "a cut doesn't end with a symbol, even one that has an initial" {
+  expect written(`{family:3}`, "[Maⓚa]") == "Ma"
+  expect written(`{initials}`, "ⓚa [Day]") == "ⓚ"
+}
+
 test "a form that needs a given name is skipped for an athlete who has none" {
   expect written(each(`{given} {family}`, `{first:1}. {family}`, `{initials}`), "[Marta]")
     == "(skipped)"

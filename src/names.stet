@@ -88,14 +88,15 @@ pub fn Name.whole(self, space: Str = " ") -> Text {
   tidy([@before, @family, @after].filter(part => not part.is_empty()).join(space))
 }
 
-// The words after the family name are given names only if it comes first. Otherwise they're a
-// suffix or a second surname, as in "Vernon [Norwood] Jr."
-pub fn Name.is_family_first(self) -> Bool { @before.is_empty() }
+// Returns this name's given names as `spelled` writes them. The words after the family name are
+// given names only if it comes first. Otherwise they're a suffix or a second surname, as in
+// "Vernon [Norwood] Jr." It's this name that decides, since spelling may leave nothing of a word.
+pub fn Name.given_in(self, spelled: Name) -> Text {
+  if @before.is_empty() { spelled.after } else { spelled.before }
+}
 
 // The given names. It's empty for an athlete who has only one name.
-pub fn Name.given(self) -> Text {
-  if @is_family_first() { @after } else { @before }
-}
+fn Name.given(self) -> Text { @given_in(self) }
 
 fn Name.split_given(self, is_break: fn(Text) -> Bool) -> List<Text> {
   letters_of(@given())

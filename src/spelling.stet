@@ -187,7 +187,7 @@ pub fn Speller.fields(self, spelled: Spelling, display: Display) -> Fields {
   Fields {
     whole: spelled.name.whole(space),
     family: spelled.name.family,
-    given: if spelled.entered.is_family_first() { spelled.name.after } else { spelled.name.before },
+    given: spelled.entered.given_in(spelled.name),
     first: given_names.first_where(name => not name.is_empty()) else "",
     initials: words.map(word => initial(word)).join(""),
   }
