@@ -55,6 +55,14 @@ test "any kind of line break is refused, at the line where its cell starts" {
   panic("it was accepted")
 }
 
+test "a line break in a column that's read is reported first, and by the column's name" {
+  expect numbers_in("note,number\n\"a\nb\",\"1\n\"\n") fails Mistake {
+    file: "sheet",
+    line: 2,
+    message: "number has a line break or another control character",
+  }
+}
+
 data LaneRow { number: Int, lane: Text = "" }
 LaneRow is csv.Csv
 
