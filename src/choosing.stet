@@ -12,7 +12,7 @@ part following, following_rules, following_proofs
 
 import ./displays { Display }
 import ./forms { Candidate }
-import ./names { comparable, folded }
+import ./texts { comparable, folded }
 
 // An athlete as one display sees them. `candidates` are in the order of the approved forms.
 pub data Entrant {

@@ -1,5 +1,6 @@
 import unicode
 import ./helpers { mark_pairs }
+import ./texts
 
 fn board() -> Display {
   Display {
@@ -56,7 +57,7 @@ test "labels that differ only in capitals are the same, even where a capital is 
 // Returns true if two heat-mates who want these labels both get them, on a display that can show
 // them.
 fn are_told_apart(one: Str, other: Str) -> Bool {
-  labels = [names.tidy(one), names.tidy(other)]
+  labels = [texts.tidy(one), texts.tidy(other)]
   display = Display { ..board(), characters: Set.of(labels.join("").char_list()) }
   entrants = labels.map(label => entrant("1", label))
   choose_labels(display, entrants).all(outcome => outcome is :labeled(_))

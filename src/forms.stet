@@ -2,6 +2,7 @@
 import unicode
 import ./characters { is_gap }
 import ./names
+import ./texts
 
 pub type Field = name | family | given | first | initials | id
 pub type Length = Int where 1 <= it
@@ -30,7 +31,7 @@ fn read_field(text: Str) -> Piece {
 }
 
 pub fn Form.read(template: Str) -> Form {
-  text = names.tidy(template)
+  text = texts.tidy(template)
   var pieces = List<Piece>(), rest = text[..]
   loop {
     (literal, opened) = rest.cut('{')
@@ -97,7 +98,7 @@ pub fn Form.apply(self, name: Fields, id: Str) -> Candidate? {
   // The label has each piece in order, and nothing else.
   claim if result is some(candidate) {
     any label: Text {
-      writes_pieces(label, @pieces, name, id) and candidate.label == names.tidy(label)
+      writes_pieces(label, @pieces, name, id) and candidate.label == texts.tidy(label)
     }
   }
 
@@ -121,5 +122,5 @@ pub fn Form.apply(self, name: Fields, id: Str) -> Candidate? {
     }
   }
 
-  Candidate { label: names.tidy(label), cuts }
+  Candidate { label: texts.tidy(label), cuts }
 }

@@ -5,6 +5,7 @@ import ./forms { Form }
 import ./names { Name }
 import ./sheets { BadRow, Sheet, identifier }
 import ./substitutes { Substitutes }
+import ./texts
 
 pub data Athlete {
   id: Text,
@@ -109,7 +110,7 @@ fn heat_or_event_key(name: Str) -> Text {
   comparable_chars(name.char_list().filter(c => not c.is_space()))
 }
 
-fn comparable_chars(chars: [Char]) -> Text { names.comparable(chars.map(c => "{c}").join("")) }
+fn comparable_chars(chars: [Char]) -> Text { texts.comparable(chars.map(c => "{c}").join("")) }
 
 pub proof fn spacing_splits_no_heat_or_event(a: Str, b: Str) {
   require a.char_list().filter(c => not c.is_space()) == b.char_list().filter(c => not c.is_space())
@@ -181,13 +182,13 @@ fn read_form(template: Str, display: Display) -> Form {
 fn read_follows(cell: Str, above: [Layout]) -> Size? {
   claim if succeeds {
     if result is some(at) {
-      at < above.size and above[at].display.name == names.tidy(cell)
+      at < above.size and above[at].display.name == texts.tidy(cell)
     } else {
-      names.tidy(cell).is_empty()
+      texts.tidy(cell).is_empty()
     }
   }
 
-  name = names.tidy(cell)
+  name = texts.tidy(cell)
   if name.is_empty() { return none }
   above.find_where(layout => layout.display.name == name)
     else fail BadRow { message: "display {name} isn't listed above this one" }

@@ -1,3 +1,5 @@
+import ./texts { ink }
+
 test "the family name may come last, first, in the middle or alone" {
   expect Name.read("Femke [Bol]") == Name { before: "Femke", family: "Bol", after: "" }
   expect Name.read("[Su] Bingtian") == Name { before: "", family: "Su", after: "Bingtian" }
@@ -13,16 +15,6 @@ test "a name keeps its own order" {
 
 test "spacing and the encoding of accents make no difference" {
   expect Name.read(" Zoe\u{308}\u{a0} [ van  Dijk ] ") == Name.read("Zo\u{eb} [van Dijk]")
-}
-
-// What's left of a text without its spaces, in an order that doesn't depend on its encoding.
-fn ink(text: Str) -> List<Char> {
-  unicode.nfd(text).char_list().filter(c => not c.is_space()).sorted()
-}
-
-test "tidying loses nothing but spaces, and once is enough" (text: Text) {
-  expect ink(tidy(text)) == ink(text)
-  expect tidy(tidy(text)) == tidy(text)
 }
 
 test "reading a name loses nothing but its brackets" (before: Text, family: Text, after: Text) {

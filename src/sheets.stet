@@ -1,7 +1,7 @@
 // Reads the organizers' CSV files, and says where each mistake is.
 import csv
 import unicode
-import ./names
+import ./texts
 
 pub data Sheet { file: Text, text: Text }
 pub data Mistake { file: Text, line: Int, message: Text }
@@ -96,5 +96,5 @@ fn decode_row<Row: csv.Csv + Owned>(reader: csv.Reader, optional: [Str]) -> Row 
 // Returns a cell that names something, such as an athlete or a heat, without stray spaces.
 pub fn identifier(column: Str, cell: Str) -> Text {
   if cell.is_blank() { fail BadRow { message: "{column} is blank" } }
-  names.tidy(cell)
+  texts.tidy(cell)
 }

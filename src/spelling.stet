@@ -9,6 +9,7 @@ import ./displays { Display }
 import ./forms { Fields }
 import ./names { Name }
 import ./substitutes { Substitutes, deletes, survives }
+import ./texts
 
 // What became of one letter on a display.
 pub type Letter = kept(Text) | replaced(Text) | missing(Text)
@@ -132,7 +133,7 @@ fn Speller.spell_part(self, part: Str, in_capitals: Bool, display: Display) -> L
 
 fn joined(letters: [Letter]) -> Text {
   claim any text: Text {
-    text == letters.flat_map(letter => letter.written()) and result == names.tidy(text)
+    text == letters.flat_map(letter => letter.written()) and result == texts.tidy(text)
   }
 
   var text = ""
@@ -142,7 +143,7 @@ fn joined(letters: [Letter]) -> Text {
     }
   }
 
-  names.tidy(text)
+  texts.tidy(text)
 }
 
 fn Speller.spell(self, name: Name, display: Display) -> Spelling {
