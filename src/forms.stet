@@ -1,7 +1,6 @@
 // The approved ways to write a name on a display, such as "{given:1} {family}".
 import unicode
 import ./characters { is_gap }
-import ./names
 import ./texts
 
 pub type Field = name | family | given | first | initials | id

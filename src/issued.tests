@@ -1,5 +1,6 @@
 import ./displays { Display }
-import ./meet { Athlete, Layout }
+import ./entries { Athlete }
+import ./layouts { Layout }
 import ./names { Name }
 import ./substitutes { Substitutes }
 

@@ -5,8 +5,10 @@ import csv
 import system
 import ./choosing { Entrant, Outcome, Problem, are_alike, share_a_heat }
 import ./displays { Display }
+import ./entries { Athlete }
 import ./issued { Issued }
-import ./meet { Athlete, Layout, Meet }
+import ./layouts { Layout }
+import ./meet { Meet }
 import ./spelling { Speller, Spelling }
 
 // One display's outcomes, in the order of the meet's athletes.

@@ -1,32 +1,14 @@
 // A meet, as the organizers' files describe it.
 import csv
-import ./displays { Capitals, Display, Width }
-import ./forms { Form }
-import ./names { Name }
+import ./entries { Athlete, read_entries }
+import ./layouts { Layout, read_layouts }
 import ./sheets { BadRow, Sheet, identifier }
-import ./substitutes { Substitutes }
+import ./substitutes { Substitutes, read_substitutes }
 import ./texts
-
-pub data Athlete {
-  id: Text,
-  name: Name,
-  preferred: List<Name>,
-  heats: Set<Text>,
-  events: Set<Text>,
-}
-
-// A display, with its approved forms in the order that they're tried. `follows` is the position of
-// an earlier layout, whose labels are copied in preference to those forms.
-pub data Layout { display: Display, forms: List<Form>, follows: Size? = none }
 
 pub data Meet { athletes: List<Athlete>, layouts: List<Layout>, substitutes: Substitutes }
 
 pub data Sheets { entries: Sheet, heats: Sheet, events: Sheet, displays: Sheet, substitutes: Sheet }
-
-// An athlete who has said how to write their name never falls back to the name as it was entered.
-pub fn Athlete.spellings(self) -> List<Name> {
-  if @preferred.is_empty() { [@name] } else { @preferred }
-}
 
 pub fn Meet.read(files: Sheets) -> Meet {
   // Everyone who was entered is there, in just the heats and events that the files put them in.
@@ -51,28 +33,6 @@ pub fn Meet.read(files: Sheets) -> Meet {
     substitutes: read_substitutes(files.substitutes),
   }
 }
-
-data EntryRow { athlete: Text, name: Text, preferred: Text }
-EntryRow is csv.Csv
-
-fn read_name(marked: Str) -> Name {
-  Name.read(marked) catch e { fail BadRow { message: "\"{marked}\" {e.message}" } }
-}
-
-fn read_entries(sheet: Sheet) -> Map<Text, Athlete> {
-  var athletes = Map<Text, Athlete>()
-  sheet.each_row<EntryRow>(row => {
-    id = identifier("athlete", row.athlete)
-    if athletes.has(id) { fail BadRow { message: "athlete {id} is entered twice" } }
-    name = read_name(row.name)
-    preferred = alternatives(row.preferred).map(spelling => read_name(spelling))
-    athletes[id] = Athlete { id, name, preferred, heats: Set(), events: Set() }
-  })
-
-  athletes
-}
-
-fn alternatives(cell: Str) -> List<Str> { cell.split('|').filter(part => not part.is_blank()) }
 
 // Says that an athlete is in the heat or the event that has this name.
 data Listing { name: Text, athlete: Text }
@@ -157,76 +117,4 @@ fn with_listings(entries: [Athlete], heats: [Listing], events: [Listing]) -> Lis
     heats: own_heats[at],
     events: own_events[at],
   })
-}
-
-data DisplayRow {
-  display: Text,
-  width: Width,
-  characters: Text,
-  capitals: Capitals,
-  forms: Text,
-  follows: Text = "",
-}
-
-DisplayRow is csv.Csv
-
-fn read_form(template: Str, display: Display) -> Form {
-  form = Form.read(template) catch e { fail BadRow { message: "\"{template}\" {e.message}" } }
-  if not display.shows(form.literal_text()) {
-    fail BadRow { message: "\"{template}\" has a character that the display doesn't" }
-  }
-
-  form
-}
-
-fn read_follows(cell: Str, above: [Layout]) -> Size? {
-  claim if succeeds {
-    if result is some(at) {
-      at < above.size and above[at].display.name == texts.tidy(cell)
-    } else {
-      texts.tidy(cell).is_empty()
-    }
-  }
-
-  name = texts.tidy(cell)
-  if name.is_empty() { return none }
-  above.find_where(layout => layout.display.name == name)
-    else fail BadRow { message: "display {name} isn't listed above this one" }
-}
-
-fn read_layouts(sheet: Sheet) -> List<Layout> {
-  var layouts = List<Layout>()
-  sheet.each_row<DisplayRow>(
-    row => {
-      name = identifier("display", row.display)
-      if layouts.any(layout => layout.display.name == name) {
-        fail BadRow { message: "display {name} is listed twice" }
-      }
-
-      characters = displays.read_characters(row.characters) catch range {
-        fail BadRow { message: "the range {range.first}-{range.last} runs backward" }
-      }
-
-      display = Display { name, width: row.width, characters, capitals: row.capitals }
-      approved = alternatives(row.forms).map(template => read_form(template, display))
-      if approved.is_empty() { fail BadRow { message: "forms is blank" } }
-      follows = read_follows(row.follows, layouts)
-      layouts.push(Layout { display, forms: approved, follows })
-    },
-    optional: ["follows"],
-  )
-
-  layouts
-}
-
-data SubstituteRow { letter: Text, substitute: Text }
-SubstituteRow is csv.Csv
-
-fn read_substitutes(sheet: Sheet) -> Substitutes {
-  var approved = Substitutes()
-  sheet.each_row<SubstituteRow>(row => {
-    approved.add(row.letter, row.substitute) catch e { fail BadRow { message: e.message } }
-  })
-
-  approved
 }

@@ -98,3 +98,6 @@ pub fn identifier(column: Str, cell: Str) -> Text {
   if cell.is_blank() { fail BadRow { message: "{column} is blank" } }
   texts.tidy(cell)
 }
+
+// Returns the parts of a cell that has | between them, apart from blank ones.
+pub fn alternatives(cell: Str) -> List<Str> { cell.split('|').filter(part => not part.is_blank()) }

@@ -3,7 +3,7 @@ part spelling_rules
 
 import unicode
 import ./casing { capitals_if, needs_all_capitals }
-import ./characters { is_accent, is_punctuation, letters_of, pieces_of, compound_vowel_at }
+import ./characters { compound_vowel_at, is_accent, is_punctuation, letters_of, pieces_of }
 import ./decomposer { Decomposer }
 import ./displays { Display }
 import ./forms { Fields }

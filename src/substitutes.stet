@@ -1,7 +1,9 @@
 // The organizers' table of what may stand for a letter that a display doesn't have.
+import csv
 import unicode
 import ./casing { Substitute, in_small }
 import ./characters { has_letter, is_apostrophe, is_legible, is_punctuation, is_apostrophe_letter }
+import ./sheets { BadRow, Sheet }
 
 pub type Substitutes {
   by_letter: Map<Text, List<Substitute>> = Map(),
@@ -63,4 +65,16 @@ pub fn Substitutes.for_letter(self, letter: Str) -> [Substitute] {
     else @by_letter.get(unicode.nfc(unicode.upper(letter)))
     else @by_small_letter.get(letter)
     else []
+}
+
+data SubstituteRow { letter: Text, substitute: Text }
+SubstituteRow is csv.Csv
+
+pub fn read_substitutes(sheet: Sheet) -> Substitutes {
+  var approved = Substitutes()
+  sheet.each_row<SubstituteRow>(row => {
+    approved.add(row.letter, row.substitute) catch e { fail BadRow { message: e.message } }
+  })
+
+  approved
 }
