@@ -7,7 +7,8 @@ import io
 import system
 import ./issued
 import ./labels { Column }
-import ./meet { Meet, Sheets, no_events }
+import ./listings { no_events }
+import ./meet { Meet, Sheets }
 import ./sheets { Mistake, Sheet }
 import ./spelling { Speller }
 
