@@ -68,6 +68,13 @@ A copy counts as a chosen label, and isn't made if it would break rule 1, 2, 7, 
   With the row `ʻ,'`, the initial of `ʻAna` is `A`.
 - A letter may have several rows, and the first that the display can show is used. If it has rows of
   its own, those of its other case aren't tried.
+- A row for `ς` doesn't serve `Σ`, which needs a row for itself or for `σ`.
+- A label's only space is U+0020. Any other in a name, a form, a substitute or the record, such as the
+  full-width one, becomes that, even if the display lists it.
+- A variant kanji that Unicode counts as equivalent to another, such as U+FA10, is replaced by that other
+  one, even if the display lists only the variant.
+- Half-width katakana becomes full-width only if it's unvoiced, so `ｻﾄｳ` is `サトウ`, but `ｺﾞﾄｳ` is flagged.
+- On a display that has the ʻokina, that's the initial of `ʻAna`.
 - Capitals follow Unicode's default rules, so `ß` becomes `SS`, and a Turkish `i` becomes `I`. If the
   display has those capitals, a row for the letter isn't used.
 - A substitute takes its case before the display is asked whether it can show it. So the row `a,A` is no

@@ -157,12 +157,34 @@ hyphen, the dashes from U+2010 to U+2015 and the minus sign. An apostrophe or a 
 having none. This is only for comparing: a label is spelled, fitted, printed and saved with its own
 characters. Events' names are compared as heats' names are.
 
-There are two limits:
+## Limits
 
-- Any other difference in a heat's name makes another heat, whose athletes may be given the same
-  labels. So "Men's 100 m" and "Mens 100 m" are two heats. The same goes for events.
+Most of these give no warning, so look over a dry run before you issue labels.
+
+- A stray space in a substitute is kept, so the row `ł, l` gives `WA LESA` for Wałęsa. If the display
+  has no space, that row is passed over.
+- Where file names depend on case, `Events.csv` or `Issued.csv` is taken for no file. The run then goes
+  on with no events, or with no record.
+- A range of characters has only letters and digits. It leaves out marks, so `ก-๙` lacks Thai's vowel
+  marks until you list them. An accent right after a range joins its last letter and widens it, so `a-z`
+  followed by U+0301 is read as `a-ź`.
+- Two columns with one name stop the run, even if both would be ignored.
+- The record is trusted. A line that's cut short to `bib,1,SMI` counts as a label that a person wrote,
+  and an athlete who takes over someone's id takes over their labels.
+- Following spreads a clash to the follower. If two Smiths in different heats and no event both have the
+  bib `SMITH`, the board copies both. Once they meet in a final, both displays' labels are withheld.
+- A copy may be a heat-mate's real name. If Ana Martinez was issued the bib `MARTIN`, and shares a heat
+  but no event with Eva Martin, the board copies it. Eva then needs another form there, or is flagged.
+- Any difference in a heat's name besides those [above](#when-labels-heats-or-events-are-the-same) makes
+  another heat, whose athletes may be given the same labels. So "Men's 100 m" and "Mens 100 m" are two
+  heats. The same goes for events.
 - Letters of different alphabets count as different even if they look alike, as the Latin `KOT` and
   the Cyrillic `КОТ` do.
+- No file can be a link to another folder, so meets can't share one `substitutes.csv` that way. A real
+  run stops if `issued.csv` is a link at all, but a dry run takes a link to a missing file in the folder
+  for an empty record.
+
+[NOTES.md](NOTES.md) has the finer limits of spelling in other scripts.
 
 ## What's proved
 
