@@ -121,6 +121,19 @@ test "each athlete has a label or a problem on each display" with scenarios {
   })
 }
 
+test "a new substitute and two lines in the record settle the README's cases" with scenarios {
+  with_example(() => {
+    _ = run_command("meet")
+    add_rows("substitutes.csv", "ł,l\n")
+    add_rows("issued.csv", "bib,106,JO SMITH\nbib,107,JA SMITH\n")
+    settled = example_report
+      .replace(",no approved substitute for ł (U+0142)", "NOWAK,")
+      .replace(",SMITH could also mean 107 in the same heat", "JO SMITH,")
+      .replace(",SMITH could also mean 106 in the same heat", "JA SMITH,")
+    expect run_command("meet") == CommandResult { exit_code: 0, stdout: settled }
+  })
+}
+
 test "a new substitute and a preferred spelling settle the cases" with scenarios {
   with_example(() => {
     add_rows("substitutes.csv", "ł,l\n")
