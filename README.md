@@ -155,8 +155,8 @@ the meet whom that label [could mean](#how-a-label-is-chosen).
   A form writes its text and its fields in order, and is skipped just when a field would be empty.
 - The spelling and the label are exactly those that [the steps](#how-a-label-is-chosen) give, so nobody is
   flagged who could have had a label by those steps.
-- The reason for a flag is true. If it's about an event or an unplaced athlete, the rival is the first
-  such athlete in `entries.csv`.
+- The reason for a flag is true. If it names a rival in the same event, or an unplaced athlete's rival,
+  that's the first one in `entries.csv`.
 - A copy is exactly what the same run prints for that athlete on the display that's followed. It's made
   just when [the rules for following](#following-another-display) say so. Given the same record,
   following a display never changes that display's own labels or problems.
