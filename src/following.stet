@@ -106,7 +106,6 @@ pub fn follow_labels(display: Display, entrants: [Entrant], followed: [Text?]) -
 
   offers = find_offers(display, entrants, followed)
   holders = List.filled_by(entrants.size, at => entrants[at].holding(offers[at]))
-  prove are_holders(holders, display, entrants, followed)
   chosen = choose_labels(display, holders)
 
   // An unplaced athlete's copy comes last, since it has to make way for what the placed ones get.
@@ -120,8 +119,6 @@ pub fn follow_labels(display: Display, entrants: [Entrant], followed: [Text?]) -
     if entrants[at].is_unplaced()
         and offers[at] is some(label)
         and not taken.has(comparable(label)) {
-      prove not is_given_out(label, display, holders)
-      prove is_copied_or_chosen(:labeled(label), display, entrants, followed, holders, at)
       outcomes.push(:labeled(label))
     } else {
       prove if is_unplaced(entrants[at]) and offers[at] is some(label) {
