@@ -1,8 +1,8 @@
 // Copies labels from the display that this one follows.
 //
 // A copy is about to be issued, so it keeps the rules for any new label: it fits, no heat-mate has
-// it, and it couldn't mean anyone in the same event. For an unplaced athlete, it
-// couldn't mean anyone at the meet. Nothing else stops a copy, so a heat-mate's forms make way.
+// it, and it has no rival in the same event. An unplaced athlete's has no rival at the meet.
+// Nothing else stops a copy, so a heat-mate's forms make way.
 part of choosing
 
 // A copy is as cut as the entrant's own form that gives it. If there's no such form, any form of
